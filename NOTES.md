@@ -1,0 +1,21 @@
+# Notes
+
+## Open questions
+SPEC.md is a brief, so these were decided without the owner.
+- **Who speaks for a side?** The proposal names one leaver as the studio's lead, who approves for the studio. Any administrator who stays approves for the collective. The other leavers aren't asked.
+- **What can't be duplicated?** Only a license that's marked as not copyable. Files and templates always count as shareable, even a file in the project of a client on the other side.
+- **What happens to the side that loses a license?** It keeps its work, and loses the reference to the license. The plan and the report list each such reference, so that it knows what to buy again.
+- **Which edits are relevant?** Those to the proposal, to an assignment, to the workspace's members or their roles, and to any record that the split would move, copy, alter or have to settle. Other work on the collective's own records isn't.
+- **Should both sides get the whole report?** They do, so each keeps the names (but not the contents) of what the other got.
+- **Should a file hold uploaded bytes?** It doesn't. Like every record, it has a name and a text.
+
+## Rules that must always hold
+1. After the split, none of my records refers to anything in the other workspace.
+2. A license that can't be copied ends up on exactly one side.
+3. If both sides use such a license, nothing is split until it has been assigned.
+4. Nothing is split until both sides have approved the very plan that's carried out. After a relevant edit, my approval no longer counts.
+5. Nothing is lost. Each side keeps all that its clients' work uses, apart from a license that was assigned to the other, and the report says where everything went.
+6. The studio takes only the selected clients, and what their work contains or uses.
+7. Nobody sees or changes a workspace that they don't belong to, including the one that they've left.
+
+## Other rules
