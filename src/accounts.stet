@@ -1,0 +1,40 @@
+// The operator adds accounts, and hands out their tokens.
+import json { Json }
+import sql { Row }
+import uuid { Uuid }
+import server/auth
+import server/db { Tx }
+import server/http { Created, Staff }
+import server/row
+import server/verbs { Verbs }
+import ./access
+import ./names { Name }
+
+pub fn add_routes(edit router: http.Router<Text>) {
+  router.change("POST /accounts", add_account)
+
+  // A token is never stored, so a retry can't be sent the same one. It gets a new one.
+  router.change("POST /accounts/:id/token", replace_token, key: :ignored)
+}
+
+data NewAccount is Json { name: Name }
+data Added is Json, Row { id: Uuid }
+
+fn add_account(operator: Staff<Text>, edit tx: Tx, new: NewAccount) -> Created<Added> {
+  Created(
+    row.required(
+      tx.execute_one<Added>(
+        "insert into {access.all_accounts(operator)} (name) values ({new.name}) returning id"
+      )
+    )
+  )
+}
+
+// The account's last token stops working.
+fn replace_token(operator: Staff<Text>, edit tx: Tx, id: Uuid) -> http.Response {
+  token = auth.new_token()
+  tx.must_change(
+    "update {access.all_accounts(operator)} set token_hash = {token.hash} where id = {id}"
+  )
+  http.json_with_token(201, "token", token)
+}
