@@ -19,3 +19,5 @@ SPEC.md is a brief, so these were decided without the owner.
 7. Nobody sees or changes a workspace that they don't belong to, including the one that they've left.
 
 ## Other rules
+- A workspace always has an administrator, so the last one can't be removed or demoted.
+- Someone who isn't in a workspace gets 404 for all of it, and so does the operator.

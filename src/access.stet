@@ -1,12 +1,17 @@
 // Who is calling, and which rows they may reach. A statement takes each table from one of these
 // functions, and the library adds the owner's condition, so a handler can't forget it.
 
+import error
+import json { Json }
 import keys
 import sql { Row }
 import uuid { Uuid }
 import server/auth
-import server/http { Staff }
+import server/db { Tx }
+import server/http { SignedIn, Staff }
+import server/owned
 import server/tables
+import server/verbs
 
 // ## Accounts
 
@@ -40,4 +45,115 @@ Accounts is tables.OfMember {
 
 pub fn all_accounts(operator: Staff<Text>) -> sql.Writable<Accounts, sql.Everyone> {
   Accounts.whole().for_staff(operator)
+}
+
+pub fn account_id(caller: SignedIn<Text>) -> Uuid {
+  uuid.parse(caller.id) else panic("sign_in gives only UUIDs")
+}
+
+data AccountId is Row { id: Uuid }
+
+// An account's id can't be guessed, so an administrator only has one that they've been told.
+pub fn has_account(edit tx: Tx, _admin: Admin, id: Uuid) -> Bool {
+  Accounts.whole().any_owner_lookup_in<AccountId>(edit tx, "id", id) is not none
+}
+
+// ## Workspaces
+
+pub type WorkspaceKind {}
+pub WorkspaceKind is auth.TenantKind { name = "workspace" }
+
+// Access to one workspace's rows. It comes from a membership, or from founding the workspace.
+pub type Workspace { tenant: owned.TenantOf<WorkspaceKind> }
+
+pub fn Workspace.id(self) -> Uuid {
+  uuid.parse(@tenant.id) else panic("a workspace's id is a UUID")
+}
+
+pub type Workspaces {}
+
+Workspaces is tables.OfTenant {
+  Tenant = WorkspaceKind
+  name = "workspace"
+  tenant_column = "id"
+}
+
+pub fn workspaces_of(caller: SignedIn<Text>) -> sql.Rows<Workspaces> {
+  Workspaces.readable_in(Memberships.tenants_of(caller.owner()))
+}
+
+// Creates a workspace whose only member is its administrator.
+pub fn found_workspace(edit tx: Tx, name: Str, admin_id: Uuid) -> Workspace {
+  tenant = Workspaces.add_tenant(edit tx, "name = {name}")
+  tx.execute(
+    "insert into {Memberships.writable(tenant)} (account_id, role) values ({admin_id}, 'admin')"
+  )
+  Workspace { tenant }
+}
+
+// ## Members
+
+pub type Role = member | admin
+pub Role is Json
+pub Role is Row
+
+data Membership is Row { role: Role }
+pub type Memberships {}
+
+Memberships is tables.OfTenant {
+  Tenant = WorkspaceKind
+  name = "membership"
+  tenant_column = "workspace_id"
+}
+
+Memberships is tables.Admits {
+  Row = Membership
+  member_column = "account_id"
+}
+
+pub fn Workspace.memberships(self) -> sql.Rows<Memberships> { Memberships.readable(@tenant) }
+
+pub data AccountName is Row { id: Uuid, name: Text }
+
+pub fn Workspace.people(self) -> sql.Rows<AccountName> {
+  Accounts.readable_of_members(Memberships.members_of(@tenant))
+}
+
+data InWorkspace { workspace: Uuid }
+
+// A caller who belongs to the workspace in the path. Anyone else gets 404. Admitting one for a
+// change locks the workspace, so its changes take turns, and what one reads stays true until it
+// commits.
+pub check Member {
+  pub readonly workspace: Workspace,
+  pub readonly id: Uuid,
+  pub readonly role: Role,
+}
+
+fn admit_member(caller: SignedIn<Text>, given: InWorkspace, edit tx: Tx) -> Member {
+  (tenant, membership) = Memberships.admit_in(edit tx, caller.owner(), "{given.workspace}")
+  Member { workspace: Workspace { tenant }, id: account_id(caller), role: membership.role }
+}
+
+pub Member is verbs.Caller<Text> {
+  checks = ["member"]
+  fn admit(take by: SignedIn<Text>, given: InWorkspace, edit tx: Tx) -> Member {
+    admit_member(by, given, edit tx)
+  }
+}
+
+// A member who administers the workspace.
+pub check Admin { pub readonly workspace: Workspace }
+
+pub Admin is verbs.Caller<Text> {
+  checks = ["member", "admin"]
+  fn admit(take by: SignedIn<Text>, given: InWorkspace, edit tx: Tx) -> Admin {
+    member = admit_member(by, given, edit tx)
+    if member.role != :admin { fail error.forbidden("only an administrator may do that") }
+    Admin { workspace: member.workspace }
+  }
+}
+
+pub fn Admin.editable_memberships(self) -> sql.Writable<Memberships> {
+  Memberships.writable(@workspace.tenant)
 }

@@ -1,5 +1,6 @@
 // The tables. Every statement in the program is checked against them.
 import server/db
+import server/db_rules
 import server/idempotency_sql
 
 pub type Migrations {}
@@ -18,6 +19,26 @@ pub Migrations is db.Schema {
           name text not null,
           token_hash bytea unique)
         """,
+    ),
+    db.step(
+      "create_workspace",
+      """
+        create table workspace (
+          id uuid primary key default gen_random_uuid(),
+          name text not null);
+        create table membership (
+          workspace_id uuid not null references workspace,
+          account_id uuid not null references account,
+          role text not null check (role in ('member', 'admin')),
+          primary key (workspace_id, account_id));
+        create index membership_by_account on membership (account_id)
+        """,
+    ),
+    db_rules.always(
+      "workspace_has_admin",
+      "workspace",
+      "exists (select 1 from membership where workspace_id = workspace.id and role = 'admin')",
+      message: "a workspace has to keep an administrator",
     ),
   ]
 }

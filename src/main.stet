@@ -12,9 +12,11 @@ import server/http
 import ./access
 import ./accounts
 import ./database
+import ./workspaces
 
 fn add_routes(edit router: http.Router<Text>) {
   accounts.add_routes(edit router)
+  workspaces.add_routes(edit router)
   router.health("/healthz", () => true)
 }
 
@@ -34,6 +36,7 @@ fn main() {
   // Check the settings first, since a migration can't be undone.
   http_config.validate(host)
 
+  // Read committed is enough, since every change locks its workspace first (see access.Member).
   var opened = db.open_from_settings(db.all_read_committed())
   opened.migrate<database.Migrations>()
 

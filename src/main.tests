@@ -1,8 +1,9 @@
 // These tests run the real server beside an empty database, on a simulated network and clock.
 import json
 import keys { FakeKeys }
+import tasks
 import server/db { Schema }
-import server/scenarios { TestClient, anonymous, as_user }
+import server/scenarios { Reply, TestClient, anonymous, as_user }
 import server/test_db
 
 with scenarios
@@ -41,5 +42,66 @@ test "only the operator hands out accounts and tokens, and a new token ends the 
     expect operator().post("/accounts", named(" ")).status() == 400
     expect operator().post("/accounts/{ann.id}/token", "").status() == 201
     expect ann.client.post("/accounts", named("bo")).status() == 401
+  })
+}
+
+// ## Workspaces
+
+// One person's view of one workspace. Paths are relative to it.
+data Desk { person: Person, workspace: Text }
+
+fn Desk.call(self, method: Str, path: Str, body: Str = "") -> Reply {
+  @person.client.call(method, "/workspaces/{@workspace}{path}", body)
+}
+
+fn Desk.get(self, path: Str) -> Reply { @call("GET", path) }
+
+fn Desk.set_role(self, person: Person, role: Str) -> Reply {
+  @call("PUT", "/members/{person.id}", json.object().put("role", role).finish())
+}
+
+fn Desk.add_member(self, name: Str, role: Str = "member") -> Desk {
+  person = add_person(name)
+  expect @set_role(person, role).status() == 204
+  Desk { person, workspace: @workspace }
+}
+
+fn found_workspace(founder: Str) -> Desk {
+  person = add_person(founder)
+  workspace = person.client.post("/workspaces", named("{founder}'s collective")).text_at("id")
+  Desk { person, workspace }
+}
+
+test "only an administrator changes who belongs to a workspace" {
+  with_server(() => {
+    ann = found_workspace("ann")
+    bo = ann.add_member("bo")
+    expect bo.person.client.get("/workspaces").text_at("items.0.name") == "ann's collective"
+    expect bo.get("/members").text_at("items.0.role") == "admin"
+    expect bo.get("/members").text_at("items.1.name") == "bo"
+    expect bo.set_role(bo.person, "admin").status() == 403
+    expect bo.call("DELETE", "/members/{ann.person.id}").status() == 403
+    expect ann.call("PUT", "/members/{ann.workspace}", `{"role":"member"}`).status() == 404
+
+    expect ann.call("DELETE", "/members/{bo.person.id}").status() == 204
+    expect bo.get("/members").status() == 404
+    expect bo.person.client.get("/workspaces").int_at("items.size") == 0
+  })
+}
+
+test "the operator has no way into a workspace" {
+  with_server(() => {
+    expect operator().get("/workspaces/{found_workspace("ann").workspace}/members").status() == 404
+    expect operator().post("/workspaces", named("mine")).status() == 403
+  })
+}
+
+test "a workspace keeps an administrator, even if two step down at once" {
+  with_server(() => {
+    ann = found_workspace("ann")
+    expect ann.call("DELETE", "/members/{ann.person.id}").status() == 409
+    admins = [ann, ann.add_member("bo", "admin")]
+    statuses = tasks.map_index(2, i => admins[i].set_role(admins[i].person, "member").status())
+    expect statuses.sorted() == [204, 409]
   })
 }

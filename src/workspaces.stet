@@ -1,0 +1,89 @@
+// Workspaces, and who belongs to them.
+import error
+import json { Json }
+import sql { Row }
+import uuid { Uuid }
+import server/db { Page, Tx }
+import server/http { Created, SignedIn }
+import server/owned
+import server/verbs { Verbs }
+import ./access { Admin, Member, Role }
+import ./names { Name }
+
+pub fn add_routes(edit router: http.Router<Text>) {
+  router.change("POST /workspaces", add_workspace)
+  router.query("GET /workspaces", list_workspaces)
+  router.query("GET /workspaces/:workspace/members", list_members)
+  router.change("PUT /workspaces/:workspace/members/:id", set_member)
+  router.change("DELETE /workspaces/:workspace/members/:id", remove_member)
+}
+
+// Someone who belongs to this many workspaces can't create another.
+const max_workspaces = 100
+const max_members = 1000
+
+data NewWorkspace is Json { name: Name }
+data Added is Json { id: Uuid }
+
+fn add_workspace(caller: SignedIn<Text>, edit tx: Tx, new: NewWorkspace) -> Created<Added> {
+  if caller.role == access.operator_rank {
+    fail error.forbidden("the operator can't belong to a workspace")
+  }
+
+  tx.lock(caller.owner())
+  if tx.all<Uuid>("select id from {access.workspaces_of(caller)}").size >= max_workspaces {
+    fail error.conflict("you're in {max_workspaces} workspaces already", code: "quota")
+  }
+
+  founded = access.found_workspace(edit tx, new.name, access.account_id(caller))
+  Created(Added { id: founded.id() })
+}
+
+data Summary is Json, Row { id: Uuid, name: Text }
+
+fn list_workspaces(
+  caller: SignedIn<Text>,
+  edit tx: Tx,
+  paging: owned.Wanted<100>,
+) -> Page<Summary> {
+  tx.page<Summary>(access.workspaces_of(caller), "name, id", paging.page())
+}
+
+pub data Person { id: Uuid, name: Text, role: Role }
+pub Person is Json
+pub Person is Row
+
+// Everyone in the workspace, in a fixed order.
+pub fn people(edit tx: Tx, workspace: access.Workspace) -> List<Person> {
+  tx.all<Person>("""
+    select person.id, person.name, membership.role
+    from {workspace.memberships()} join {workspace.people()} person on person.id = account_id
+    order by person.name, person.id
+    """)
+}
+
+data Roster is Json { items: List<Person> }
+
+fn list_members(member: Member, edit tx: Tx) -> Roster {
+  Roster { items: people(edit tx, member.workspace) }
+}
+
+data NewRole is Json { role: Role }
+
+// Adds a member, or changes their role. A rule in the database keeps the last administrator.
+fn set_member(admin: Admin, edit tx: Tx, id: Uuid, new: NewRole) {
+  if not access.has_account(edit tx, admin, id) { fail error.not_found("there's no such account") }
+  others = people(edit tx, admin.workspace).count(person => person.id != id)
+  if others >= max_members {
+    fail error.conflict("a workspace has at most {max_members} members", code: "quota")
+  }
+
+  tx.execute("""
+    insert into {admin.editable_memberships()} (account_id, role) values ({id}, {new.role})
+    on conflict (workspace_id, account_id) do update set role = excluded.role
+    """)
+}
+
+fn remove_member(admin: Admin, edit tx: Tx, id: Uuid) {
+  tx.must_change("delete from {admin.editable_memberships()} where account_id = {id}")
+}
