@@ -21,3 +21,4 @@ SPEC.md is a brief, so these were decided without the owner.
 ## Other rules
 - A workspace always has an administrator, so the last one can't be removed or demoted.
 - Someone who isn't in a workspace gets 404 for all of it, and so does the operator.
+- A record keeps its author as a name, and not as a reference to a member.

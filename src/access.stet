@@ -157,3 +157,27 @@ pub Admin is verbs.Caller<Text> {
 pub fn Admin.editable_memberships(self) -> sql.Writable<Memberships> {
   Memberships.writable(@workspace.tenant)
 }
+
+// ## Records
+
+pub type Records {}
+
+Records is tables.OfTenant {
+  Tenant = WorkspaceKind
+  name = "record"
+  tenant_column = "workspace_id"
+  fixed = ["id", "kind", "author"]
+}
+
+pub type Usages {}
+
+Usages is tables.OfTenant {
+  Tenant = WorkspaceKind
+  name = "usage"
+  tenant_column = "workspace_id"
+}
+
+pub fn Workspace.records(self) -> sql.Rows<Records> { Records.readable(@tenant) }
+pub fn Workspace.editable_records(self) -> sql.Writable<Records> { Records.writable(@tenant) }
+pub fn Workspace.usages(self) -> sql.Rows<Usages> { Usages.readable(@tenant) }
+pub fn Workspace.editable_usages(self) -> sql.Writable<Usages> { Usages.writable(@tenant) }

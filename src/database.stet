@@ -40,5 +40,34 @@ pub Migrations is db.Schema {
       "exists (select 1 from membership where workspace_id = workspace.id and role = 'admin')",
       message: "a workspace has to keep an administrator",
     ),
+    // Each reference's key includes the workspace, so no record can refer to another workspace's.
+    // A record keeps its id in a split, and a copy has its original's.
+    db.step(
+      "create_record",
+      """
+        create table record (
+          workspace_id uuid not null references workspace,
+          id bigserial,
+          kind text not null,
+          name text,
+          body text not null,
+          parent bigint,
+          is_copyable boolean,
+          author text not null,
+          version bigint not null default 1,
+          primary key (workspace_id, id),
+          foreign key (workspace_id, parent) references record (workspace_id, id),
+          check ((kind = 'license') = (is_copyable is not null)));
+        create index record_by_parent on record (workspace_id, parent);
+        create table usage (
+          workspace_id uuid not null references workspace,
+          record_id bigint not null,
+          asset bigint not null,
+          primary key (workspace_id, record_id, asset),
+          foreign key (workspace_id, record_id) references record (workspace_id, id),
+          foreign key (workspace_id, asset) references record (workspace_id, id));
+        create index usage_by_asset on usage (workspace_id, asset)
+        """,
+    ),
   ]
 }

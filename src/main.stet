@@ -12,11 +12,13 @@ import server/http
 import ./access
 import ./accounts
 import ./database
+import ./records
 import ./workspaces
 
 fn add_routes(edit router: http.Router<Text>) {
   accounts.add_routes(edit router)
   workspaces.add_routes(edit router)
+  records.add_routes(edit router)
   router.health("/healthz", () => true)
 }
 
@@ -31,7 +33,7 @@ fn main() {
     fail config.invalid("OPERATOR_TOKEN", "it's under 16 bytes, so it could be guessed")
   }
 
-  http_config = http.Config { max_body: 65_536, staff_role: access.operator_rank }
+  http_config = http.Config { max_body: 256 << 10, staff_role: access.operator_rank }
 
   // Check the settings first, since a migration can't be undone.
   http_config.validate(host)

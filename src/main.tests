@@ -5,6 +5,7 @@ import tasks
 import server/db { Schema }
 import server/scenarios { Reply, TestClient, anonymous, as_user }
 import server/test_db
+import ./kinds { Kind }
 
 with scenarios
 
@@ -103,5 +104,69 @@ test "a workspace keeps an administrator, even if two step down at once" {
     admins = [ann, ann.add_member("bo", "admin")]
     statuses = tasks.map_index(2, i => admins[i].set_role(admins[i].person, "member").status())
     expect statuses.sorted() == [204, 409]
+  })
+}
+
+// ## Records
+
+fn Desk.post_record(self, body: Str) -> Reply { @call("POST", "/records", body) }
+
+fn Desk.add(self, kind: Kind, name: Str, parent: Int? = none, assets: [Int] = []) -> Int {
+  body = json.object().put("kind", kind).put("name", name).put("body", "all about {name}")
+  @post_record(body.put("parent", parent).put("assets", assets).finish()).int_at("id")
+}
+
+fn Desk.add_license(self, name: Str, is_copyable: Bool) -> Int {
+  body = json.object().put("kind", "license").put("name", name).put("is_copyable", is_copyable)
+  @post_record(body.finish()).int_at("id")
+}
+
+fn Desk.comment(self, parent: Int, text: Str) -> Int {
+  body = json.object().put("kind", "comment").put("parent", parent).put("body", text)
+  @post_record(body.finish()).int_at("id")
+}
+
+test "members add records that refer to each other, and find them again" {
+  with_server(() => {
+    ann = found_workspace("ann")
+    (client, font) = (ann.add(:client, "Acme"), ann.add_license("Font", false))
+    project = ann.add(:project, "Rebrand", client, [font])
+    comment = ann.add_member("bo").comment(project, "Bolder?")
+
+    shown = ann.get("/records/{project}")
+    expect shown.text_at("name") == "Rebrand" and shown.text_at("body") == "all about Rebrand"
+    expect shown.int_at("parent") == client and shown.json_at("assets") == "[{font}]"
+    expect ann.get("/records/{comment}").text_at("author") == "bo"
+    expect ann.get("/records").int_at("items.size") == 4
+    expect ann.get("/records?kind=license").json_at("items.0.is_copyable") == "false"
+    expect ann.get("/records?parent={project}").int_at("items.0.id") == comment
+  })
+}
+
+test "a record is refused if it's malformed, or refers to what it may not" {
+  with_server(() => {
+    (ann, zed) = (found_workspace("ann"), found_workspace("zed"))
+    (client, deck) = (ann.add(:client, "Acme"), ann.add(:template, "Deck"))
+    comment = ann.comment(deck, "Nice")
+    (their_client, their_deck) = (zed.add(:client, "Zenith"), zed.add(:template, "Theirs"))
+    for fields in [
+      `"kind":"client"`,
+      `"kind":"license","name":"x"`,
+      `"kind":"file","name":"x","is_copyable":true`,
+      `"kind":"comment","body":"on nothing"`,
+      `"kind":"comment","parent":` + "{deck}",
+      `"kind":"comment","body":"x","parent":` + "{comment}",
+      `"kind":"project","name":"x","parent":` + "{deck}",
+      `"kind":"project","name":"x","parent":` + "{their_client}",
+      `"kind":"project","name":"x","assets":` + "[{their_deck}]",
+      `"kind":"project","name":"x","assets":` + "[{client}]",
+      `"kind":"project","name":"x","assets":` + "[{deck},{deck}]",
+      `"kind":"license","name":"x","is_copyable":true,"assets":` + "[{deck}]",
+    ] {
+      expect ann.post_record("\{{fields}}").status() == 400
+    }
+
+    expect ann.get("/records").int_at("items.size") == 3
+    expect ann.get("/records/{their_client}").status() == 404
   })
 }

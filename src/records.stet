@@ -1,0 +1,147 @@
+// The routes for a workspace's records: its clients, projects, files, templates, licenses and
+// comments. Any member may use them.
+import error
+import format
+import json { Json }
+import sql { Row }
+import server/db { Page, Tx }
+import server/http { Created }
+import server/owned
+import server/row
+import server/verbs { Verbs }
+import ./access { Member, Workspace }
+import ./kinds { Kind }
+import ./names { Name }
+
+pub fn add_routes(edit router: http.Router<Text>) {
+  router.change("POST /workspaces/:workspace/records", add_record)
+  router.query("GET /workspaces/:workspace/records", list_records)
+  router.query("GET /workspaces/:workspace/records/:id", show_record)
+}
+
+// A split is planned in memory, so a workspace's size has a limit.
+const max_records = 20_000
+const max_uses = 100_000
+
+type Body = Text where it.size <= 20_000
+type AssetIds = List<Int> where it.size <= 1000
+
+// ## Reading
+
+data Record is Json, Row {
+  id: Int,
+  kind: Kind,
+  name: Text?,
+  body: Text,
+  parent: Int?,
+  assets: List<Int>,
+  is_copyable: Bool?,
+  author: Text,
+  version: Int,
+}
+
+fn records(workspace: Workspace) -> sql.Rows<Record> {
+  """
+    select id, kind, name, body, parent, is_copyable, author, version,
+      array(select asset from {workspace.usages()} where record_id = record.id order by asset) as assets
+    from {workspace.records()}
+    """
+}
+
+data Filter is http.Query { kind: Kind? = none, parent: Int? = none }
+
+fn list_records(
+  member: Member,
+  edit tx: Tx,
+  filter: Filter,
+  paging: owned.Wanted<100>,
+) -> Page<Record> {
+  var rows = records(member.workspace)
+  if filter.kind is some(kind) { rows = rows.where("kind = {kind}") }
+  if filter.parent is some(parent) { rows = rows.where("parent = {parent}") }
+  tx.page<Record>(rows, "id", paging.page())
+}
+
+fn show_record(member: Member, edit tx: Tx, id: Int) -> Record {
+  error.found(tx.find<Record>(records(member.workspace), id))
+}
+
+// ## Writing
+
+// What a member may set.
+data Fields is Json {
+  name: Name? = none,
+  body: Body = "",
+  parent: Int? = none,
+  assets: AssetIds = [],
+  is_copyable: Bool? = none,
+}
+
+data NewRecord is Json { kind: Kind, fields: format.Flat<Fields> }
+data Saved is Json, Row { id: Int, version: Int }
+
+fn add_record(member: Member, edit tx: Tx, new: NewRecord) -> Created<Saved> {
+  (workspace, fields) = (member.workspace, new.fields.value)
+  check_fields(new.kind, fields)
+  check_references(edit tx, workspace, new.kind, fields)
+  if row.required(tx.one<Int>("select count(*) from {workspace.records()}")) >= max_records {
+    fail error.conflict("a workspace has at most {max_records} records", code: "quota")
+  }
+
+  // The author is kept as a name, since they may end up in another workspace than their record.
+  author = row.required(
+    tx.one<Text>("select name from {workspace.people()} person where id = {member.id}")
+  )
+  saved = row.required(tx.execute_one<Saved>("""
+    insert into {workspace.editable_records()} (kind, name, body, parent, is_copyable, author)
+    values ({new.kind}, {fields.name}, {fields.body}, {fields.parent}, {fields.is_copyable}, {author})
+    returning id, version
+    """))
+
+  add_uses(edit tx, workspace, saved.id, fields.assets)
+  Created(saved)
+}
+
+fn check_fields(kind: Kind, fields: Fields) {
+  if kind == :comment {
+    error.check(fields.name is none, "a comment has no name")
+    error.check(fields.parent is not none, "a comment needs a parent")
+    error.check(not fields.body.is_blank(), "a comment needs a body")
+  } else {
+    error.check(fields.name is not none, "a {kind} needs a name")
+  }
+
+  // It has no default, since a wrong guess would duplicate something that mustn't be.
+  error.check(
+    (fields.is_copyable is not none) == (kind == :license),
+    "a license needs is_copyable, and nothing else may have it",
+  )
+}
+
+// Another workspace's record gets the same answer as one that doesn't exist.
+fn check_references(edit tx: Tx, workspace: Workspace, kind: Kind, fields: Fields) {
+  if fields.parent is some(id) {
+    parent = tx.one<Kind>("select kind from {workspace.records()} where id = {id}")
+      else fail error.bad_request("the parent isn't in this workspace")
+    error.check(kinds.can_be_in(kind, parent), "a {kind} can't be in a {parent}")
+  }
+
+  found = tx.all<Kind>("select kind from {workspace.records()} where id = any({fields.assets})")
+  error.check(
+    found.size == fields.assets.size,
+    "an asset isn't in this workspace, or is listed twice",
+  )
+  for used in found {
+    error.check(kinds.can_use(kind, used), "a {kind} can't use a {used}")
+  }
+}
+
+data Usage is Row { record_id: Int, asset: Int }
+
+fn add_uses(edit tx: Tx, workspace: Workspace, record_id: Int, assets: [Int]) {
+  if assets.is_empty() { return }
+  _ = tx.insert_all(workspace.editable_usages(), assets.map(asset => Usage { record_id, asset }))
+  if row.required(tx.one<Int>("select count(*) from {workspace.usages()}")) > max_uses {
+    fail error.conflict("a workspace has at most {max_uses} uses of assets", code: "quota")
+  }
+}
