@@ -22,3 +22,5 @@ SPEC.md is a brief, so these were decided without the owner.
 - A workspace always has an administrator, so the last one can't be removed or demoted.
 - Someone who isn't in a workspace gets 404 for all of it, and so does the operator.
 - A record keeps its author as a name, and not as a reference to a member.
+- Any member may edit or delete any record. A comment can be deleted, but not edited.
+- Deleting a record deletes its comments. It's refused while anything else is in the record or uses it.

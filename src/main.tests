@@ -170,3 +170,46 @@ test "a record is refused if it's malformed, or refers to what it may not" {
     expect ann.get("/records/{their_client}").status() == 404
   })
 }
+
+fn Desk.patch(self, id: Int, body: Str) -> Reply { @call("PATCH", "/records/{id}", body) }
+fn Desk.delete(self, id: Int) -> Reply { @call("DELETE", "/records/{id}") }
+
+fn Desk.set_assets(self, id: Int, assets: [Int]) -> Reply {
+  @patch(id, json.object().put("assets", assets).finish())
+}
+
+test "an edit changes only the fields that it names, under the same rules as a new record" {
+  with_server(() => {
+    ann = found_workspace("ann")
+    (client, deck, grid) =
+      (ann.add(:client, "Acme"), ann.add(:template, "Deck"), ann.add(:template, "Grid"))
+    project = ann.add(:project, "Rebrand", client, [deck])
+
+    expect ann.set_assets(project, [grid, deck]).int_at("version") == 2
+    expect ann.set_assets(project, [grid, deck]).int_at("version") == 2
+    expect ann.patch(project, `{"name":"Relaunch","parent":null}`).int_at("version") == 3
+    shown = ann.get("/records/{project}")
+    expect shown.text_at("name") == "Relaunch" and shown.text_at("body") == "all about Rebrand"
+    expect shown.json_at("assets") == "[{deck},{grid}]" and not shown.contains("parent")
+
+    expect ann.set_assets(deck, [deck]).status() == 400
+    expect ann.set_assets(deck, [client]).status() == 400
+    expect ann.patch(deck, `{"name":null}`).status() == 400
+    expect ann.patch(deck, `{"kind":"client"}`).status() == 400
+    expect ann.patch(ann.comment(deck, "Nice"), `{"body":"Awful"}`).status() == 409
+  })
+}
+
+test "a record is deleted with its comments, once nothing else refers to it" {
+  with_server(() => {
+    ann = found_workspace("ann")
+    (client, deck) = (ann.add(:client, "Acme"), ann.add(:template, "Deck"))
+    project = ann.add(:project, "Rebrand", client, [deck])
+    _ = ann.comment(project, "Bolder?")
+
+    expect ann.delete(client).status() == 409 and ann.delete(deck).status() == 409
+    for id in [project, client, deck] { expect ann.delete(id).status() == 204 }
+    expect ann.delete(deck).status() == 404
+    expect ann.get("/records").int_at("items.size") == 0
+  })
+}

@@ -17,6 +17,8 @@ pub fn add_routes(edit router: http.Router<Text>) {
   router.change("POST /workspaces/:workspace/records", add_record)
   router.query("GET /workspaces/:workspace/records", list_records)
   router.query("GET /workspaces/:workspace/records/:id", show_record)
+  router.change("PATCH /workspaces/:workspace/records/:id", edit_record)
+  router.change("DELETE /workspaces/:workspace/records/:id", delete_record)
 }
 
 // A split is planned in memory, so a workspace's size has a limit.
@@ -31,10 +33,10 @@ type AssetIds = List<Int> where it.size <= 1000
 data Record is Json, Row {
   id: Int,
   kind: Kind,
-  name: Text?,
-  body: Text,
+  name: Name?,
+  body: Body,
   parent: Int?,
-  assets: List<Int>,
+  assets: AssetIds,
   is_copyable: Bool?,
   author: Text,
   version: Int,
@@ -100,6 +102,53 @@ fn add_record(member: Member, edit tx: Tx, new: NewRecord) -> Created<Saved> {
 
   add_uses(edit tx, workspace, saved.id, fields.assets)
   Created(saved)
+}
+
+fn Record.fields(self) -> Fields {
+  Fields { name: @name, body: @body, parent: @parent, assets: @assets, is_copyable: @is_copyable }
+}
+
+fn edit_record(member: Member, edit tx: Tx, id: Int, patch: http.Patch<Fields>) -> Saved {
+  workspace = member.workspace
+  record = error.found(tx.find<Record>(records(workspace), id))
+  if record.kind == :comment {
+    fail error.conflict("a comment can be deleted, but not edited")
+  }
+
+  var fields = patch.applied_to(record.fields())
+  fields.assets.sort()
+  if fields == record.fields() { return Saved { id, version: record.version } }
+
+  check_fields(record.kind, fields)
+  error.check(not fields.assets.has(id), "a record can't use itself")
+  check_references(edit tx, workspace, record.kind, fields)
+  if fields.assets != record.assets {
+    tx.execute("delete from {workspace.editable_usages()} where record_id = {id}")
+    add_uses(edit tx, workspace, id, fields.assets)
+  }
+
+  row.required(tx.execute_one<Saved>("""
+    update {workspace.editable_records()}
+    set name = {fields.name}, body = {fields.body}, parent = {fields.parent},
+      is_copyable = {fields.is_copyable}, version = version + 1
+    where id = {id} returning id, version
+    """))
+}
+
+// Its comments go with it. Anything else that refers to it has to be changed first.
+fn delete_record(member: Member, edit tx: Tx, id: Int) {
+  workspace = member.workspace
+  dependent = tx.one<Int>("""
+    select id from {workspace.records()} where parent = {id} and kind <> 'comment'
+    union all select record_id from {workspace.usages()} where asset = {id}
+    limit 1
+    """)
+  if dependent is some(other) {
+    fail error.conflict("record {other} still refers to it", code: "in_use")
+  }
+
+  tx.execute("delete from {workspace.editable_usages()} where record_id = {id}")
+  tx.must_change("delete from {workspace.editable_records()} where id = {id} or parent = {id}")
 }
 
 fn check_fields(kind: Kind, fields: Fields) {
