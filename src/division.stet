@@ -24,11 +24,95 @@ pub data Division {
   contested: List<Int>,  // The licenses that both sides use and that can't be copied.
 }
 
+pub fn Division.is_on(self, id: Int, side: Side) -> Bool {
+  @places.get(id) is some(place) and place.includes(side)
+}
+
+// Whether `work` has all that's in its records, and all that they use.
+spec fn is_self_sufficient(items: Catalog, work: Set<Int>) -> Bool {
+  every id, item in items {
+    (if item.parent is some(parent) and work.has(parent) { work.has(id) })
+      and (if work.has(id) {
+        every asset in item.assets { work.has(asset) }
+      })
+  }
+}
+
 // `clients` are the ones who leave. An assignment only counts while its license is contested.
 pub fn divide(items: Catalog, clients: [Int], assignments: Map<Int, Side>) -> Division {
+  require catalog.is_well_formed(items)
+  require clients.all(id => catalog.is_client(items, id))
+
+  // Every record has a place, and only a contested license leaves one undecided.
+  claim every id, _ in items { result.places.has(id) }
+  claim every id, _ in items {
+    if result.places[id] == :undecided {
+      result.contested.has(subject_of(items, id)) and not assignments.has(subject_of(items, id))
+    }
+  }
+
+  // A license that can't be copied never is. If it's contested, it goes where it's assigned.
+  claim every id, item in items {
+    if item.kind == :license and item.is_copyable == some(false) { result.places[id] != :both }
+  }
+
+  claim every id in result.contested {
+    items.get(id) is some(item) and item.kind == :license and item.is_copyable != some(true)
+  }
+
+  claim every id in result.contested {
+    if assignments.get(id) is some(side) {
+      result.is_on(id, side)
+    } else {
+      result.places.get(id) == some(:undecided)
+    }
+  }
+
+  // The selected clients leave, and the others stay.
+  claim every id, item in items {
+    if item.kind == :client {
+      result.places[id] == if clients.has(id) { Place.studio } else { Place.collective }
+    }
+  }
+
+  // A side that has a record has all that's in it, and all that it uses but contested licenses.
+  claim every side: Side {
+    every id, item in items {
+      if item.parent is some(parent) and result.is_on(parent, side) { result.is_on(id, side) }
+    }
+  }
+
+  claim every side: Side {
+    every id, item in items {
+      every asset in item.assets {
+        if result.is_on(id, side) { result.is_on(asset, side) or result.contested.has(asset) }
+      }
+    }
+  }
+
+  // The studio gets nothing that its clients' work could do without.
+  claim every work: Set<Int> {
+    if clients.all(id => work.has(id)) and is_self_sufficient(items, work) {
+      every id, _ in items {
+        if not work.has(id) { result.places[id] == :collective }
+      }
+    }
+  }
+
   demand = find_demand(items, clients)
+  prove every id, item in items {
+    every asset in item.assets {
+      subject_of(items, id) == id and items.has(asset) and subject_of(items, asset) == asset
+    }
+  }
+
   var places = Map<Int, Place>()
   for id, _ in items {
+    invariant every done, _ in items {
+      _rest.has(done)
+        or places.get(done) == some(place_of(items, demand, assignments, subject_of(items, done)))
+    }
+
     places[id] = place_of(items, demand, assignments, subject_of(items, id))
   }
 
@@ -50,16 +134,65 @@ data Demand { collective: Set<Int>, studio: Set<Int> }
 // The studio needs its clients, and all that they lead to. The collective needs the rest, and all
 // that the rest leads to, so what nobody uses stays.
 fn find_demand(items: Catalog, clients: [Int]) -> Demand {
+  claim every id in clients { result.studio.has(id) }
+  claim every id, _ in items { result.studio.has(id) or result.collective.has(id) }
+  claim is_self_sufficient(items, result.studio) and is_self_sufficient(items, result.collective)
+  claim every work: Set<Int> {
+    if clients.all(id => work.has(id)) and is_self_sufficient(items, work) {
+      every id in result.studio { work.has(id) }
+    }
+  }
+
+  // A record that no other brings along is on one side only.
+  claim every id, _ in items {
+    if every from: Int { not brings(items, from, id) } {
+      result.studio.has(id) == clients.has(id) and result.collective.has(id) != clients.has(id)
+    }
+  }
+
   needs = direct_needs(items)
   studio = follow(needs, clients)
   collective = follow(needs, items.keys().filter(id => not studio.has(id)))
   Demand { collective, studio }
 }
 
+spec fn brings(items: Catalog, from: Int, to: Int) -> Bool {
+  (items.get(from) is some(user) and user.assets.has(to))
+    or (items.get(to) is some(child) and child.parent == some(from))
+}
+
+spec fn has_edge(needs: Map<Int, List<Int>>, from: Int, to: Int) -> Bool {
+  needs.get(from) is some(targets) and targets.has(to)
+}
+
+spec fn is_closed(needs: Map<Int, List<Int>>, set: Set<Int>) -> Bool {
+  every from: Int, to: Int {
+    if set.has(from) and has_edge(needs, from, to) { set.has(to) }
+  }
+}
+
 // For each record, those that are in it and those that it uses.
 fn direct_needs(items: Catalog) -> Map<Int, List<Int>> {
+  claim every from: Int, to: Int { has_edge(result, from, to) == brings(items, from, to) }
+
   var needs = Map<Int, List<Int>>()
   for id, item in items {
+    invariant every from: Int, to: Int {
+      if has_edge(needs, from, to) { brings(items, from, to) }
+    }
+
+    invariant every from: Int, to: Int {
+      if items.get(from) is some(user) and user.assets.has(to) and not _rest.has(from) {
+        has_edge(needs, from, to)
+      }
+    }
+
+    invariant every from: Int, to: Int {
+      if items.get(to) is some(child) and child.parent == some(from) and not _rest.has(to) {
+        has_edge(needs, from, to)
+      }
+    }
+
     needs.get_or_insert(id, []).extend(item.assets)
     if item.parent is some(parent) { needs.get_or_insert(parent, []).push(id) }
   }
@@ -68,6 +201,17 @@ fn direct_needs(items: Catalog) -> Map<Int, List<Int>> {
 }
 
 fn follow(needs: Map<Int, List<Int>>, starts: [Int]) -> Set<Int> {
+  claim starts.all(id => result.has(id)) and is_closed(needs, result)
+  claim every id in result {
+    starts.has(id) or any from: Int { has_edge(needs, from, id) }
+  }
+
+  claim every other: Set<Int> {
+    if starts.all(id => other.has(id)) and is_closed(needs, other) {
+      every id in result { other.has(id) }
+    }
+  }
+
   graph.reachable(starts, id => needs.get(id) else [])
 }
 
