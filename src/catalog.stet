@@ -18,7 +18,9 @@ pub fn Item.is_exclusive(self) -> Bool { @kind == :license and @is_copyable != s
 
 // Whether each reference is to a record that's there, and of a kind that's allowed.
 pub fn is_well_formed(items: Catalog) -> Bool {
-  every _, item in items { has_valid_parent(items, item) and has_valid_assets(items, item) }
+  every _, item in items {
+    has_valid_parent(items, item) and has_valid_assets(items, item)
+  }
 }
 
 fn has_valid_parent(items: Catalog, item: Item) -> Bool {

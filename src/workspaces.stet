@@ -9,6 +9,7 @@ import server/owned
 import server/verbs { Verbs }
 import ./access { Admin, Member, Role }
 import ./names { Name }
+import ./roster { Person }
 
 pub fn add_routes(edit router: http.Router<Text>) {
   router.change("POST /workspaces", add_workspace)
@@ -49,23 +50,10 @@ fn list_workspaces(
   tx.page<Summary>(access.workspaces_of(caller), "name, id", paging.page())
 }
 
-pub data Person { id: Uuid, name: Text, role: Role }
-pub Person is Json
-pub Person is Row
-
-// Everyone in the workspace, in a fixed order.
-pub fn people(edit tx: Tx, workspace: access.Workspace) -> List<Person> {
-  tx.all<Person>("""
-    select person.id, person.name, membership.role
-    from {workspace.memberships()} join {workspace.people()} person on person.id = account_id
-    order by person.name, person.id
-    """)
-}
-
 data Roster is Json { items: List<Person> }
 
 fn list_members(member: Member, edit tx: Tx) -> Roster {
-  Roster { items: people(edit tx, member.workspace) }
+  Roster { items: roster.load(edit tx, member.workspace) }
 }
 
 data NewRole is Json { role: Role }
@@ -73,7 +61,7 @@ data NewRole is Json { role: Role }
 // Adds a member, or changes their role. A rule in the database keeps the last administrator.
 fn set_member(admin: Admin, edit tx: Tx, id: Uuid, new: NewRole) {
   if not access.has_account(edit tx, admin, id) { fail error.not_found("there's no such account") }
-  others = people(edit tx, admin.workspace).count(person => person.id != id)
+  others = roster.load(edit tx, admin.workspace).count(person => person.id != id)
   if others >= max_members {
     fail error.conflict("a workspace has at most {max_members} members", code: "quota")
   }

@@ -1,0 +1,192 @@
+// A plan says what a proposed split would do to the workspace as it is now.
+import json { Json }
+import sql { Row }
+import uuid { Uuid }
+import ./access { Role }
+import ./catalog { Catalog }
+import ./division { Division, Place, Side }
+import ./kinds { Kind }
+import ./names { Name }
+import ./roster { Person }
+import ./shares { Cut }
+
+// The clients and members who leave. The lead is the member who speaks for the studio.
+pub data Terms is Json, Row {
+  studio_name: Name,
+  clients: List<Int>,
+  members: List<Uuid>,
+  lead: Uuid,
+}
+
+pub data Proposal { id: Uuid, terms: Terms, assignments: Map<Int, Side> }
+
+pub data Seat is Json { id: Uuid, name: Text, role: Role, goes_to: Side }
+
+pub data Entry is Json { id: Int, kind: Kind, name: Text?, version: Int, goes_to: Place }
+
+// A license that the two sides have to settle.
+pub data Contest is Json { id: Int, name: Text?, used_by: List<Int>, assigned_to: Side? }
+
+pub data OfRecord { id: Int }
+pub data OfMember { id: Uuid }
+
+// A reason that the split can't go ahead. A client or a member may have gone since it was proposed.
+pub type Blocker =
+  | unassigned_license(OfRecord)
+  | missing_client(OfRecord)
+  | missing_member(OfMember)
+  | no_admin_stays
+
+pub Blocker is Json { tag = :member("reason") }
+
+// A plan as people read it.
+pub data Outline is Json {
+  id: Uuid,
+  studio_name: Text,
+  lead: Uuid,
+  members: List<Seat>,
+  records: List<Entry>,
+  contested: List<Contest>,
+  cuts: List<Cut>,
+  blockers: List<Blocker>,
+}
+
+pub type Plan {
+  pub readonly outline: Outline,
+  pub readonly collective: Catalog,
+  pub readonly studio: Catalog,
+}
+
+spec fn keeps_what_it_uses(
+  items: Catalog,
+  share: Catalog,
+  assignments: Map<Int, Side>,
+  other: Side,
+) -> Bool {
+  every id, item in items {
+    every asset in item.assets {
+      if share.has(id) and not share.has(asset) {
+        items.get(asset) is some(lost)
+          and lost.kind == :license
+          and lost.is_copyable != some(true)
+          and assignments.get(asset) == some(other)
+      }
+    }
+  }
+}
+
+pub fn make(proposal: Proposal, items: Catalog, people: [Person]) -> Plan {
+  require catalog.is_well_formed(items)
+
+  // Neither side refers to anything that it doesn't have.
+  claim shares.is_self_contained(result.collective) and shares.is_self_contained(result.studio)
+
+  // Unless it's blocked, no record is lost, and a license that can't be copied is on one side.
+  claim if result.outline.blockers.is_empty() {
+    every id, item in items {
+      (result.collective.has(id) or result.studio.has(id))
+        and (if item.kind == :license and item.is_copyable == some(false) {
+          result.collective.has(id) != result.studio.has(id)
+        })
+    }
+  }
+
+  // Unless it's blocked, a side only loses a license that it uses if that was assigned to the
+  // other.
+  claim if result.outline.blockers.is_empty() {
+    keeps_what_it_uses(items, result.collective, proposal.assignments, :studio)
+      and keeps_what_it_uses(items, result.studio, proposal.assignments, :collective)
+  }
+
+  // The outline lists every record, and says truly where it goes.
+  claim result.outline.records.map(entry => entry.id) == items.keys()
+  claim every entry in result.outline.records {
+    result.collective.has(entry.id) == (entry.goes_to is :collective | :both)
+      and result.studio.has(entry.id) == (entry.goes_to is :studio | :both)
+  }
+
+  terms = proposal.terms
+  clients = terms.clients.filter(id => catalog.is_client(items, id))
+  divided = division.divide(items, clients, proposal.assignments)
+  collective = shares.share_of(items, divided, :collective)
+  studio = shares.share_of(items, divided, :studio)
+
+  // Which side loses an unassigned license isn't known yet.
+  cuts = (shares.cuts(items, collective, :collective) + shares.cuts(items, studio, :studio)).filter(
+    cut => divided.places[cut.target] != :undecided
+  )
+
+  outline = Outline {
+    id: proposal.id,
+    studio_name: terms.studio_name,
+    lead: terms.lead,
+    members: people.map(person => seat_of(person, terms)),
+    records: entries(items, divided),
+    contested: contests(items, divided, proposal.assignments),
+    cuts,
+    blockers: flaws(terms, items, people) + unassigned(divided, proposal.assignments),
+  }
+
+  prove if outline.blockers.is_empty() {
+    every id in divided.contested { proposal.assignments.has(id) }
+  }
+
+  prove every _, item in items {
+    every asset in item.assets { items.has(asset) }
+  }
+
+  Plan { outline, collective, studio }
+}
+
+fn seat_of(person: Person, terms: Terms) -> Seat {
+  goes_to = if terms.members.has(person.id) { Side.studio } else { Side.collective }
+  Seat { id: person.id, name: person.name, role: person.role, goes_to }
+}
+
+fn entries(items: Catalog, divided: Division) -> List<Entry> {
+  items.map((id, item) => Entry {
+    id,
+    kind: item.kind,
+    name: item.name,
+    version: item.version,
+    goes_to: divided.places[id],
+  })
+}
+
+fn contests(items: Catalog, divided: Division, assignments: Map<Int, Side>) -> List<Contest> {
+  var found = Map.of(divided.contested, id => {
+    (id, Contest { id, name: items[id].name, used_by: [], assigned_to: assignments.get(id) })
+  })
+
+  for id, item in items {
+    for asset in item.assets {
+      if edit found.get(asset) is some(contest) { contest.used_by.push(id) }
+    }
+  }
+
+  found.values()
+}
+
+fn unassigned(divided: Division, assignments: Map<Int, Side>) -> List<Blocker> {
+  divided.contested
+    .filter(id => not assignments.has(id))
+    .map(id => Blocker.unassigned_license(OfRecord { id }))
+}
+
+// The ways in which the terms don't fit the workspace.
+fn flaws(terms: Terms, items: Catalog, people: [Person]) -> List<Blocker> {
+  var found = List<Blocker>()
+  for id in terms.clients {
+    if not catalog.is_client(items, id) { found.push(:missing_client(OfRecord { id })) }
+  }
+
+  for id in terms.members {
+    if not people.any(person => person.id == id) { found.push(:missing_member(OfMember { id })) }
+  }
+
+  if not people.any(person => person.role == :admin and not terms.members.has(person.id)) {
+    found.push(:no_admin_stays)
+  }
+
+  found
+}

@@ -1,0 +1,44 @@
+import ./catalog { Item }
+
+const ann = Person { id: Uuid { high: 0, low: 1 }, name: "ann", role: :admin }
+const bo = Person { id: Uuid { high: 0, low: 2 }, name: "bo", role: :member }
+
+// Bo leaves with client 1. Both clients use license 3.
+fn two_clients() -> Catalog {
+  Map.of_pairs([
+    (1, Item { kind: :client, assets: [3] }),
+    (2, Item { kind: :client, assets: [3] }),
+    (3, Item { kind: :license, name: "Font", is_copyable: false }),
+  ])
+}
+
+fn bo_leaves(license_goes_to: Side?) -> Proposal {
+  var assignments = Map<Int, Side>()
+  if license_goes_to is some(side) { assignments[3] = side }
+  terms = Terms { studio_name: "Bo & Co", clients: [1], members: [bo.id], lead: bo.id }
+  Proposal { id: uuid.nil, terms, assignments }
+}
+
+test "a contested license is listed, and blocks the plan until it's assigned" {
+  open = make(bo_leaves(none), two_clients(), [ann, bo]).outline
+  expect open.members.map(seat => seat.goes_to) == [:collective, :studio]
+  expect open.records.map(entry => entry.goes_to) == [:studio, :collective, :undecided]
+  expect open.contested == [Contest { id: 3, name: "Font", used_by: [1, 2], assigned_to: none }]
+  expect open.blockers == [:unassigned_license(OfRecord { id: 3 })] and open.cuts == []
+
+  settled = make(bo_leaves(:studio), two_clients(), [ann, bo]).outline
+  expect settled.blockers == [] and settled.contested[0].assigned_to == :studio
+  expect settled.cuts == [Cut { side: :collective, record: 2, relation: :asset, target: 3 }]
+}
+
+test "a plan is blocked if a client or a member has gone, or no administrator would stay" {
+  var items = two_clients()
+  _ = items.swap_remove(1)
+  expect make(bo_leaves(none), items, [ann, bo]).outline.blockers
+    == [:missing_client(OfRecord { id: 1 })]
+  expect make(bo_leaves(:studio), two_clients(), [ann]).outline.blockers
+    == [:missing_member(OfMember { id: bo.id })]
+
+  swapped = [Person { ..ann, role: :member }, Person { ..bo, role: :admin }]
+  expect make(bo_leaves(:studio), two_clients(), swapped).outline.blockers == [:no_admin_stays]
+}
