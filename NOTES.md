@@ -24,3 +24,7 @@ SPEC.md is a brief, so these were decided without the owner.
 - A record keeps its author as a name, and not as a reference to a member.
 - Any member may edit or delete any record. A comment can be deleted, but not edited.
 - Deleting a record deletes its comments. It's refused while anything else is in the record or uses it.
+- A workspace has one open split at a time. It needs at least one client, a lead who leaves and an administrator who stays.
+- A client or a member that's named in the open split can still be removed. The split is then blocked until its terms are changed.
+- Whoever speaks for either side may assign a contested license, to either side. An assignment outlasts a change of terms, but only counts while the license is contested.
+- A record that neither side's clients use stays with the collective, and counts as the collective's use of its own assets.

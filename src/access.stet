@@ -181,3 +181,32 @@ pub fn Workspace.records(self) -> sql.Rows<Records> { Records.readable(@tenant) 
 pub fn Workspace.editable_records(self) -> sql.Writable<Records> { Records.writable(@tenant) }
 pub fn Workspace.usages(self) -> sql.Rows<Usages> { Usages.readable(@tenant) }
 pub fn Workspace.editable_usages(self) -> sql.Writable<Usages> { Usages.writable(@tenant) }
+
+// ## Splits
+
+pub type Proposals {}
+
+Proposals is tables.OfTenant {
+  Tenant = WorkspaceKind
+  name = "proposal"
+  tenant_column = "workspace_id"
+}
+
+pub type Assignments {}
+
+Assignments is tables.OfTenant {
+  Tenant = WorkspaceKind
+  name = "assignment"
+  tenant_column = "workspace_id"
+}
+
+pub fn Workspace.proposal(self) -> sql.Rows<Proposals> { Proposals.readable(@tenant) }
+pub fn Workspace.assignments(self) -> sql.Rows<Assignments> { Assignments.readable(@tenant) }
+
+pub fn Admin.editable_proposal(self) -> sql.Writable<Proposals> {
+  Proposals.writable(@workspace.tenant)
+}
+
+pub fn Workspace.editable_assignments(self) -> sql.Writable<Assignments> {
+  Assignments.writable(@tenant)
+}

@@ -1,7 +1,8 @@
 // A workspace's records, as a split sees them: what each is, and what it refers to.
+import sql { Row }
 import ./kinds { Kind }
 
-pub data Item {
+pub data Item is Row {
   kind: Kind,
   name: Text? = none,
   version: Int = 1,

@@ -69,5 +69,25 @@ pub Migrations is db.Schema {
         create index usage_by_asset on usage (workspace_id, asset)
         """,
     ),
+    // A proposal's clients and members have no foreign keys, since they may go while it's open.
+    // Its plan is then blocked.
+    db.step(
+      "create_proposal",
+      """
+        create table proposal (
+          workspace_id uuid primary key references workspace,
+          id uuid not null default gen_random_uuid(),
+          studio_name text not null,
+          clients bigint[] not null,
+          members uuid[] not null,
+          lead uuid not null);
+        create table assignment (
+          workspace_id uuid not null references proposal on delete cascade,
+          license bigint not null,
+          side text not null check (side in ('collective', 'studio')),
+          primary key (workspace_id, license),
+          foreign key (workspace_id, license) references record (workspace_id, id) on delete cascade)
+        """,
+    ),
   ]
 }

@@ -13,12 +13,14 @@ import ./access
 import ./accounts
 import ./database
 import ./records
+import ./splits
 import ./workspaces
 
 fn add_routes(edit router: http.Router<Text>) {
   accounts.add_routes(edit router)
   workspaces.add_routes(edit router)
   records.add_routes(edit router)
+  splits.add_routes(edit router)
   router.health("/healthz", () => true)
 }
 

@@ -5,7 +5,9 @@ import tasks
 import server/db { Schema }
 import server/scenarios { Reply, TestClient, anonymous, as_user }
 import server/test_db
+import ./division { Place, Side }
 import ./kinds { Kind }
+import ./plans { Entry }
 
 with scenarios
 
@@ -211,5 +213,123 @@ test "a record is deleted with its comments, once nothing else refers to it" {
     for id in [project, client, deck] { expect ann.delete(id).status() == 204 }
     expect ann.delete(deck).status() == 404
     expect ann.get("/records").int_at("items.size") == 0
+  })
+}
+
+// ## Planning a split
+
+// Ann runs the collective, and Dee stays with her. Bo and Cy leave with Acme, and Bo leads.
+data Story {
+  ann: Desk,
+  bo: Desk,
+  cy: Desk,
+  dee: Desk,
+  acme: Int,
+  rebrand: Int,  // Acme's project. It uses the deck and the photo.
+  logo: Int,     // A file in it, which uses the font.
+  remark: Int,   // A comment on the logo.
+  zenith: Int,
+  catalog: Int,  // Zenith's project. It uses the deck and the font.
+  deck: Int,
+  spare: Int,  // A template that nobody uses.
+  font: Int,   // Neither license can be copied.
+  photo: Int,
+}
+
+fn story(founder: Str = "ann") -> Story {
+  ann = found_workspace(founder)
+  bo = ann.add_member("bo of {founder}")
+  (cy, dee) = (ann.add_member("cy of {founder}"), ann.add_member("dee of {founder}"))
+  (acme, zenith) = (ann.add(:client, "Acme of {founder}"), ann.add(:client, "Zenith"))
+  (deck, spare) = (ann.add(:template, "Deck"), ann.add(:template, "Spare"))
+  (font, photo) = (ann.add_license("Font", false), ann.add_license("Photo", false))
+  rebrand = bo.add(:project, "Rebrand", acme, [deck, photo])
+  catalog = ann.add(:project, "Catalog", zenith, [deck, font])
+  logo = bo.add(:file, "Logo", rebrand, [font])
+  remark = dee.comment(logo, "Bolder?")
+  Story { ann, bo, cy, dee, acme, rebrand, logo, remark, zenith, catalog, deck, spare, font, photo }
+}
+
+fn Desk.propose(self, clients: [Int], leavers: [Desk], name: Str = "Bo & Co") -> Reply {
+  body = json.object()
+    .put("studio_name", name)
+    .put("clients", clients)
+    .put("members", leavers.map(desk => desk.person.id))
+    .put("lead", leavers[0].person.id)
+  @call("PUT", "/split", body.finish())
+}
+
+fn Story.propose(self, name: Str = "Bo & Co") -> Reply { @ann.propose([@acme], [@bo, @cy], name) }
+
+fn Desk.assign(self, license: Int, side: Side) -> Reply {
+  @call("PUT", "/split/licenses/{license}", json.object().put("side", side).finish())
+}
+
+// The records that a plan or a report sends to `place`.
+fn sent_to(reply: Reply, place: Place) -> Set<Int> {
+  entries = json.decode<List<Entry>>(reply.json_at("records")) catch _ {
+    panic("not a list of entries")
+  }
+
+  Set.of(entries.filter(entry => entry.goes_to == place).map(entry => entry.id))
+}
+
+test "a proposal shows every member what would move, stay, be copied and need settling" {
+  with_server(() => {
+    s = story()
+    expect s.dee.get("/split").status() == 404
+    expect s.propose().status() == 204
+
+    plan = s.dee.get("/split")
+    expect sent_to(plan, :studio) == Set.of([s.acme, s.rebrand, s.logo, s.remark, s.photo])
+    expect sent_to(plan, :collective) == Set.of([s.zenith, s.catalog, s.spare])
+    expect sent_to(plan, :both) == Set.of([s.deck])
+    expect sent_to(plan, :undecided) == Set.of([s.font])
+    expect plan.json_at("contested.0.used_by") == "[{s.catalog},{s.logo}]"
+    expect plan.text_at("blockers.0.reason") == "unassigned_license"
+    expect plan.int_at("blockers.0.id") == s.font
+    expect plan.text_at("members.1.goes_to") == "studio"
+  })
+}
+
+test "only an administrator proposes or calls off a split, and on terms that fit" {
+  with_server(() => {
+    (s, zed) = (story(), found_workspace("zed"))
+    expect s.bo.propose([s.acme], [s.bo]).status() == 403
+    expect s.ann.propose([], [s.bo]).status() == 400
+    expect s.ann.propose([s.deck], [s.bo]).status() == 400
+    expect s.ann.propose([zed.add(:client, "Theirs")], [s.bo]).status() == 400
+    expect s.ann.propose([s.acme], [s.bo, zed]).status() == 400
+    expect s.ann.propose([s.acme], [s.bo, s.ann]).status() == 400
+    staying_lead = json.object()
+      .put("studio_name", "x")
+      .put("clients", [s.acme])
+      .put("members", [s.bo.person.id])
+      .put("lead", s.dee.person.id)
+    expect s.ann.call("PUT", "/split", staying_lead.finish()).status() == 400
+    expect s.ann.get("/split").status() == 404
+
+    expect s.propose().status() == 204 and s.ann.assign(s.font, :studio).status() == 204
+    expect s.bo.call("DELETE", "/split").status() == 403
+    expect s.ann.call("DELETE", "/split").status() == 204 and s.ann.get("/split").status() == 404
+    expect s.propose().status() == 204 and s.ann.get("/split").int_at("blockers.size") == 1
+  })
+}
+
+test "those who speak for a side assign a contested license, and no other" {
+  with_server(() => {
+    s = story()
+    _ = s.propose()
+    expect s.cy.assign(s.font, :studio).status() == 403
+    expect s.dee.assign(s.font, :collective).status() == 403
+    expect s.ann.assign(s.photo, :collective).status() == 404
+
+    for (desk, side, loser) in [(s.bo, Side.studio, s.catalog), (s.ann, Side.collective, s.logo)] {
+      expect desk.assign(s.font, side).status() == 204
+      plan = desk.get("/split")
+      expect plan.int_at("blockers.size") == 0
+        and plan.text_at("contested.0.assigned_to") == side.name
+      expect plan.int_at("cuts.size") == 1 and plan.int_at("cuts.0.record") == loser
+    }
   })
 }

@@ -11,12 +11,7 @@ import ./roster { Person }
 import ./shares { Cut }
 
 // The clients and members who leave. The lead is the member who speaks for the studio.
-pub data Terms is Json, Row {
-  studio_name: Name,
-  clients: List<Int>,
-  members: List<Uuid>,
-  lead: Uuid,
-}
+pub data Terms is Json, Row { studio_name: Name, clients: Set<Int>, members: Set<Uuid>, lead: Uuid }
 
 pub data Proposal { id: Uuid, terms: Terms, assignments: Map<Int, Side> }
 
@@ -49,6 +44,15 @@ pub data Outline is Json {
   contested: List<Contest>,
   cuts: List<Cut>,
   blockers: List<Blocker>,
+}
+
+// The lead speaks for the studio, and any administrator who stays speaks for the collective.
+pub fn Outline.speaks_for(self, account: Uuid) -> Side? {
+  seat = try @members.first_where(seat => seat.id == account)
+  match seat.goes_to {
+    :studio => if account == @lead { :studio } else { none }
+    :collective => if seat.role == :admin { :collective } else { none }
+  }
 }
 
 pub type Plan {
@@ -106,7 +110,7 @@ pub fn make(proposal: Proposal, items: Catalog, people: [Person]) -> Plan {
   }
 
   terms = proposal.terms
-  clients = terms.clients.filter(id => catalog.is_client(items, id))
+  clients = terms.clients.keys().filter(id => catalog.is_client(items, id))
   divided = division.divide(items, clients, proposal.assignments)
   collective = shares.share_of(items, divided, :collective)
   studio = shares.share_of(items, divided, :studio)

@@ -15,7 +15,13 @@ fn two_clients() -> Catalog {
 fn bo_leaves(license_goes_to: Side?) -> Proposal {
   var assignments = Map<Int, Side>()
   if license_goes_to is some(side) { assignments[3] = side }
-  terms = Terms { studio_name: "Bo & Co", clients: [1], members: [bo.id], lead: bo.id }
+  terms = Terms {
+    studio_name: "Bo & Co",
+    clients: Set.of([1]),
+    members: Set.of([bo.id]),
+    lead: bo.id,
+  }
+
   Proposal { id: uuid.nil, terms, assignments }
 }
 

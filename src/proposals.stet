@@ -1,0 +1,41 @@
+// Reads a workspace's open proposal, and plans it against the workspace as it is now.
+import sql { Row }
+import uuid { Uuid }
+import server/db { Tx }
+import ./access { Workspace }
+import ./catalog { Catalog, Item }
+import ./division { Side }
+import ./plans { Plan, Proposal, Terms }
+import ./roster
+
+// It's none if no split is open.
+pub fn current_plan(edit tx: Tx, workspace: Workspace) -> Plan? {
+  proposal = try load(edit tx, workspace)
+  plans.make(proposal, load_catalog(edit tx, workspace), roster.load(edit tx, workspace))
+}
+
+data Stored is Row { id: Uuid, terms: Terms }
+data Assignment is Row { license: Int, side: Side }
+
+fn load(edit tx: Tx, workspace: Workspace) -> Proposal? {
+  stored = try tx.one<Stored>("select * from {workspace.proposal()}")
+  assigned = tx.all<Assignment>("select license, side from {workspace.assignments()}")
+  Proposal {
+    id: stored.id,
+    terms: stored.terms,
+    assignments: Map.of(assigned, each => (each.license, each.side)),
+  }
+}
+
+data Numbered is Row { id: Int, item: Item }
+
+// The order is fixed, so that the same records always give the same plan.
+fn load_catalog(edit tx: Tx, workspace: Workspace) -> Catalog {
+  rows = tx.all<Numbered>("""
+    select id, kind, name, version, parent, is_copyable,
+      array(select asset from {workspace.usages()} where record_id = record.id order by asset) as assets
+    from {workspace.records()} order by id
+    """)
+
+  Map.of(rows, row => (row.id, row.item))
+}

@@ -1,0 +1,70 @@
+// The routes for a workspace's open split. It has at most one at a time.
+import error
+import json { Json }
+import server/db { Tx }
+import server/http
+import server/verbs { Verbs }
+import ./access { Admin, Member, Workspace }
+import ./division { Side }
+import ./plans { Outline, Plan, Terms }
+import ./proposals
+
+pub fn add_routes(edit router: http.Router<Text>) {
+  router.change("PUT /workspaces/:workspace/split", propose)
+  router.query("GET /workspaces/:workspace/split", show_plan)
+  router.change("DELETE /workspaces/:workspace/split", call_off)
+  router.change("PUT /workspaces/:workspace/split/licenses/:id", assign)
+}
+
+fn open_plan(edit tx: Tx, workspace: Workspace) -> Plan {
+  proposals.current_plan(edit tx, workspace) else fail error.not_found("no split is open")
+}
+
+// Opens a split, or changes the terms of the one that's open.
+fn propose(admin: Admin, edit tx: Tx, terms: Terms) {
+  error.check(not terms.clients.is_empty(), "select at least one client")
+  error.check(terms.members.has(terms.lead), "the lead has to be one of the members who leave")
+  tx.execute("""
+    insert into {admin.editable_proposal()} (studio_name, clients, members, lead)
+    values ({terms.studio_name}, {terms.clients}::bigint[], {terms.members}::uuid[], {terms.lead})
+    on conflict (workspace_id) do update set studio_name = excluded.studio_name,
+      clients = excluded.clients, members = excluded.members, lead = excluded.lead
+    """)
+
+  // A failure here rolls the proposal back.
+  for blocker in open_plan(edit tx, admin.workspace).outline.blockers {
+    match blocker {
+      :missing_client(client) => fail error.bad_request("{client.id} isn't a client here")
+      :missing_member(_) => fail error.bad_request("someone who's to leave isn't a member here")
+      :no_admin_stays => fail error.bad_request("an administrator has to stay")
+      :unassigned_license(_) => {}
+    }
+  }
+}
+
+fn show_plan(member: Member, edit tx: Tx) -> Outline {
+  open_plan(edit tx, member.workspace).outline
+}
+
+fn call_off(admin: Admin, edit tx: Tx) { tx.must_change("delete from {admin.editable_proposal()}") }
+
+fn side_of(member: Member, plan: Plan) -> Side {
+  plan.outline.speaks_for(member.id)
+    else fail error.forbidden("only the studio's lead, or an administrator who stays, may do that")
+}
+
+data Assignment is Json { side: Side }
+
+// Either side may assign a license to either, since both have to approve the result.
+fn assign(member: Member, edit tx: Tx, id: Int, assignment: Assignment) {
+  plan = open_plan(edit tx, member.workspace)
+  _ = side_of(member, plan)
+  if not plan.outline.contested.any(contest => contest.id == id) {
+    fail error.not_found("that isn't a contested license")
+  }
+
+  tx.execute("""
+    insert into {member.workspace.editable_assignments()} (license, side) values ({id}, {assignment.side})
+    on conflict (workspace_id, license) do update set side = excluded.side
+    """)
+}
