@@ -28,3 +28,4 @@ SPEC.md is a brief, so these were decided without the owner.
 - A client or a member that's named in the open split can still be removed. The split is then blocked until its terms are changed.
 - Whoever speaks for either side may assign a contested license, to either side. An assignment outlasts a change of terms, but only counts while the license is contested.
 - A record that neither side's clients use stays with the collective, and counts as the collective's use of its own assets.
+- A blocked plan can't be approved. Undoing a relevant edit doesn't bring an approval back.

@@ -198,6 +198,7 @@ Assignments is tables.OfTenant {
   Tenant = WorkspaceKind
   name = "assignment"
   tenant_column = "workspace_id"
+  outlives = ["side"]  // It doesn't belong to that side's approval.
 }
 
 pub fn Workspace.proposal(self) -> sql.Rows<Proposals> { Proposals.readable(@tenant) }
@@ -210,3 +211,14 @@ pub fn Admin.editable_proposal(self) -> sql.Writable<Proposals> {
 pub fn Workspace.editable_assignments(self) -> sql.Writable<Assignments> {
   Assignments.writable(@tenant)
 }
+
+pub type Approvals {}
+
+Approvals is tables.OfTenant {
+  Tenant = WorkspaceKind
+  name = "approval"
+  tenant_column = "workspace_id"
+}
+
+pub fn Workspace.approvals(self) -> sql.Rows<Approvals> { Approvals.readable(@tenant) }
+pub fn Workspace.editable_approvals(self) -> sql.Writable<Approvals> { Approvals.writable(@tenant) }

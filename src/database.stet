@@ -89,5 +89,17 @@ pub Migrations is db.Schema {
           foreign key (workspace_id, license) references record (workspace_id, id) on delete cascade)
         """,
     ),
+    db.step(
+      "create_approval",
+      """
+        create table approval (
+          workspace_id uuid not null references proposal on delete cascade,
+          side text not null check (side in ('collective', 'studio')),
+          approver uuid not null,
+          fingerprint text not null,
+          approved_at timestamptz not null default now(),
+          primary key (workspace_id, side))
+        """,
+    ),
   ]
 }

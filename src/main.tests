@@ -123,10 +123,13 @@ fn Desk.add_license(self, name: Str, is_copyable: Bool) -> Int {
   @post_record(body.finish()).int_at("id")
 }
 
-fn Desk.comment(self, parent: Int, text: Str) -> Int {
-  body = json.object().put("kind", "comment").put("parent", parent).put("body", text)
-  @post_record(body.finish()).int_at("id")
+fn Desk.post_comment(self, parent: Int, text: Str) -> Reply {
+  @post_record(
+    json.object().put("kind", "comment").put("parent", parent).put("body", text).finish()
+  )
 }
+
+fn Desk.comment(self, parent: Int, text: Str) -> Int { @post_comment(parent, text).int_at("id") }
 
 test "members add records that refer to each other, and find them again" {
   with_server(() => {
@@ -331,5 +334,112 @@ test "those who speak for a side assign a contested license, and no other" {
         and plan.text_at("contested.0.assigned_to") == side.name
       expect plan.int_at("cuts.size") == 1 and plan.int_at("cuts.0.record") == loser
     }
+  })
+}
+
+// ## Approving
+
+fn Desk.fingerprint(self) -> Text { @get("/split").text_at("fingerprint") }
+fn Desk.approval_count(self) -> Int { @get("/split").int_at("approvals.size") }
+
+fn Desk.approve_plan(self, fingerprint: Str) -> Reply {
+  @call("POST", "/split/approval", json.object().put("fingerprint", fingerprint).finish())
+}
+
+fn Desk.approve(self) -> Reply { @approve_plan(@fingerprint()) }
+
+// Proposes the split, gives the font to `side`, and has the studio approve.
+fn Story.approve_for_studio(self, side: Side = :studio) {
+  expect @propose().status() == 204 and @ann.assign(@font, side).status() == 204
+  expect @bo.approve().status() == 204 and @ann.approval_count() == 1
+}
+
+test "a side approves through whoever speaks for it, once nothing is contested" {
+  with_server(() => {
+    s = story()
+    _ = s.propose()
+    unsettled = s.bo.fingerprint()
+    expect s.bo.approve().text_at("code") == "blocked"
+    _ = s.ann.assign(s.font, :collective)
+    expect s.bo.approve_plan(unsettled).text_at("code") == "plan_changed"
+
+    // Being an administrator doesn't let a leaver speak for either side.
+    _ = s.ann.set_role(s.cy.person, "admin")
+    expect s.cy.approve().status() == 403 and s.dee.approve().status() == 403
+
+    expect s.bo.approve().status() == 204 and s.bo.approve().status() == 204
+    expect s.dee.approval_count() == 1
+    expect s.dee.get("/split").text_at("approvals.0.side") == "studio"
+    expect s.ann.call("DELETE", "/split/approval").status() == 404
+    expect s.bo.call("DELETE", "/split/approval").status() == 204 and s.dee.approval_count() == 0
+  })
+}
+
+// Expects the edit to end the studio's approval, and to make the plan that was read out of date.
+fn Story.expect_relevant(self, side: Side = :studio, change: fn() -> Reply) {
+  @approve_for_studio(side)
+  seen = @ann.fingerprint()
+  expect change().status() < 300
+  expect @ann.approval_count() == 0
+  expect @ann.approve_plan(seen).text_at("code") == "plan_changed"
+}
+
+test "an edit to a record that the split affects requires fresh approval" {
+  with_server(() => {
+    s = story()
+    reworded = `{"body":"reworded"}`
+    s.expect_relevant(change: () => s.dee.patch(s.logo, reworded))       // It moves.
+    s.expect_relevant(change: () => s.dee.patch(s.deck, reworded))       // It's copied.
+    s.expect_relevant(change: () => s.dee.patch(s.catalog, reworded))    // It loses the font.
+    s.expect_relevant(:collective, () => s.dee.patch(s.font, reworded))  // It's contested.
+    s.expect_relevant(:collective, () => s.dee.post_comment(s.font, "It has expired"))
+    s.expect_relevant(:collective, () => s.dee.set_assets(s.spare, [s.font]))
+    s.expect_relevant(change: () => s.dee.post_comment(s.rebrand, "One more thing"))
+    s.expect_relevant(change: () => s.dee.delete(s.remark))
+    s.expect_relevant(change: () => s.dee.patch(s.catalog, "\{\"parent\":{s.acme}}"))
+    s.expect_relevant(change: () => s.dee.set_assets(s.zenith, [s.photo]))
+  })
+}
+
+test "a change to the terms, an assignment or the members requires fresh approval" {
+  with_server(() => {
+    s = story()
+    s.expect_relevant(change: () => s.propose("Another name"))
+    s.expect_relevant(change: () => s.ann.propose([s.acme, s.zenith], [s.bo, s.cy]))
+    s.expect_relevant(change: () => s.ann.propose([s.acme], [s.bo]))
+    s.expect_relevant(change: () => s.ann.propose([s.acme], [s.cy, s.bo]))
+    s.expect_relevant(change: () => s.ann.assign(s.font, :collective))
+    s.expect_relevant(change: () => s.ann.set_role(s.dee.person, "admin"))
+    s.expect_relevant(change: () => s.ann.call("DELETE", "/members/{s.cy.person.id}"))
+  })
+}
+
+test "undoing an edit doesn't bring an approval back" {
+  with_server(() => {
+    s = story()
+    s.approve_for_studio()
+    approved = s.ann.fingerprint()
+    _ = s.dee.delete(s.dee.comment(s.logo, "Never mind"))
+    expect s.ann.fingerprint() == approved and s.ann.approval_count() == 0
+  })
+}
+
+test "the collective's own work, or an edit that changes nothing, leaves an approval alone" {
+  with_server(() => {
+    s = story()
+    s.approve_for_studio()
+    project = s.dee.add(:project, "Annual report", s.zenith, [s.deck, s.spare])
+    _ = s.dee.comment(project, "Due in May")
+    for reply in [
+      s.dee.patch(s.zenith, named("Zenith Ltd")),
+      s.dee.delete(project),
+      s.dee.patch(s.logo, named("Logo")),
+      s.propose(),
+      s.ann.assign(s.font, :studio),
+    ] {
+      expect reply.status() < 300
+    }
+
+    expect s.ann.approval_count() == 1
   })
 }

@@ -1,5 +1,7 @@
 // A plan says what a proposed split would do to the workspace as it is now.
+import codec
 import json { Json }
+import sha256
 import sql { Row }
 import uuid { Uuid }
 import ./access { Role }
@@ -17,7 +19,14 @@ pub data Proposal { id: Uuid, terms: Terms, assignments: Map<Int, Side> }
 
 pub data Seat is Json { id: Uuid, name: Text, role: Role, goes_to: Side }
 
-pub data Entry is Json { id: Int, kind: Kind, name: Text?, version: Int, goes_to: Place }
+pub data Entry is Json {
+  id: Int,
+  kind: Kind,
+  name: Text?,
+  version: Int,  // It goes up with each edit.
+  goes_to: Place,
+  is_affected: Bool,  // Whether the split moves, copies or alters it, or has to settle it.
+}
 
 // A license that the two sides have to settle.
 pub data Contest is Json { id: Int, name: Text?, used_by: List<Int>, assigned_to: Side? }
@@ -57,6 +66,7 @@ pub fn Outline.speaks_for(self, account: Uuid) -> Side? {
 
 pub type Plan {
   pub readonly outline: Outline,
+  pub readonly fingerprint: Text,
   pub readonly collective: Catalog,
   pub readonly studio: Catalog,
 }
@@ -125,7 +135,7 @@ pub fn make(proposal: Proposal, items: Catalog, people: [Person]) -> Plan {
     studio_name: terms.studio_name,
     lead: terms.lead,
     members: people.map(person => seat_of(person, terms)),
-    records: entries(items, divided),
+    records: entries(items, divided, cuts),
     contested: contests(items, divided, proposal.assignments),
     cuts,
     blockers: flaws(terms, items, people) + unassigned(divided, proposal.assignments),
@@ -139,7 +149,13 @@ pub fn make(proposal: Proposal, items: Catalog, people: [Person]) -> Plan {
     every asset in item.assets { items.has(asset) }
   }
 
-  Plan { outline, collective, studio }
+  Plan { fingerprint: fingerprint_of(outline), outline, collective, studio }
+}
+
+// This decides which edits are relevant. It covers all of the outline but the unaffected records.
+fn fingerprint_of(outline: Outline) -> Text {
+  relevant = Outline { ..outline, records: outline.records.filter(entry => entry.is_affected) }
+  codec.hex(sha256.sha256(json.encode(relevant)))
 }
 
 fn seat_of(person: Person, terms: Terms) -> Seat {
@@ -147,13 +163,18 @@ fn seat_of(person: Person, terms: Terms) -> Seat {
   Seat { id: person.id, name: person.name, role: person.role, goes_to }
 }
 
-fn entries(items: Catalog, divided: Division) -> List<Entry> {
+fn entries(items: Catalog, divided: Division, cuts: [Cut]) -> List<Entry> {
+  contested = Set.of(divided.contested)
+  altered = Set.of(cuts.map(cut => cut.record))
   items.map((id, item) => Entry {
     id,
     kind: item.kind,
     name: item.name,
     version: item.version,
     goes_to: divided.places[id],
+    is_affected: divided.places[id] != :collective
+      or altered.has(id)
+      or contested.has(division.subject_of(items, id)),
   })
 }
 

@@ -10,6 +10,7 @@ import server/owned
 import server/row
 import server/verbs { Verbs }
 import ./access { Member, Workspace }
+import ./approvals
 import ./kinds { Kind }
 import ./names { Name }
 
@@ -101,6 +102,7 @@ fn add_record(member: Member, edit tx: Tx, new: NewRecord) -> Created<Saved> {
     """))
 
   add_uses(edit tx, workspace, saved.id, fields.assets)
+  approvals.drop_stale(edit tx, workspace)
   Created(saved)
 }
 
@@ -127,12 +129,15 @@ fn edit_record(member: Member, edit tx: Tx, id: Int, patch: http.Patch<Fields>) 
     add_uses(edit tx, workspace, id, fields.assets)
   }
 
-  row.required(tx.execute_one<Saved>("""
+  saved = row.required(tx.execute_one<Saved>("""
     update {workspace.editable_records()}
     set name = {fields.name}, body = {fields.body}, parent = {fields.parent},
       is_copyable = {fields.is_copyable}, version = version + 1
     where id = {id} returning id, version
     """))
+
+  approvals.drop_stale(edit tx, workspace)
+  saved
 }
 
 // Its comments go with it. Anything else that refers to it has to be changed first.
@@ -149,6 +154,7 @@ fn delete_record(member: Member, edit tx: Tx, id: Int) {
 
   tx.execute("delete from {workspace.editable_usages()} where record_id = {id}")
   tx.must_change("delete from {workspace.editable_records()} where id = {id} or parent = {id}")
+  approvals.drop_stale(edit tx, workspace)
 }
 
 fn check_fields(kind: Kind, fields: Fields) {

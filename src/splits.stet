@@ -1,10 +1,12 @@
 // The routes for a workspace's open split. It has at most one at a time.
 import error
+import format
 import json { Json }
 import server/db { Tx }
 import server/http
 import server/verbs { Verbs }
 import ./access { Admin, Member, Workspace }
+import ./approvals { Approval }
 import ./division { Side }
 import ./plans { Outline, Plan, Terms }
 import ./proposals
@@ -14,6 +16,8 @@ pub fn add_routes(edit router: http.Router<Text>) {
   router.query("GET /workspaces/:workspace/split", show_plan)
   router.change("DELETE /workspaces/:workspace/split", call_off)
   router.change("PUT /workspaces/:workspace/split/licenses/:id", assign)
+  router.change("POST /workspaces/:workspace/split/approval", approve)
+  router.change("DELETE /workspaces/:workspace/split/approval", withdraw)
 }
 
 fn open_plan(edit tx: Tx, workspace: Workspace) -> Plan {
@@ -40,10 +44,19 @@ fn propose(admin: Admin, edit tx: Tx, terms: Terms) {
       :unassigned_license(_) => {}
     }
   }
+
+  approvals.drop_stale(edit tx, admin.workspace)
 }
 
-fn show_plan(member: Member, edit tx: Tx) -> Outline {
-  open_plan(edit tx, member.workspace).outline
+data Status is Json { fingerprint: Text, approvals: List<Approval>, outline: format.Flat<Outline> }
+
+fn show_plan(member: Member, edit tx: Tx) -> Status {
+  plan = open_plan(edit tx, member.workspace)
+  Status {
+    fingerprint: plan.fingerprint,
+    approvals: approvals.load(edit tx, member.workspace),
+    outline: format.Flat { value: plan.outline },
+  }
 }
 
 fn call_off(admin: Admin, edit tx: Tx) { tx.must_change("delete from {admin.editable_proposal()}") }
@@ -67,4 +80,28 @@ fn assign(member: Member, edit tx: Tx, id: Int, assignment: Assignment) {
     insert into {member.workspace.editable_assignments()} (license, side) values ({id}, {assignment.side})
     on conflict (workspace_id, license) do update set side = excluded.side
     """)
+  approvals.drop_stale(edit tx, member.workspace)
+}
+
+// The fingerprint says which plan the caller read, so nobody approves an edit that they haven't
+// seen.
+data Consent is Json { fingerprint: Text }
+
+fn approve(member: Member, edit tx: Tx, consent: Consent) {
+  plan = open_plan(edit tx, member.workspace)
+  side = side_of(member, plan)
+  if consent.fingerprint != plan.fingerprint {
+    fail error.conflict("the plan has changed, so read it again", code: "plan_changed")
+  }
+
+  if not plan.outline.blockers.is_empty() {
+    fail error.conflict("the plan has blockers to settle first", code: "blocked")
+  }
+
+  approvals.give(edit tx, member.workspace, side, member.id, plan.fingerprint)
+}
+
+fn withdraw(member: Member, edit tx: Tx) {
+  side = side_of(member, open_plan(edit tx, member.workspace))
+  approvals.withdraw(edit tx, member.workspace, side)
 }

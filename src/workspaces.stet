@@ -8,6 +8,7 @@ import server/http { Created, SignedIn }
 import server/owned
 import server/verbs { Verbs }
 import ./access { Admin, Member, Role }
+import ./approvals
 import ./names { Name }
 import ./roster { Person }
 
@@ -70,8 +71,10 @@ fn set_member(admin: Admin, edit tx: Tx, id: Uuid, new: NewRole) {
     insert into {admin.editable_memberships()} (account_id, role) values ({id}, {new.role})
     on conflict (workspace_id, account_id) do update set role = excluded.role
     """)
+  approvals.drop_stale(edit tx, admin.workspace)
 }
 
 fn remove_member(admin: Admin, edit tx: Tx, id: Uuid) {
   tx.must_change("delete from {admin.editable_memberships()} where account_id = {id}")
+  approvals.drop_stale(edit tx, admin.workspace)
 }
