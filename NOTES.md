@@ -29,3 +29,5 @@ SPEC.md is a brief, so these were decided without the owner.
 - Whoever speaks for either side may assign a contested license, to either side. An assignment outlasts a change of terms, but only counts while the license is contested.
 - A record that neither side's clients use stays with the collective, and counts as the collective's use of its own assets.
 - A blocked plan can't be approved. Undoing a relevant edit doesn't bring an approval back.
+- The collective keeps its workspace, and the studio gets a new one. The lead is its administrator, and the other leavers are members, whatever they were before.
+- A comment goes wherever the record that it's on goes, so it's copied with a shared file or template.

@@ -222,3 +222,17 @@ Approvals is tables.OfTenant {
 
 pub fn Workspace.approvals(self) -> sql.Rows<Approvals> { Approvals.readable(@tenant) }
 pub fn Workspace.editable_approvals(self) -> sql.Writable<Approvals> { Approvals.writable(@tenant) }
+
+// Closes the proposal, and moves the leavers' memberships. The lead is in the studio already.
+// Both sides' approval allows this, whatever the caller's role, so package.stet limits its use.
+pub fn finish_split(edit tx: Tx, collective: Workspace, studio: Workspace, leavers: [Uuid]) {
+  tx.must_change("delete from {Proposals.writable(collective.tenant)}")
+  tx.execute("""
+    insert into {Memberships.writable(studio.tenant)} (account_id, role)
+    select leaver, 'member' from unnest({leavers}::uuid[]) as leaver
+    on conflict (workspace_id, account_id) do nothing
+    """)
+  tx.execute(
+    "delete from {Memberships.writable(collective.tenant)} where account_id = any({leavers})"
+  )
+}

@@ -5,6 +5,7 @@ import uuid { Uuid }
 import server/db { Tx }
 import ./access { Workspace }
 import ./division { Side }
+import ./plans { Plan }
 import ./proposals
 
 pub data Approval is Json, Row {
@@ -12,6 +13,19 @@ pub data Approval is Json, Row {
   approver: Uuid,
   fingerprint: Text,
   approved_at: Moment,
+}
+
+pub fn is_agreed(plan: Plan, given: [Approval]) -> Bool {
+  plan.outline.blockers.is_empty()
+    and has_approved(plan, given, :collective)
+    and has_approved(plan, given, :studio)
+}
+
+fn has_approved(plan: Plan, given: [Approval], side: Side) -> Bool {
+  given.any(approval => {
+    approval.fingerprint == plan.fingerprint
+      and plan.outline.speaks_for(approval.approver) == some(side)
+  })
 }
 
 pub fn load(edit tx: Tx, workspace: Workspace) -> List<Approval> {

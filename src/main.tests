@@ -1,5 +1,5 @@
 // These tests run the real server beside an empty database, on a simulated network and clock.
-import json
+import json { Json }
 import keys { FakeKeys }
 import tasks
 import server/db { Schema }
@@ -351,7 +351,7 @@ fn Desk.approve(self) -> Reply { @approve_plan(@fingerprint()) }
 // Proposes the split, gives the font to `side`, and has the studio approve.
 fn Story.approve_for_studio(self, side: Side = :studio) {
   expect @propose().status() == 204 and @ann.assign(@font, side).status() == 204
-  expect @bo.approve().status() == 204 and @ann.approval_count() == 1
+  expect @bo.approve().text_at("state") == "awaiting_other_side" and @ann.approval_count() == 1
 }
 
 test "a side approves through whoever speaks for it, once nothing is contested" {
@@ -367,7 +367,10 @@ test "a side approves through whoever speaks for it, once nothing is contested" 
     _ = s.ann.set_role(s.cy.person, "admin")
     expect s.cy.approve().status() == 403 and s.dee.approve().status() == 403
 
-    expect s.bo.approve().status() == 204 and s.bo.approve().status() == 204
+    for _ in 0..2 {
+      expect s.bo.approve().text_at("state") == "awaiting_other_side"
+    }
+
     expect s.dee.approval_count() == 1
     expect s.dee.get("/split").text_at("approvals.0.side") == "studio"
     expect s.ann.call("DELETE", "/split/approval").status() == 404
@@ -441,5 +444,105 @@ test "the collective's own work, or an edit that changes nothing, leaves an appr
     }
 
     expect s.ann.approval_count() == 1
+  })
+}
+
+// ## Splitting
+
+data Shown is Json { id: Int, parent: Int? = none, assets: List<Int> }
+
+fn Desk.records(self) -> List<Shown> {
+  json.decode<List<Shown>>(@get("/records").json_at("items")) catch _ {
+    panic("not a list of records")
+  }
+}
+
+fn Desk.ids(self) -> Set<Int> { Set.of(@records().map(record => record.id)) }
+
+// The same person in the studio that `outcome` names.
+fn Desk.in_studio(self, outcome: Reply) -> Desk {
+  Desk { person: @person, workspace: outcome.text_at("studio") }
+}
+
+test "the second approval makes two workspaces, each with its own records and members" {
+  with_server(() => {
+    s = story()
+    s.approve_for_studio()
+    logo = s.ann.get("/records/{s.logo}").body
+    outcome = s.ann.approve()
+    expect outcome.text_at("state") == "complete"
+
+    studio = s.bo.in_studio(outcome)
+    expect studio.ids() == Set.of([s.acme, s.rebrand, s.logo, s.remark, s.deck, s.font, s.photo])
+    expect s.ann.ids() == Set.of([s.zenith, s.catalog, s.deck, s.spare])
+    expect studio.get("/records/{s.logo}").body == logo
+    expect s.ann.get("/records/{s.catalog}").json_at("assets") == "[{s.deck}]"
+
+    expect studio.get("/members").int_at("items.size") == 2
+    expect studio.get("/members").text_at("items.0.role") == "admin"
+    expect studio.get("/members").text_at("items.1.role") == "member"
+    expect s.cy.person.client.get("/workspaces").text_at("items.0.name") == "Bo & Co"
+    for desk in [s.bo, s.cy, s.ann.in_studio(outcome), s.dee.in_studio(outcome)] {
+      expect desk.get("/records").status() == 404
+    }
+
+    expect s.ann.get("/split").status() == 404 and studio.get("/split").status() == 404
+  })
+}
+
+test "the lead may approve last, and afterward the two workspaces are independent" {
+  with_server(() => {
+    s = story()
+    _ = s.propose()
+    _ = s.bo.assign(s.font, :collective)
+    expect s.ann.approve().text_at("state") == "awaiting_other_side"
+    studio = s.bo.in_studio(s.bo.approve())
+    expect s.ann.ids().has(s.font) and not studio.ids().has(s.font)
+
+    expect studio.patch(s.deck, named("Our deck")).status() == 200
+    expect s.ann.get("/records/{s.deck}").text_at("name") == "Deck"
+    expect studio.set_assets(s.logo, [s.font]).status() == 400
+    expect s.ann.set_assets(s.catalog, [s.photo]).status() == 400
+    expect s.ann.set_assets(s.catalog, []).status() == 200 and s.ann.delete(s.deck).status() == 204
+    expect studio.get("/records/{s.rebrand}").json_at("assets") == "[{s.deck},{s.photo}]"
+  })
+}
+
+test "a file that the other side uses is copied out of its project" {
+  with_server(() => {
+    s = story()
+    map = s.ann.add(:file, "Map", s.catalog)
+    _ = s.ann.set_assets(s.acme, [map])
+    _ = s.ann.set_assets(s.zenith, [s.logo])
+    s.approve_for_studio()
+    studio = s.bo.in_studio(s.ann.approve())
+
+    expect s.ann.records().has(Shown { id: s.logo, assets: [] })
+    expect s.ann.records().has(Shown { id: s.remark, parent: s.logo, assets: [] })
+    expect s.ann.records().has(Shown { id: map, parent: s.catalog, assets: [] })
+    expect studio.records().has(Shown { id: s.logo, parent: s.rebrand, assets: [s.font] })
+    expect studio.records().has(Shown { id: map, assets: [] })
+  })
+}
+
+test "two administrators who stay can't split the workspace between them" {
+  with_server(() => {
+    s = story()
+    _ = s.ann.set_role(s.dee.person, "admin")
+    _ = s.propose()
+    _ = s.ann.assign(s.font, :collective)
+    for desk in [s.ann, s.dee] {
+      expect desk.approve().text_at("state") == "awaiting_other_side"
+    }
+  })
+}
+
+test "after a relevant edit, it takes both approvals again" {
+  with_server(() => {
+    s = story()
+    s.approve_for_studio()
+    _ = s.ann.assign(s.font, :collective)
+    expect s.ann.approve().text_at("state") == "awaiting_other_side"
+    expect s.bo.approve().text_at("state") == "complete"
   })
 }

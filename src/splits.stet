@@ -2,6 +2,7 @@
 import error
 import format
 import json { Json }
+import uuid { Uuid }
 import server/db { Tx }
 import server/http
 import server/verbs { Verbs }
@@ -10,6 +11,7 @@ import ./approvals { Approval }
 import ./division { Side }
 import ./plans { Outline, Plan, Terms }
 import ./proposals
+import ./separation
 
 pub fn add_routes(edit router: http.Router<Text>) {
   router.change("PUT /workspaces/:workspace/split", propose)
@@ -87,7 +89,11 @@ fn assign(member: Member, edit tx: Tx, id: Int, assignment: Assignment) {
 // seen.
 data Consent is Json { fingerprint: Text }
 
-fn approve(member: Member, edit tx: Tx, consent: Consent) {
+type State = awaiting_other_side | complete
+data Outcome is Json { state: State, studio: Uuid? = none }
+
+// The second side's approval carries the split out.
+fn approve(member: Member, edit tx: Tx, consent: Consent) -> Outcome {
   plan = open_plan(edit tx, member.workspace)
   side = side_of(member, plan)
   if consent.fingerprint != plan.fingerprint {
@@ -99,6 +105,11 @@ fn approve(member: Member, edit tx: Tx, consent: Consent) {
   }
 
   approvals.give(edit tx, member.workspace, side, member.id, plan.fingerprint)
+  given = approvals.load(edit tx, member.workspace)
+  if not approvals.is_agreed(plan, given) { return Outcome { state: :awaiting_other_side } }
+
+  studio = separation.carry_out(edit tx, member.workspace, plan, given)
+  Outcome { state: :complete, studio: studio.id() }
 }
 
 fn withdraw(member: Member, edit tx: Tx) {

@@ -1,0 +1,66 @@
+// Carries out an agreed plan. It all happens in the caller's transaction, so either both workspaces
+// result or nothing changes.
+import sql { Row }
+import server/db { Tx }
+import ./access { Workspace }
+import ./approvals { Approval }
+import ./plans { Plan }
+
+// Returns the studio's new workspace. The collective keeps the one that it has.
+pub fn carry_out(edit tx: Tx, collective: Workspace, plan: Plan, given: [Approval]) -> Workspace {
+  // Nothing is left to settle, and two people have approved this plan: the studio's lead, and an
+  // administrator who stays.
+  proved require plan.outline.blockers.is_empty()
+  proved require any ours in given {
+    any theirs in given {
+      ours.fingerprint == plan.fingerprint
+        and theirs.fingerprint == plan.fingerprint
+        and theirs.approver == plan.outline.lead
+        and ours.approver != theirs.approver
+        and plan.outline.members.any(seat => {
+          seat.id == ours.approver and seat.role == :admin and seat.goes_to == :collective
+        })
+    }
+  }
+
+  studio = access.found_workspace(edit tx, plan.outline.studio_name, plan.outline.lead)
+  copy_studio_share(edit tx, collective, studio, plan)
+  remove_moved(edit tx, collective, plan)
+
+  leavers = plan.outline.members.filter(seat => seat.goes_to == :studio).map(seat => seat.id)
+  access.finish_split(edit tx, collective, studio, leavers)
+  studio
+}
+
+data Usage is Row { record_id: Int, asset: Int }
+
+// The records' contents go from row to row, and never through the server's memory.
+fn copy_studio_share(edit tx: Tx, collective: Workspace, studio: Workspace, plan: Plan) {
+  ids = plan.studio.keys()
+  parents = plan.studio.map((_, item) => item.parent)
+  tx.execute("""
+    insert into {studio.editable_records()} (id, kind, name, body, parent, is_copyable, author, version)
+    select record.id, kind, name, body, share.parent, is_copyable, author, version
+    from unnest({ids}::bigint[], {parents}::bigint[]) as share (id, parent)
+      join {collective.records()} on record.id = share.id
+    """)
+
+  var usages = List<Usage>()
+  for record_id, item in plan.studio {
+    for asset in item.assets { usages.push(Usage { record_id, asset }) }
+  }
+
+  _ = tx.insert_all(studio.editable_usages(), usages)
+}
+
+fn remove_moved(edit tx: Tx, collective: Workspace, plan: Plan) {
+  moved = plan.studio.keys().filter(id => not plan.collective.has(id))
+  orphans = plan.outline.cuts
+    .filter(cut => cut.side == :collective and cut.relation == :parent)
+    .map(cut => cut.record)
+
+  tx.execute("delete from {collective.editable_usages()} where record_id = any({moved})")
+  tx.execute("delete from {collective.editable_usages()} where asset = any({moved})")
+  tx.execute("update {collective.editable_records()} set parent = null where id = any({orphans})")
+  tx.execute("delete from {collective.editable_records()} where id = any({moved})")
+}
