@@ -236,3 +236,18 @@ pub fn finish_split(edit tx: Tx, collective: Workspace, studio: Workspace, leave
     "delete from {Memberships.writable(collective.tenant)} where account_id = any({leavers})"
   )
 }
+
+// ## Reports
+
+pub type Reports {}
+
+Reports is tables.OfTenant {
+  Tenant = WorkspaceKind
+  name = "report"
+  tenant_column = "workspace_id"
+  outlives = ["side"]  // It doesn't belong to that side's approval.
+  fixed = ["document"]
+}
+
+pub fn Workspace.reports(self) -> sql.Rows<Reports> { Reports.readable(@tenant) }
+pub fn Workspace.editable_reports(self) -> sql.Writable<Reports> { Reports.writable(@tenant) }

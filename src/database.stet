@@ -101,5 +101,18 @@ pub Migrations is db.Schema {
           primary key (workspace_id, side))
         """,
     ),
+    db.step(
+      "create_report",
+      """
+        create table report (
+          workspace_id uuid not null references workspace,
+          id uuid not null,
+          side text not null check (side in ('collective', 'studio')),
+          studio_name text not null,
+          completed_at timestamptz not null default now(),
+          document text not null,
+          primary key (workspace_id, id))
+        """,
+    ),
   ]
 }

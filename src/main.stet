@@ -13,6 +13,7 @@ import ./access
 import ./accounts
 import ./database
 import ./records
+import ./reports
 import ./splits
 import ./workspaces
 
@@ -21,6 +22,7 @@ fn add_routes(edit router: http.Router<Text>) {
   workspaces.add_routes(edit router)
   records.add_routes(edit router)
   splits.add_routes(edit router)
+  reports.add_routes(edit router)
   router.health("/healthz", () => true)
 }
 

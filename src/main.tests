@@ -546,3 +546,46 @@ test "after a relevant edit, it takes both approvals again" {
     expect s.bo.approve().text_at("state") == "complete"
   })
 }
+
+// ## Reports
+
+test "both sides keep the same report of where everything went, whatever changes later" {
+  with_server(() => {
+    s = story()
+    s.approve_for_studio()
+    expect s.ann.get("/reports").int_at("items.size") == 0
+    outcome = s.ann.approve()
+    (studio, path) = (s.cy.in_studio(outcome), "/reports/{outcome.text_at("report")}")
+
+    report = s.dee.get(path)
+    expect sent_to(report, :studio) == studio.ids().difference(s.ann.ids())
+    expect sent_to(report, :collective) == s.ann.ids().difference(studio.ids())
+    expect sent_to(report, :both) == Set.of([s.deck])
+    expect report.text_at("contested.0.assigned_to") == "studio"
+    expect report.int_at("cuts.0.record") == s.catalog and report.int_at("cuts.0.target") == s.font
+    expect report.text_at("approvals.0.approver") == s.ann.person.id
+    expect report.text_at("approvals.1.approver") == s.bo.person.id
+    expect not report.contains("all about")
+
+    _ = studio.patch(s.acme, named("Acme Inc"))
+    expect studio.get(path).body == report.body
+    expect studio.get("/reports").text_at("items.0.side") == "studio"
+    expect s.dee.get("/reports").text_at("items.0.side") == "collective"
+  })
+}
+
+test "a studio can split in its turn" {
+  with_server(() => {
+    s = story()
+    s.approve_for_studio()
+    first = s.ann.approve()
+    (bo, cy) = (s.bo.in_studio(first), s.cy.in_studio(first))
+    expect bo.propose([s.acme], [cy], "Cy alone").status() == 204
+    _ = cy.approve()
+    second = bo.approve()
+
+    expect bo.ids().is_empty() and bo.get("/reports").int_at("items.size") == 2
+    expect cy.in_studio(second).ids().size == 7
+    expect cy.in_studio(second).get("/reports").int_at("items.size") == 1
+  })
+}

@@ -5,6 +5,7 @@ import server/db { Tx }
 import ./access { Workspace }
 import ./approvals { Approval }
 import ./plans { Plan }
+import ./reports
 
 // Returns the studio's new workspace. The collective keeps the one that it has.
 pub fn carry_out(edit tx: Tx, collective: Workspace, plan: Plan, given: [Approval]) -> Workspace {
@@ -26,6 +27,7 @@ pub fn carry_out(edit tx: Tx, collective: Workspace, plan: Plan, given: [Approva
   studio = access.found_workspace(edit tx, plan.outline.studio_name, plan.outline.lead)
   copy_studio_share(edit tx, collective, studio, plan)
   remove_moved(edit tx, collective, plan)
+  reports.file(edit tx, collective, studio, plan.outline, given)
 
   leavers = plan.outline.members.filter(seat => seat.goes_to == :studio).map(seat => seat.id)
   access.finish_split(edit tx, collective, studio, leavers)

@@ -90,7 +90,7 @@ fn assign(member: Member, edit tx: Tx, id: Int, assignment: Assignment) {
 data Consent is Json { fingerprint: Text }
 
 type State = awaiting_other_side | complete
-data Outcome is Json { state: State, studio: Uuid? = none }
+data Outcome is Json { state: State, studio: Uuid? = none, report: Uuid? = none }
 
 // The second side's approval carries the split out.
 fn approve(member: Member, edit tx: Tx, consent: Consent) -> Outcome {
@@ -109,7 +109,7 @@ fn approve(member: Member, edit tx: Tx, consent: Consent) -> Outcome {
   if not approvals.is_agreed(plan, given) { return Outcome { state: :awaiting_other_side } }
 
   studio = separation.carry_out(edit tx, member.workspace, plan, given)
-  Outcome { state: :complete, studio: studio.id() }
+  Outcome { state: :complete, studio: studio.id(), report: plan.outline.id }
 }
 
 fn withdraw(member: Member, edit tx: Tx) {
