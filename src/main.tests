@@ -1,9 +1,10 @@
 // These tests run the real server beside an empty database, on a simulated network and clock.
+import error
 import json { Json }
 import keys { FakeKeys }
 import tasks
 import server/db { Schema }
-import server/scenarios { Reply, TestClient, anonymous, as_user }
+import server/scenarios { Reply, TestClient, anonymous, as_user, wait }
 import server/test_db
 import ./division { Place, Side }
 import ./kinds { Kind }
@@ -587,5 +588,80 @@ test "a studio can split in its turn" {
     expect bo.ids().is_empty() and bo.get("/reports").int_at("items.size") == 2
     expect cy.in_studio(second).ids().size == 7
     expect cy.in_studio(second).get("/reports").int_at("items.size") == 1
+  })
+}
+
+// ## Races and failures
+
+fn workspace_count() -> Int { test_db.rows("select id from workspace").size }
+
+test "when both sides approve at once, and twice, there's one split" {
+  with_server(() => {
+    s = story()
+    _ = s.propose()
+    _ = s.ann.assign(s.font, :studio)
+    (desks, fingerprint) = ([s.ann, s.bo, s.ann, s.bo], s.ann.fingerprint())
+    replies = simulate(only: [], () => tasks.map_index(4, i => desks[i].approve_plan(fingerprint)))
+    expect replies.count(reply => reply.contains("complete")) == 1
+    expect workspace_count() == 2
+  })
+}
+
+test "an edit that races the last approval either stops the split, or comes too late" {
+  with_server(() => {
+    s = story()
+    s.approve_for_studio()
+    (fingerprint, lead_time) = (s.ann.fingerprint(), each(-1ms, 0ms, 1ms))
+    replies = simulate(only: [], () => tasks.map_index(2, i => {
+      if i == 0 {
+        wait(max(lead_time, 0ms))
+        s.ann.approve_plan(fingerprint)
+      } else {
+        wait(max(-lead_time, 0ms))
+        s.dee.set_assets(s.spare, [s.photo])
+      }
+    }))
+
+    statuses = replies.map(reply => reply.status())
+    expect (statuses, workspace_count()) is ([200, 400], 2) | ([409, 200], 1)
+  })
+}
+
+test "whatever fails during the split, it happens whole or not at all, and a retry finishes it" {
+  set_time_limit(5m)
+  with_server(() => {
+    s = story()
+    s.approve_for_studio()
+    (before, fingerprint) = (s.ann.get("/records").body, s.ann.fingerprint())
+    retrying = s.ann.person.client.with_header("idempotency-key", "approve")
+    ann = Desk { ..s.ann, person: Person { id: s.ann.person.id, client: retrying } }
+
+    _ = simulate(() => ann.approve_plan(fingerprint))
+    if workspace_count() == 1 {
+      expect s.bo.get("/records").body == before and s.bo.approval_count() == 1
+    }
+
+    studio = s.bo.in_studio(ann.approve_plan(fingerprint))
+    expect workspace_count() == 2
+    expect studio.ids().size == 7 and s.ann.ids().size == 4
+    expect studio.get("/reports").int_at("items.size") == 1
+  })
+}
+
+// ## Keeping workspaces apart
+
+test "the database refuses a reference to the other workspace" {
+  with_server(() => {
+    s = story()
+    s.approve_for_studio()
+    _ = s.ann.approve()
+    with db.Pool = db.new_pool(), db.Db = test_db.of_scene() {
+      expect db.execute(
+        "update record set parent = {s.acme} where id = {s.catalog}"
+      ) fails error.Error { cause: :foreign_key(_), .. }
+      expect db.execute(
+        "update usage set asset = {s.font} where record_id = {s.catalog}"
+      ) fails error.Error { cause: :foreign_key(_), .. }
+    }
   })
 }
