@@ -19,6 +19,7 @@ SPEC.md is a brief, so these were decided without the owner.
 7. Nobody sees or changes a workspace that they don't belong to, including the one that they've left.
 
 ## Other rules
+- An invitation works once, and only for the account that it names. It ends if its sender leaves or stops being an administrator.
 - A workspace always has an administrator, so the last one can't be removed or demoted.
 - Someone who isn't in a workspace gets 404 for all of it, and so does the operator.
 - A record keeps its author as a name, and not as a reference to a member.

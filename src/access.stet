@@ -51,13 +51,6 @@ pub fn account_id(caller: SignedIn<Text>) -> Uuid {
   uuid.parse(caller.id) else panic("sign_in gives only UUIDs")
 }
 
-data AccountId is Row { id: Uuid }
-
-// An account's id can't be guessed, so an administrator only has one that they've been told.
-pub fn has_account(edit tx: Tx, _admin: Admin, id: Uuid) -> Bool {
-  Accounts.whole().any_owner_lookup_in<AccountId>(edit tx, "id", id) is not none
-}
-
 // ## Workspaces
 
 pub type WorkspaceKind {}
@@ -143,19 +136,52 @@ pub Member is verbs.Caller<Text> {
 }
 
 // A member who administers the workspace.
-pub check Admin { pub readonly workspace: Workspace }
+pub check Admin { pub readonly workspace: Workspace, pub readonly id: Uuid }
 
 pub Admin is verbs.Caller<Text> {
   checks = ["member", "admin"]
   fn admit(take by: SignedIn<Text>, given: InWorkspace, edit tx: Tx) -> Admin {
     member = admit_member(by, given, edit tx)
     if member.role != :admin { fail error.forbidden("only an administrator may do that") }
-    Admin { workspace: member.workspace }
+    Admin { workspace: member.workspace, id: member.id }
   }
 }
 
 pub fn Admin.editable_memberships(self) -> sql.Writable<Memberships> {
   Memberships.writable(@workspace.tenant)
+}
+
+// ## Invitations
+
+pub type Invitations {}
+
+Invitations is tables.OfTenant {
+  Tenant = WorkspaceKind
+  name = "invitation"
+  tenant_column = "workspace_id"
+}
+
+pub fn Admin.invitations(self) -> sql.Rows<Invitations> { Invitations.readable(@workspace.tenant) }
+
+pub fn Admin.editable_invitations(self) -> sql.Writable<Invitations> {
+  Invitations.writable(@workspace.tenant)
+}
+
+// Uses up an invitation, and makes the caller a member. It's none unless the invitation is theirs.
+pub fn join(edit tx: Tx, caller: SignedIn<Text>, invitation: Uuid) -> Workspace? {
+  tenant = try owned.owner_by_row_in(edit tx, Invitations.whole(), "id", invitation)
+  tx.lock(tenant)
+
+  account = account_id(caller)
+  role = try tx.execute_one<Role>("""
+    delete from {Invitations.writable(tenant)} where id = {invitation} and account = {account}
+    returning role
+    """)
+
+  tx.execute(
+    "insert into {Memberships.writable(tenant)} (account_id, role) values ({account}, {role})"
+  )
+  Workspace { tenant }
 }
 
 // ## Records

@@ -114,5 +114,19 @@ pub Migrations is db.Schema {
           primary key (workspace_id, id))
         """,
     ),
+    // An invitation ends with the membership of whoever sent it.
+    db.step(
+      "create_invitation",
+      """
+        create table invitation (
+          workspace_id uuid not null references workspace,
+          id uuid primary key default gen_random_uuid(),
+          account uuid not null,
+          role text not null check (role in ('member', 'admin')),
+          inviter uuid not null,
+          unique (workspace_id, account),
+          foreign key (workspace_id, inviter) references membership on delete cascade)
+        """,
+    ),
   ]
 }

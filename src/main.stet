@@ -12,6 +12,7 @@ import server/http
 import ./access
 import ./accounts
 import ./database
+import ./invitations
 import ./records
 import ./reports
 import ./splits
@@ -20,6 +21,7 @@ import ./workspaces
 fn add_routes(edit router: http.Router<Text>) {
   accounts.add_routes(edit router)
   workspaces.add_routes(edit router)
+  invitations.add_routes(edit router)
   records.add_routes(edit router)
   splits.add_routes(edit router)
   reports.add_routes(edit router)

@@ -64,9 +64,17 @@ fn Desk.set_role(self, person: Person, role: Str) -> Reply {
   @call("PUT", "/members/{person.id}", json.object().put("role", role).finish())
 }
 
+fn Desk.invite(self, person: Person, role: Str = "member") -> Reply {
+  @call("POST", "/invitations", json.object().put("account", person.id).put("role", role).finish())
+}
+
+fn Person.accept(self, invitation: Reply) -> Reply {
+  @client.post("/invitations/{invitation.text_at("id")}/acceptance", "")
+}
+
 fn Desk.add_member(self, name: Str, role: Str = "member") -> Desk {
   person = add_person(name)
-  expect @set_role(person, role).status() == 204
+  expect person.accept(@invite(person, role)).text_at("workspace") == @workspace
   Desk { person, workspace: @workspace }
 }
 
@@ -85,11 +93,47 @@ test "only an administrator changes who belongs to a workspace" {
     expect bo.get("/members").text_at("items.1.name") == "bo"
     expect bo.set_role(bo.person, "admin").status() == 403
     expect bo.call("DELETE", "/members/{ann.person.id}").status() == 403
+    expect bo.invite(add_person("cy")).status() == 403 and bo.get("/invitations").status() == 403
     expect ann.call("PUT", "/members/{ann.workspace}", `{"role":"member"}`).status() == 404
 
     expect ann.call("DELETE", "/members/{bo.person.id}").status() == 204
     expect bo.get("/members").status() == 404
     expect bo.person.client.get("/workspaces").int_at("items.size") == 0
+  })
+}
+
+test "nobody joins a workspace until they accept their own invitation, which works once" {
+  with_server(() => {
+    (ann, bo) = (found_workspace("ann"), add_person("bo"))
+    expect ann.set_role(bo, "member").status() == 404
+    invitation = ann.invite(bo)
+    expect ann.get("/invitations").text_at("items.0.account") == bo.id
+    expect add_person("cy").accept(invitation).status() == 404
+    expect ann.get("/members").int_at("items.size") == 1
+
+    expect tasks.map_index(2, _ => bo.accept(invitation).status()).sorted() == [200, 404]
+    expect ann.invite(bo).status() == 409
+    expect ann.call("DELETE", "/members/{bo.id}").status() == 204
+    expect bo.accept(invitation).status() == 404
+  })
+}
+
+test "an invitation ends if it's withdrawn or replaced, or its sender stops administering" {
+  with_server(() => {
+    (ann, zed) = (found_workspace("ann"), add_person("zed"))
+    (bo, cy) = (ann.add_member("bo", "admin"), ann.add_member("cy", "admin"))
+    replaced = ann.invite(zed, "admin")
+    withdrawn = ann.invite(zed)
+    expect ann.call("DELETE", "/invitations/{withdrawn.text_at("id")}").status() == 204
+    expect zed.accept(replaced).status() == 404 and zed.accept(withdrawn).status() == 404
+
+    from_bo = bo.invite(zed)
+    _ = ann.set_role(bo.person, "member")
+    expect zed.accept(from_bo).status() == 404
+
+    from_cy = cy.invite(zed)
+    _ = ann.call("DELETE", "/members/{cy.person.id}")
+    expect zed.accept(from_cy).status() == 404
   })
 }
 
@@ -414,6 +458,8 @@ test "a change to the terms, an assignment or the members requires fresh approva
     s.expect_relevant(change: () => s.ann.propose([s.acme], [s.cy, s.bo]))
     s.expect_relevant(change: () => s.ann.assign(s.font, :collective))
     s.expect_relevant(change: () => s.ann.set_role(s.dee.person, "admin"))
+    eve = add_person("eve")
+    s.expect_relevant(change: () => eve.accept(s.ann.invite(eve)))
     s.expect_relevant(change: () => s.ann.call("DELETE", "/members/{s.cy.person.id}"))
   })
 }

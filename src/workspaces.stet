@@ -16,18 +16,14 @@ pub fn add_routes(edit router: http.Router<Text>) {
   router.change("POST /workspaces", add_workspace)
   router.query("GET /workspaces", list_workspaces)
   router.query("GET /workspaces/:workspace/members", list_members)
-  router.change("PUT /workspaces/:workspace/members/:id", set_member)
+  router.change("PUT /workspaces/:workspace/members/:id", set_role)
   router.change("DELETE /workspaces/:workspace/members/:id", remove_member)
 }
 
-// Someone who belongs to this many workspaces can't create another.
 const max_workspaces = 100
-const max_members = 1000
 
-data NewWorkspace is Json { name: Name }
-data Added is Json { id: Uuid }
-
-fn add_workspace(caller: SignedIn<Text>, edit tx: Tx, new: NewWorkspace) -> Created<Added> {
+// Refuses a caller who may not belong to one more workspace.
+pub fn check_can_join(caller: SignedIn<Text>, edit tx: Tx) {
   if caller.role == access.operator_rank {
     fail error.forbidden("the operator can't belong to a workspace")
   }
@@ -36,7 +32,13 @@ fn add_workspace(caller: SignedIn<Text>, edit tx: Tx, new: NewWorkspace) -> Crea
   if tx.all<Uuid>("select id from {access.workspaces_of(caller)}").size >= max_workspaces {
     fail error.conflict("you're in {max_workspaces} workspaces already", code: "quota")
   }
+}
 
+data NewWorkspace is Json { name: Name }
+data Added is Json { id: Uuid }
+
+fn add_workspace(caller: SignedIn<Text>, edit tx: Tx, new: NewWorkspace) -> Created<Added> {
+  check_can_join(caller, edit tx)
   founded = access.found_workspace(edit tx, new.name, access.account_id(caller))
   Created(Added { id: founded.id() })
 }
@@ -59,18 +61,15 @@ fn list_members(member: Member, edit tx: Tx) -> Roster {
 
 data NewRole is Json { role: Role }
 
-// Adds a member, or changes their role. A rule in the database keeps the last administrator.
-fn set_member(admin: Admin, edit tx: Tx, id: Uuid, new: NewRole) {
-  if not access.has_account(edit tx, admin, id) { fail error.not_found("there's no such account") }
-  others = roster.load(edit tx, admin.workspace).count(person => person.id != id)
-  if others >= max_members {
-    fail error.conflict("a workspace has at most {max_members} members", code: "quota")
+// A rule in the database keeps the last administrator.
+fn set_role(admin: Admin, edit tx: Tx, id: Uuid, new: NewRole) {
+  tx.must_change(
+    "update {admin.editable_memberships()} set role = {new.role} where account_id = {id}"
+  )
+  if new.role != :admin {
+    tx.execute("delete from {admin.editable_invitations()} where inviter = {id}")
   }
 
-  tx.execute("""
-    insert into {admin.editable_memberships()} (account_id, role) values ({id}, {new.role})
-    on conflict (workspace_id, account_id) do update set role = excluded.role
-    """)
   approvals.drop_stale(edit tx, admin.workspace)
 }
 
