@@ -3,6 +3,7 @@ import error
 import json { Json }
 import keys { FakeKeys }
 import tasks
+import server/access_test { Customer }
 import server/db { Schema }
 import server/scenarios { Reply, TestClient, anonymous, as_user, wait }
 import server/test_db
@@ -445,6 +446,7 @@ test "an edit to a record that the split affects requires fresh approval" {
     s.expect_relevant(change: () => s.dee.post_comment(s.rebrand, "One more thing"))
     s.expect_relevant(change: () => s.dee.delete(s.remark))
     s.expect_relevant(change: () => s.dee.patch(s.catalog, "\{\"parent\":{s.acme}}"))
+    s.expect_relevant(change: () => s.dee.patch(s.photo, `{"is_copyable":true}`))
     s.expect_relevant(change: () => s.dee.set_assets(s.zenith, [s.photo]))
   })
 }
@@ -710,4 +712,37 @@ test "the database refuses a reference to the other workspace" {
       ) fails error.Error { cause: :foreign_key(_), .. }
     }
   })
+}
+
+// Each workspace has a finished split behind it, and another that's open.
+fn set_up_customer(name: Str) -> Customer {
+  s = story(name)
+  gone = s.ann.add_member("ex of {name}")
+  _ = s.ann.propose([s.ann.add(:client, "Former client of {name}")], [gone])
+  _ = gone.approve()
+  report = s.ann.approve().text_at("report")
+  _ = s.ann.get("/reports/{report}")
+  _ = s.ann.patch(s.spare, named("Spare of {name}"))
+  s.approve_for_studio()
+
+  spare = s.ann.add_member("spare of {name}", "admin")
+  _ = s.ann.invite(add_person("guest of {name}"))
+  _ = s.ann.approve()
+  removal = "/workspaces/{s.ann.workspace}/members/{spare.person.id}"
+  Customer {
+    people: [s.ann.person.client, s.dee.person.client],
+    refused: [(s.dee.person.client, "POST PUT DELETE /workspaces/:workspace/split/*")],
+    leavers: [(spare.person.client, s.ann.person.client.new_request("DELETE", removal, ""))],
+  }
+}
+
+// This finds each route by itself, and fails if one workspace can see or change another's data.
+test "each route keeps workspaces apart" {
+  set_time_limit(10m)
+  access_test.run(with_server, set_up_customer, [
+    :untested("/accounts/*"),  // Only the operator can call these.
+    // Only an outsider can call this. The tests of invitations try it.
+    :untested("/invitations/*"),
+    :shared_input("POST /workspaces/:workspace/invitations", "account"),  // Anyone can be invited.
+  ])
 }
