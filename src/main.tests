@@ -9,7 +9,8 @@ import server/scenarios { Reply, TestClient, anonymous, as_user, wait }
 import server/test_db
 import ./division { Place, Side }
 import ./kinds { Kind }
-import ./plans { Entry }
+import ./plans { Contest, Entry }
+import ./shares { Cut }
 
 with scenarios
 
@@ -314,12 +315,13 @@ fn Desk.assign(self, license: Int, side: Side) -> Reply {
   @call("PUT", "/split/licenses/{license}", json.object().put("side", side).finish())
 }
 
+fn list_at<T: Json + Owned>(reply: Reply, path: Str) -> List<T> {
+  json.decode<List<T>>(reply.json_at(path)) catch _ { panic("not the list that was expected") }
+}
+
 // The records that a plan or a report sends to `place`.
 fn sent_to(reply: Reply, place: Place) -> Set<Int> {
-  entries = json.decode<List<Entry>>(reply.json_at("records")) catch _ {
-    panic("not a list of entries")
-  }
-
+  entries = list_at<Entry>(reply, "records")
   Set.of(entries.filter(entry => entry.goes_to == place).map(entry => entry.id))
 }
 
@@ -500,11 +502,7 @@ test "the collective's own work, or an edit that changes nothing, leaves an appr
 
 data Shown is Json { id: Int, parent: Int? = none, assets: List<Int> }
 
-fn Desk.records(self) -> List<Shown> {
-  json.decode<List<Shown>>(@get("/records").json_at("items")) catch _ {
-    panic("not a list of records")
-  }
-}
+fn Desk.records(self) -> List<Shown> { list_at<Shown>(@get("/records"), "items") }
 
 fn Desk.ids(self) -> Set<Int> { Set.of(@records().map(record => record.id)) }
 
@@ -636,6 +634,153 @@ test "a studio can split in its turn" {
     expect bo.ids().is_empty() and bo.get("/reports").int_at("items.size") == 2
     expect cy.in_studio(second).ids().size == 7
     expect cy.in_studio(second).get("/reports").int_at("items.size") == 1
+  })
+}
+
+// ## Any edits
+
+// One of the workspace's records, by its position.
+type Slot = Int where 0 <= it < 12
+
+type Edit =
+  | add(Kind, Slot)
+  | reword(Slot)
+  | move(Slot, Slot)
+  | use(Slot, Slot)
+  | drop_uses(Slot)
+  | set_copyable(Slot, Bool)
+  | delete(Slot)
+
+type Edits = List<Edit> where it.size <= 8
+
+data Whole is Json {
+  id: Int,
+  kind: Kind,
+  name: Text? = none,
+  body: Text,
+  author: Text,
+  is_copyable: Bool? = none,
+  parent: Int? = none,
+  assets: List<Int>,
+}
+
+fn Desk.contents(self) -> List<Whole> { list_at<Whole>(@get("/records"), "items") }
+
+fn at(records: [Whole], slot: Slot) -> Whole { records[slot % records.size] }
+
+// The server may refuse an edit. Acme is never deleted, so that there's a split to make.
+fn Story.try_edit(self, change: Edit) {
+  records = @dee.contents()
+  reply = match change {
+    :add(kind, slot) => {
+      body = json.object()
+        .put("kind", kind)
+        .put("name", if kind == :comment { none } else { some("New") })
+        .put("body", "new")
+        .put("is_copyable", if kind == :license { some(false) } else { none })
+        .put(
+          "parent",
+          if kinds.can_be_in(kind, at(records, slot).kind) {
+            some(at(records, slot).id)
+          } else {
+            none
+          },
+        )
+      @dee.post_record(body.finish())
+    }
+    :reword(slot) => @dee.patch(
+      at(records, slot).id,
+      json.object().put("body", "{at(records, slot).body}!").finish(),
+    )
+    :move(slot, to) =>
+      @dee.patch(at(records, slot).id, json.object().put("parent", at(records, to).id).finish())
+    :use(slot, used) =>
+      @dee.set_assets(at(records, slot).id, at(records, slot).assets + [at(records, used).id])
+    :drop_uses(slot) => @dee.set_assets(at(records, slot).id, [])
+    :set_copyable(slot, to) =>
+      @dee.patch(at(records, slot).id, json.object().put("is_copyable", to).finish())
+    :delete(slot) => if at(records, slot).id == @acme {
+      return
+    } else {
+      @dee.delete(at(records, slot).id)
+    }
+  }
+
+  expect reply.status() is 200 | 201 | 204 | 400 | 409
+}
+
+// The records that `ids` names, with only their references to each other.
+fn narrowed(records: [Whole], ids: Set<Int>) -> List<Whole> {
+  records.filter(record => ids.has(record.id)).map(record => Whole {
+    ..record,
+    parent: if record.parent is some(id) and ids.has(id) { id } else { none },
+    assets: record.assets.filter(id => ids.has(id)),
+  })
+}
+
+// Gives each contested license to `side`, and returns what the studio then approves of getting.
+fn Story.settle_and_approve(self, side: Side) -> List<Whole> {
+  for contest in list_at<Contest>(@bo.get("/split"), "contested") {
+    expect @bo.assign(contest.id, side).status() == 204
+  }
+
+  plan = @bo.get("/split")
+  expect @bo.approve().text_at("state") == "awaiting_other_side"
+  narrowed(@bo.contents(), sent_to(plan, :studio).union(sent_to(plan, :both)))
+}
+
+// The references that `kept` has lost, of those in `before`.
+fn lost_references(before: [Whole], kept: [Whole], side: Side) -> List<Cut> {
+  var lost = List<Cut>()
+  for now in kept {
+    was = before.first_where(record => record.id == now.id) else panic("a record was made up")
+    if was.parent is some(target) and now.parent is none {
+      lost.push(Cut { side, record: now.id, relation: :parent, target })
+    }
+
+    for target in was.assets.filter(id => not now.assets.has(id)) {
+      lost.push(Cut { side, record: now.id, relation: :asset, target })
+    }
+  }
+
+  lost
+}
+
+test "whatever is edited, the studio gets what it approved, and the report is true" (
+  early: Edits,
+  late: Edits,
+  side: Side,
+) {
+  set_time_limit(10m)
+  with_server(() => {
+    s = story()
+    for change in early { s.try_edit(change) }
+    expect s.propose().status() == 204
+    var approved = s.settle_and_approve(side)
+    for change in late {
+      s.try_edit(change)
+      if s.ann.approval_count() == 0 { approved = s.settle_and_approve(side) }
+    }
+
+    before = s.ann.contents()
+    outcome = s.ann.approve()
+    studio = s.bo.in_studio(outcome)
+    (ours, theirs) = (s.ann.ids(), studio.ids())
+    expect studio.contents() == approved
+    expect studio.contents() == narrowed(before, theirs)
+    expect s.ann.contents() == narrowed(before, ours)
+    for record in before {
+      expect ours.has(record.id) or theirs.has(record.id)
+      if record.is_copyable == some(false) { expect ours.has(record.id) != theirs.has(record.id) }
+    }
+
+    report = s.ann.get("/reports/{outcome.text_at("report")}")
+    expect sent_to(report, :collective) == ours.difference(theirs)
+    expect sent_to(report, :studio) == theirs.difference(ours)
+    expect sent_to(report, :both) == ours.intersection(theirs)
+    expect list_at<Cut>(report, "cuts")
+      == lost_references(before, s.ann.contents(), :collective)
+        + lost_references(before, studio.contents(), :studio)
   })
 }
 
