@@ -39,7 +39,9 @@ fn main() {
     fail config.invalid("OPERATOR_TOKEN", "it's under 16 bytes, so it could be guessed")
   }
 
-  http_config = http.Config { max_body: 256 << 10, staff_role: access.operator_rank }
+  // Planning the largest split takes about as long as the default CPU limit, and any edit may do
+  // it.
+  http_config = http.Config { max_body: 256 << 10, cpu: 5s, staff_role: access.operator_rank }
 
   // Check the settings first, since a migration can't be undone.
   http_config.validate(host)

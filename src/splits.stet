@@ -18,8 +18,12 @@ pub fn add_routes(edit router: http.Router<Text>) {
   router.query("GET /workspaces/:workspace/split", show_plan)
   router.change("DELETE /workspaces/:workspace/split", call_off)
   router.change("PUT /workspaces/:workspace/split/licenses/:id", assign)
-  router.change("POST /workspaces/:workspace/split/approval", approve)
   router.change("DELETE /workspaces/:workspace/split/approval", withdraw)
+
+  // The last approval may have to copy hundreds of megabytes.
+  router.with(http.Options { time_limit: 5m }, slow => {
+    slow.change("POST /workspaces/:workspace/split/approval", approve)
+  })
 }
 
 fn open_plan(edit tx: Tx, workspace: Workspace) -> Plan {

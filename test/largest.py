@@ -1,0 +1,197 @@
+#!/usr/bin/env python3
+"""Fills a workspace to every limit, and then uses each route on it, ending with a split.
+
+The bulk of the rows go in by psql, since a request for each would take minutes.
+"""
+import json
+import os
+import subprocess
+import time
+import urllib.error
+import urllib.request
+import uuid
+
+OPERATOR = "the-operator's-token-for-this-test"
+NAME = "\N{ARTIST PALETTE}" * 200
+BODY = "x" * 20_000
+
+
+def call(token, method, path, body=None, status=200):
+    request = urllib.request.Request(
+        os.environ["URL"] + path,
+        method=method,
+        data=None if body is None else json.dumps(body).encode(),
+        headers={"authorization": f"Bearer {token}", "content-type": "application/json"},
+    )
+    began = time.monotonic()
+    try:
+        reply = urllib.request.urlopen(request, timeout=120)
+    except urllib.error.HTTPError as refusal:
+        reply = refusal
+    text = reply.read()
+    print(f"{time.monotonic() - began:6.2f} s {len(text):9} bytes  {reply.status} {method} {path}")
+    assert reply.status == status, text[:500]
+    return json.loads(text) if text else None
+
+
+def expect_quota(token, method, path, body=None):
+    assert call(token, method, path, body, 409)["code"] == "quota"
+
+
+def sql(statement):
+    command = ["psql", "-qAt", "-v", "ON_ERROR_STOP=1", os.environ["DATABASE_URL"]]
+    done = subprocess.run(command, input=statement.encode(), stdout=subprocess.PIPE, check=True)
+    return done.stdout.decode().split()
+
+
+def add_person():
+    account = call(OPERATOR, "POST", "/accounts", {"name": NAME}, 201)["id"]
+    return account, call(OPERATOR, "POST", f"/accounts/{account}/token", status=201)["token"]
+
+
+# Client 1 leaves, and client 2 stays. Each has 40 projects, which all use the same 1000 licenses.
+# The rest are files in project 3, each of which uses the next, and the first 1083 use a license too.
+PROJECTS = range(3, 83)
+LICENSES = range(83, 1083)
+FILES = range(1083, 20_001)
+
+
+def fill(workspace):
+    sql(f"""
+        with people as (
+          insert into account (name) select '{NAME}' from generate_series(1, 998) returning id)
+        insert into membership select '{workspace}', id, 'member' from people;
+
+        insert into record (workspace_id, id, kind, name, body, parent, is_copyable, author)
+        select '{workspace}', id, kind, '{NAME}', repeat('x', 20000),
+          case kind when 'project' then 2 - id % 2 when 'file' then 3 end,
+          case kind when 'license' then false end, '{NAME}'
+        from (
+          select id, case when id < 3 then 'client' when id < 83 then 'project'
+            when id < 1083 then 'license' else 'file' end as kind
+          from generate_series(1, 20000) as id) as numbered;
+        select setval('record_id_seq', 20000);
+
+        insert into usage (workspace_id, record_id, asset)
+        select '{workspace}'::uuid, project, license
+        from generate_series(3, 82) as project, generate_series(83, 1082) as license
+        union all select '{workspace}', id, id + 1 from generate_series(1083, 19999) as id
+        union all select '{workspace}', id, 83 from generate_series(1083, 2165) as id;
+        """)
+
+
+def try_people(ann, bo_id, bo, workspace):
+    """Makes Bo the thousandth member, and tries the quotas on members and workspaces."""
+    base = f"/workspaces/{workspace}"
+    cy_id, cy = add_person()
+    for_bo, for_cy = (
+        call(ann, "POST", f"{base}/invitations", {"account": account}, 201)["id"]
+        for account in (bo_id, cy_id)
+    )
+    call(bo, "POST", f"/invitations/{for_bo}/acceptance")
+    expect_quota(cy, "POST", f"/invitations/{for_cy}/acceptance")
+    assert len(call(ann, "GET", f"{base}/members")["items"]) == 1000
+
+    sql("""
+        insert into invitation (workspace_id, account, role, inviter)
+        select workspace_id, gen_random_uuid(), role, inviter from invitation, generate_series(1, 999)
+        """)
+    expect_quota(ann, "POST", f"{base}/invitations", {"account": str(uuid.uuid4())})
+    assert len(call(ann, "GET", f"{base}/invitations?limit=100")["items"]) == 100
+    call(ann, "DELETE", f"{base}/invitations/{for_cy}", status=204)
+
+    for _ in range(100):
+        call(cy, "POST", "/workspaces", {"name": NAME}, 201)
+    expect_quota(cy, "POST", "/workspaces", {"name": NAME})
+    assert len(call(cy, "GET", "/workspaces?limit=100")["items"]) == 100
+
+
+def propose(ann, lead, workspace):
+    """Everyone but Ann leaves, and every other license is assigned to the studio."""
+    base = f"/workspaces/{workspace}"
+    people = call(ann, "GET", f"{base}/members")["items"]
+    leavers = [person["id"] for person in people if person["role"] == "member"]
+    terms = {"studio_name": NAME, "clients": [1], "members": leavers, "lead": lead}
+    call(ann, "PUT", f"{base}/split", terms, 204)
+    call(ann, "DELETE", f"{base}/split", status=204)
+    call(ann, "PUT", f"{base}/split", terms, 204)
+    assert len(call(ann, "GET", f"{base}/split")["blockers"]) == len(LICENSES)
+
+    sql(f"""
+        insert into assignment (workspace_id, license, side)
+        select '{workspace}', id, case id % 2 when 0 then 'studio' else 'collective' end
+        from generate_series(84, 1082) as id
+        """)
+    call(ann, "PUT", f"{base}/split/licenses/83", {"side": "collective"}, 204)
+    return leavers
+
+
+def approve(token, base):
+    fingerprint = call(token, "GET", f"{base}/split")["fingerprint"]
+    return call(token, "POST", f"{base}/split/approval", {"fingerprint": fingerprint})
+
+
+def try_edits(ann, bo, base, leaver):
+    """An edit costs the most while there's an approval, since the split is planned again."""
+    largest = {"kind": "project", "name": NAME, "body": BODY, "parent": 2, "assets": list(LICENSES)}
+    expect_quota(ann, "POST", f"{base}/records", largest)
+    expect_quota(ann, "PATCH", f"{base}/records/2", {"assets": [83]})
+    assert len(call(ann, "GET", f"{base}/records?limit=100")["items"]) == 100
+    assert len(call(ann, "GET", f"{base}/records/4")["assets"]) == 1000
+
+    approve(bo, base)
+    call(ann, "PATCH", f"{base}/records/2", {"body": "y" * 20_000})
+    call(bo, "DELETE", f"{base}/split/approval", status=204)
+    approve(bo, base)
+    call(ann, "DELETE", f"{base}/records/4", status=204)
+    approve(bo, base)
+    call(ann, "POST", f"{base}/records", largest, 201)
+    approve(bo, base)
+    call(ann, "PUT", f"{base}/members/{leaver}", {"role": "admin"}, 204)
+    approve(bo, base)
+    call(ann, "DELETE", f"{base}/members/{leaver}", status=204)
+
+
+def main():
+    (_, ann), (bo_id, bo) = add_person(), add_person()
+    workspace = call(ann, "POST", "/workspaces", {"name": NAME}, 201)["id"]
+    base = f"/workspaces/{workspace}"
+    fill(workspace)
+    try_people(ann, bo_id, bo, workspace)
+    leavers = propose(ann, bo_id, workspace)
+    gone = next(leaver for leaver in leavers if leaver != bo_id)
+    try_edits(ann, bo, base, gone)
+
+    leavers.remove(gone)
+    terms = {"studio_name": NAME, "clients": [1], "members": leavers, "lead": bo_id}
+    call(ann, "PUT", f"{base}/split", terms, 204)
+    approve(bo, base)
+    outcome = approve(ann, base)
+    studio = f"/workspaces/{outcome['studio']}"
+    assert len(call(bo, "GET", f"{studio}/members")["items"]) == 998
+    assert len(call(bo, "GET", f"{studio}/reports")["items"]) == 1
+
+    report = call(bo, "GET", f"{studio}/reports/{outcome['report']}")
+    assert len(report["records"]) == 20_000
+    assert len(report["cuts"]) == len(PROJECTS) * 500 + 1083
+    counts = sql("select count(*) from record group by workspace_id order by 1")
+    assert counts == [str(1 + 40 + 500), str(1 + 40 + 500 + len(FILES))], counts
+
+
+def wait_until_ready(server):
+    for _ in range(300):
+        assert server.poll() is None, "the server stopped"
+        try:
+            return urllib.request.urlopen(os.environ["URL"] + "/healthz")
+        except OSError:
+            time.sleep(0.1)
+    raise TimeoutError("the server didn't start")
+
+
+server = subprocess.Popen([os.environ["PROGRAM"]], env={**os.environ, "OPERATOR_TOKEN": OPERATOR})
+try:
+    wait_until_ready(server)
+    main()
+finally:
+    server.terminate()
+    server.wait()
