@@ -29,7 +29,7 @@ pub fn Division.is_on(self, id: Int, side: Side) -> Bool {
 }
 
 // Whether `work` has all that's in its records, and all that they use.
-spec fn is_self_sufficient(items: Catalog, work: Set<Int>) -> Bool {
+pub spec fn is_self_sufficient(items: Catalog, work: Set<Int>) -> Bool {
   every id, item in items {
     (if item.parent is some(parent) and work.has(parent) { work.has(id) })
       and (if work.has(id) {

@@ -112,6 +112,22 @@ pub fn make(proposal: Proposal, items: Catalog, people: [Person]) -> Plan {
       and keeps_what_it_uses(items, result.studio, proposal.assignments, :collective)
   }
 
+  // The studio gets the selected clients and no others, and nothing that their work could do
+  // without.
+  claim every id, item in items {
+    if item.kind == :client {
+      result.studio.has(id) == proposal.terms.clients.has(id)
+        and result.collective.has(id) != proposal.terms.clients.has(id)
+    }
+  }
+
+  claim every work: Set<Int> {
+    if (every id in proposal.terms.clients { work.has(id) })
+        and division.is_self_sufficient(items, work) {
+      every id, _ in result.studio { work.has(id) }
+    }
+  }
+
   // The outline lists every record, and says truly where it goes.
   claim result.outline.records.map(entry => entry.id) == items.keys()
   claim every entry in result.outline.records {
