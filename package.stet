@@ -6,6 +6,7 @@ limits src/main.stet
   may connect to $DATABASE_URL
 
   // One file says which rows a statement can reach. Plain SQL can reach any.
-  only src/access may use server/tables
+  only src/access may use server/tables, owned.owner_by_row_in
   only src/separation may use src/access.finish_split
-  nobody may use db.unchecked
+  only src/splits may use src/separation.carry_out
+  nobody may use db.unchecked, other opt-outs
