@@ -23,7 +23,7 @@ SPEC.md is a brief, so these were decided without the owner.
 - A workspace always has an administrator, so the last one can't be removed or demoted.
 - Someone who isn't in a workspace gets 404 for all of it, and so does the operator.
 - A record keeps its author as a name, and not as a reference to a member.
-- Any member may edit or delete any record. A comment can be deleted, but not edited.
+- Any member may edit or delete any record, which includes saying whether a license can be copied. A comment can be deleted, but not edited.
 - Deleting a record deletes its comments. It's refused while anything else is in the record or uses it.
 - A workspace has one open split at a time. It needs at least one client, a lead who leaves and an administrator who stays.
 - A client or a member that's named in the open split can still be removed. The split is then blocked until its terms are changed.
@@ -32,3 +32,7 @@ SPEC.md is a brief, so these were decided without the owner.
 - A blocked plan can't be approved. Undoing a relevant edit doesn't bring an approval back.
 - The collective keeps its workspace, and the studio gets a new one. The lead is its administrator, and the other leavers are members, whatever they were before.
 - A comment goes wherever the record that it's on goes, so it's copied with a shared file or template.
+- A record keeps its id in a split, and a copy has the same id as its original.
+- The lead has left once the split is complete, so if theirs was the last approval, repeating it gets 404. `GET /workspaces` then shows the studio.
+- A workspace holds at most 20,000 records, 100,000 uses of assets, 1000 members and 1000 open invitations. Someone who is in 100 workspaces can't create or join another.
+- A name has at most 200 characters, a record's text at most 20,000 bytes, and a record uses at most 1000 assets.

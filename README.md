@@ -1,2 +1,84 @@
 # Spinning Off a Studio
-An HTTP service on Postgres that divides one design collective's workspace into two independent ones.
+An HTTP service, on Postgres, that divides a design collective's workspace into two independent ones. An administrator selects the clients and members who leave. The service moves what only those clients use, copies what can be shared, and lists the licenses that the two sides have to settle. When both sides have approved, the studio gets its own workspace, and each gets a report of where everything went.
+
+## Running it
+```sh
+stet build
+export OPERATOR_TOKEN=$(od -An -N16 -tx1 /dev/urandom | tr -d ' ')
+kit/bin/with-database tmp/main &
+```
+That uses a development database, unless DATABASE_URL names another. The server creates its tables, and listens on HOST and PORT, which default to 127.0.0.1 and 8080.
+
+Here Bo leaves with the client Acme, and gets the font that both clients use.
+```sh
+call() { curl -sS -H "authorization: Bearer $1" -X "$2" "http://127.0.0.1:8080$3" ${4:+--json "$4"}; }
+field() { python3 -c "import json, sys; print(json.load(sys.stdin)['$1'])"; }
+
+ann_id=$(call $OPERATOR_TOKEN POST /accounts '{"name":"Ann"}' | field id)
+bo_id=$(call $OPERATOR_TOKEN POST /accounts '{"name":"Bo"}' | field id)
+ann=$(call $OPERATOR_TOKEN POST /accounts/$ann_id/token | field token)
+bo=$(call $OPERATOR_TOKEN POST /accounts/$bo_id/token | field token)
+
+w=/workspaces/$(call $ann POST /workspaces '{"name":"The Collective"}' | field id)
+invitation=$(call $ann POST $w/invitations '{"account":"'$bo_id'"}' | field id)
+call $bo POST /invitations/$invitation/acceptance
+
+font=$(call $ann POST $w/records '{"kind":"license","name":"Font","is_copyable":false}' | field id)
+acme=$(call $bo POST $w/records '{"kind":"client","name":"Acme","assets":['$font']}' | field id)
+call $ann POST $w/records '{"kind":"client","name":"Zenith","assets":['$font']}'
+
+call $ann PUT $w/split '{"studio_name":"Bo & Co","clients":['$acme'],"members":["'$bo_id'"],"lead":"'$bo_id'"}'
+call $ann PUT $w/split/licenses/$font '{"side":"studio"}'
+consent='{"fingerprint":"'$(call $bo GET $w/split | field fingerprint)'"}'
+call $bo POST $w/split/approval $consent
+report=$(call $ann POST $w/split/approval $consent | field report)
+call $ann GET $w/reports/$report
+```
+
+## Routes
+Each takes a bearer token. `…` stands for `/workspaces/:workspace`.
+
+| Route | Who | Body, or what it does |
+|-|-|-|
+| `POST /accounts` | Operator | `name` |
+| `POST /accounts/:id/token` | Operator | Returns a new token, and ends the last one |
+| `POST`, `GET /workspaces` | Any account | `name` |
+| `POST`, `GET …/invitations`, `DELETE …/invitations/:id` | Administrator | `account`, `role` |
+| `POST /invitations/:id/acceptance` | The invited account | Joins the workspace |
+| `GET …/members` | Member | |
+| `PUT`, `DELETE …/members/:id` | Administrator | `role`: `member` or `admin` |
+| `POST`, `GET …/records` | Member | `kind`, `name`, `body`, `parent`, `assets`, `is_copyable`. The list can be filtered by `kind` and `parent` |
+| `GET`, `PATCH`, `DELETE …/records/:id` | Member | Any of those but `kind` |
+| `PUT`, `DELETE …/split` | Administrator | `studio_name`, `clients`, `members`, `lead` |
+| `GET …/split` | Member | The plan: where each record `goes_to`, the `contested` licenses, the references that it `cuts`, its `blockers`, its `fingerprint` and its `approvals` |
+| `PUT …/split/licenses/:id` | The lead, or an administrator who stays | `side`: `collective` or `studio` |
+| `POST`, `DELETE …/split/approval` | The same | The `fingerprint` of the plan that they read. The second side's approval carries it out |
+| `GET …/reports`, `…/reports/:id` | Member | |
+
+A record is a `client`, `project`, `file`, `template`, `license` or `comment`. A project's `parent` may be a client, a file's a client or a project, and a comment's anything but a comment. Clients, projects, files and templates list the files, templates and licenses that they use as `assets`. A license has to say whether it `is_copyable`.
+
+Lists other than the members come in pages of up to 100: pass one's `next` as `after`. A write with an `Idempotency-Key` header can safely be sent again.
+
+## What's proved
+These hold for every plan that's made:
+- Neither side's records refer to anything that it doesn't get.
+- The studio gets the selected clients and no others, and nothing beyond what their work contains or uses.
+- The plan lists every record, and says truly which side gets it.
+
+These hold for a plan with no blockers, which is the only kind that can be carried out:
+- No record is lost, and a license that can't be copied is on exactly one side.
+- A side gets all that its records use, apart from such a license that was assigned to the other. So one that both sides use blocks the split until it's assigned.
+
+A plan is only carried out with two approvals of its fingerprint: one from the lead that it names, and one from another person, whom it lists as an administrator who stays.
+
+## What's checked at run time
+- The database refuses a reference from one workspace's record to another's, and a workspace with no administrator.
+- Each time a plan is made, its records' references are checked to be of the kinds above.
+
+## What's only tested
+- That the SQL loads the workspace faithfully and saves just what was planned, and that the report is true, including its list of lost references.
+- That a relevant edit changes the fingerprint and ends an approval, and that another edit doesn't.
+- That what only the leaving clients use is moved and not copied, and that a plan isn't blocked without cause.
+- That the right members move, that roles are enforced, and that nobody sees or changes a workspace that they don't belong to.
+- That a split happens once, and whole or not at all, despite races and crashes.
+- The quotas, and that the largest workspace can be split.
