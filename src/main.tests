@@ -868,26 +868,51 @@ fn set_up_customer(name: Str) -> Customer {
   report = s.ann.approve().text_at("report")
   _ = s.ann.get("/reports/{report}")
   _ = s.ann.patch(s.spare, named("Spare of {name}"))
+  expect s.ann.patch(s.photo, `{"is_copyable":true}`).status() == 200
   s.approve_for_studio()
 
   spare = s.ann.add_member("spare of {name}", "admin")
   _ = s.ann.invite(add_person("guest of {name}"))
   _ = s.ann.approve()
-  removal = "/workspaces/{s.ann.workspace}/members/{spare.person.id}"
+  (ann, dee, workspace) = (s.ann.person.client, s.dee.person.client, s.ann.workspace)
+  removal = "/workspaces/{workspace}/members/{spare.person.id}"
   Customer {
-    people: [s.ann.person.client, s.dee.person.client],
-    refused: [(s.dee.person.client, "POST PUT DELETE /workspaces/:workspace/split/*")],
-    leavers: [(spare.person.client, s.ann.person.client.new_request("DELETE", removal, ""))],
+    people: [ann, dee],
+    refused: [
+      (dee, "POST PUT DELETE /workspaces/:workspace/split/*"),
+      (dee, "/workspaces/:workspace/invitations/*"),
+    ],
+    never_changes: [
+      ([dee], "select * from membership where workspace_id = {workspace}::uuid"),
+      ([dee], "select * from invitation"),
+      ([dee], "select * from proposal"),
+      ([ann, dee], "select * from report"),
+    ],
+    leavers: [(spare.person.client, ann.new_request("DELETE", removal, ""))],
   }
 }
 
 // This finds each route by itself, and fails if one workspace can see or change another's data.
 test "each route keeps workspaces apart" {
   set_time_limit(10m)
-  access_test.run(with_server, set_up_customer, [
+  access_test.run(with_server, set_up_customer, read_rows: test_db.rows, except: [
     :untested("/accounts/*"),  // Only the operator can call these.
-    // Only an outsider can call this. The tests of invitations try it.
-    :untested("/invitations/*"),
+    :untested("POST /invitations/:id/acceptance"),  // The next test has this one.
     :shared_input("POST /workspaces/:workspace/invitations", "account"),  // Anyone can be invited.
+  ])
+}
+
+// Everyone who accepts an invitation has to be one of the `people`. The story's lead can't be,
+// since their approval would split the workspace while the other routes were being tried.
+fn set_up_newcomer(name: Str) -> Customer {
+  founder = found_workspace(name)
+  Customer { people: [founder.person.client, founder.add_member("guest of {name}").person.client] }
+}
+
+test "accepting an invitation keeps workspaces apart" {
+  set_time_limit(5m)
+  access_test.run(with_server, set_up_newcomer, [
+    :untested("/accounts/*"),
+    :untested("/workspaces/:workspace/*"),  // The last test has these.
   ])
 }
