@@ -32,7 +32,8 @@ SPEC.md is a brief, so these were decided without the owner.
 - A blocked plan can't be approved. Undoing a relevant edit doesn't bring an approval back.
 - The collective keeps its workspace, and the studio gets a new one. The lead is its administrator, and the other leavers are members, whatever they were before.
 - A comment goes wherever the record that it's on goes, so it's copied with a shared file or template.
-- A record keeps its id in a split, and a copy has the same id as its original.
+- Each workspace numbers its own records, and never gives an id twice.
+- A record keeps its id in a split, and a copy has the same id as its original. Both sides number on from the collective's last id, so a later id means different records on the two sides.
 - The lead has left once the split is complete, so if theirs was the last approval, repeating it gets 404. `GET /workspaces` then shows the studio.
 - A workspace holds at most 20,000 records, 100,000 uses of assets, 1000 members and 1000 open invitations. Someone who is in 100 workspaces can't create or join another.
 - A name has at most 200 characters, a record's text at most 20,000 bytes, and a record uses at most 1000 assets.

@@ -7,7 +7,7 @@ stet build
 export OPERATOR_TOKEN=$(od -An -N16 -tx1 /dev/urandom | tr -d ' ')
 kit/bin/with-database tmp/main &
 ```
-That uses a development database, unless DATABASE_URL names another. The server creates its tables, and listens on HOST and PORT, which default to 127.0.0.1 and 8080.
+That uses a development database, unless DATABASE_URL names another. The server creates its tables, and listens on HOST and PORT, which default to 127.0.0.1 and 8080. If you're upgrading from a build whose workspaces shared one sequence of record ids, stop it first. It can't add records or workspaces once this one has migrated.
 
 Here Bo leaves with the client Acme, and gets the font that both clients use.
 ```sh

@@ -10,6 +10,7 @@ import server/auth
 import server/db { Tx }
 import server/http { SignedIn, Staff }
 import server/owned
+import server/row
 import server/tables
 import server/verbs
 
@@ -75,9 +76,10 @@ pub fn workspaces_of(caller: SignedIn<Text>) -> sql.Rows<Workspaces> {
   Workspaces.readable_in(Memberships.tenants_of(caller.owner()))
 }
 
-// Creates a workspace whose only member is its administrator.
-pub fn found_workspace(edit tx: Tx, name: Str, admin_id: Uuid) -> Workspace {
-  tenant = Workspaces.add_tenant(edit tx, "name = {name}")
+// Creates a workspace whose only member is its administrator. Its new records are numbered from
+// after `last_record_id`.
+pub fn found_workspace(edit tx: Tx, name: Str, admin_id: Uuid, last_record_id: Int) -> Workspace {
+  tenant = Workspaces.add_tenant(edit tx, "name = {name}, last_record_id = {last_record_id}")
   tx.execute(
     "insert into {Memberships.writable(tenant)} (account_id, role) values ({admin_id}, 'admin')"
   )
@@ -207,6 +209,18 @@ pub fn Workspace.records(self) -> sql.Rows<Records> { Records.readable(@tenant) 
 pub fn Workspace.editable_records(self) -> sql.Writable<Records> { Records.writable(@tenant) }
 pub fn Workspace.usages(self) -> sql.Rows<Usages> { Usages.readable(@tenant) }
 pub fn Workspace.editable_usages(self) -> sql.Writable<Usages> { Usages.writable(@tenant) }
+
+pub fn Workspace.last_record_id(self, edit tx: Tx) -> Int {
+  row.required(tx.one<Int>("select last_record_id from {Workspaces.readable(@tenant)}"))
+}
+
+// An id is never given twice, or a new record could pass for a deleted one that a split names.
+pub fn Workspace.new_record_id(self, edit tx: Tx) -> Int {
+  row.required(tx.execute_one<Int>("""
+    update {Workspaces.writable(@tenant)} set last_record_id = last_record_id + 1
+    returning last_record_id
+    """))
+}
 
 // ## Splits
 

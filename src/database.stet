@@ -128,5 +128,18 @@ pub Migrations is db.Schema {
           foreign key (workspace_id, inviter) references membership on delete cascade)
         """,
     ),
+    // Each workspace numbers its own records, since the gaps in a shared sequence count everyone
+    // else's. Neither column has a default, so a build that's still using the sequence fails, and
+    // doesn't take an id that the counter would give again.
+    db.step("stop_record_sequence", "alter table record alter id drop default").block_rollback(),
+    db.step(
+      "add_record_counter",
+      """
+        alter table workspace add last_record_id bigint not null default 0;
+        alter table workspace alter last_record_id drop default;
+        update workspace set last_record_id = (select last_value from record_id_seq)
+        """,
+    ),
+    db.step("drop_record_sequence", "drop sequence record_id_seq"),
   ]
 }

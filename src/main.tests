@@ -2,11 +2,13 @@
 import error
 import json { Json }
 import keys { FakeKeys }
+import sql
 import tasks
 import server/access_test { Customer }
 import server/db { Schema }
 import server/scenarios { Reply, TestClient, anonymous, as_user, wait }
 import server/test_db
+import server/two_worlds
 import ./division { Place, Side }
 import ./kinds { Kind }
 import ./plans { Contest, Entry }
@@ -165,6 +167,14 @@ fn Desk.add(self, kind: Kind, name: Str, parent: Int? = none, assets: [Int] = []
   @post_record(body.put("parent", parent).put("assets", assets).finish()).int_at("id")
 }
 
+// Adds a record whose id is above `id`, so that a workspace which ends there has none with that id.
+fn Desk.add_above(self, id: Int, kind: Kind) -> Int {
+  loop {
+    added = @add(kind, "Theirs")
+    if added > id { return added }
+  }
+}
+
 fn Desk.add_license(self, name: Str, is_copyable: Bool) -> Int {
   body = json.object().put("kind", "license").put("name", name).put("is_copyable", is_copyable)
   @post_record(body.finish()).int_at("id")
@@ -200,7 +210,8 @@ test "a record is refused if it's malformed, or refers to what it may not" {
     (ann, zed) = (found_workspace("ann"), found_workspace("zed"))
     (client, deck) = (ann.add(:client, "Acme"), ann.add(:template, "Deck"))
     comment = ann.comment(deck, "Nice")
-    (their_client, their_deck) = (zed.add(:client, "Zenith"), zed.add(:template, "Theirs"))
+    (their_client, their_deck) =
+      (zed.add_above(comment, :client), zed.add_above(comment, :template))
     for fields in [
       `"kind":"client"`,
       `"kind":"license","name":"x"`,
@@ -263,6 +274,36 @@ test "a record is deleted with its comments, once nothing else refers to it" {
     for id in [project, client, deck] { expect ann.delete(id).status() == 204 }
     expect ann.delete(deck).status() == 404
     expect ann.get("/records").int_at("items.size") == 0
+  })
+}
+
+test "each workspace numbers its own records, and never gives an id twice" {
+  with_server(() => {
+    (ann, zed) = (found_workspace("ann"), found_workspace("zed"))
+    expect tasks.map_index(3, _ => ann.add(:client, "Acme")).sorted() == [1, 2, 3]
+    expect zed.add(:client, "Zenith") == 1
+    expect ann.delete(3).status() == 204 and ann.add(:client, "Acme") == 4
+  })
+}
+
+// Ann's workspace has had three records, and has deleted the last.
+const rows_before_counters: Sql = """
+  insert into account (name) values ('ann');
+  with added as (insert into workspace (name) values ('Old') returning id)
+  insert into membership select added.id, account.id, 'admin' from added, account;
+  insert into record (workspace_id, kind, name, body, author)
+  select id, 'client', 'Acme', '', 'ann' from workspace, generate_series(1, 3);
+  delete from record where id = 3
+  """
+
+test "a workspace from before the counters numbers on from the shared sequence" {
+  test_db.run(main, database.Migrations.steps[..10], inserts: [rows_before_counters], () => {
+    [some(id), some(workspace)] = test_db.rows("select account_id, workspace_id from membership")[0]
+      else panic("Ann has no workspace")
+    client = with_token("ann", operator().post("/accounts/{id}/token", "").text_at("token"))
+    ann = Desk { person: Person { id, client }, workspace }
+    _ = ann.add(:client, "Zenith")
+    expect ann.ids() == Set.of([1, 2, 4])
   })
 }
 
@@ -349,7 +390,7 @@ test "only an administrator proposes or calls off a split, and on terms that fit
     expect s.bo.propose([s.acme], [s.bo]).status() == 403
     expect s.ann.propose([], [s.bo]).status() == 400
     expect s.ann.propose([s.deck], [s.bo]).status() == 400
-    expect s.ann.propose([zed.add(:client, "Theirs")], [s.bo]).status() == 400
+    expect s.ann.propose([zed.add_above(s.remark, :client)], [s.bo]).status() == 400
     expect s.ann.propose([s.acme], [s.bo, zed]).status() == 400
     expect s.ann.propose([s.acme], [s.bo, s.ann]).status() == 400
     staying_lead = json.object()
@@ -552,6 +593,9 @@ test "the lead may approve last, and afterward the two workspaces are independen
     expect s.ann.set_assets(s.catalog, [s.photo]).status() == 400
     expect s.ann.set_assets(s.catalog, []).status() == 200 and s.ann.delete(s.deck).status() == 204
     expect studio.get("/records/{s.rebrand}").json_at("assets") == "[{s.deck},{s.photo}]"
+
+    // The remark was the last record before the split.
+    for desk in [s.ann, studio] { expect desk.add(:client, "New") == s.remark + 1 }
   })
 }
 
@@ -859,6 +903,41 @@ test "the database refuses a reference to the other workspace" {
   })
 }
 
+// Works on most kinds of row, including a copy that has the same id on the other side.
+fn Desk.keep_busy(self, copied: Int) -> Reply {
+  (client, colleague) = (@add(:client, "New client"), @add_member("cy"))
+  expect @patch(copied, named("Our own deck")).status() == 200
+  expect @delete(@comment(copied, "Never mind")).status() == 204
+  expect @invite(add_person("guest")).status() == 201
+  expect @propose([client], [colleague], "Next studio").status() == 204
+  expect colleague.approve().text_at("state") == "awaiting_other_side"
+  @post_comment(copied, "It's ours now")
+}
+
+// The same scene is played with that work and without it, and every route has to give the other
+// side the same replies in both.
+test "after a split, neither side can tell what the other does" {
+  set_time_limit(10m)
+  busy_side = each(Side.all)
+  two_worlds.run(with_server, worlds => {
+    ann = found_workspace("ann")
+    bo = ann.add_member("bo")
+    deck = ann.add(:template, "Deck")
+    _ = ann.add(:client, "Zenith", assets: [deck])
+    _ = ann.propose([ann.add(:client, "Acme", assets: [deck])], [bo])
+    _ = bo.approve()
+    studio = bo.in_studio(ann.approve())
+    (busy, outsider) = if busy_side == :studio { (studio, ann) } else { (ann, studio) }
+
+    _ = worlds.secretly(
+      owner: busy.person.client,
+      outsiders: [outsider.person.client],
+      () => busy.keep_busy(deck),
+    )
+    _ = outsider.add(:client, "Our new client")
+  })
+}
+
 // Each workspace has a finished split behind it, and another that's open.
 fn set_up_customer(name: Str) -> Customer {
   s = story(name)
@@ -869,6 +948,7 @@ fn set_up_customer(name: Str) -> Customer {
   _ = s.ann.get("/reports/{report}")
   _ = s.ann.patch(s.spare, named("Spare of {name}"))
   expect s.ann.patch(s.photo, `{"is_copyable":true}`).status() == 200
+  expect s.ann.propose([s.acme, s.zenith], [s.bo, s.cy]).status() == 204
   s.approve_for_studio()
 
   spare = s.ann.add_member("spare of {name}", "admin")

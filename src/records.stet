@@ -95,9 +95,10 @@ fn add_record(member: Member, edit tx: Tx, new: NewRecord) -> Created<Saved> {
   author = row.required(
     tx.one<Text>("select name from {workspace.people()} person where id = {member.id}")
   )
+  id = workspace.new_record_id(edit tx)
   saved = row.required(tx.execute_one<Saved>("""
-    insert into {workspace.editable_records()} (kind, name, body, parent, is_copyable, author)
-    values ({new.kind}, {fields.name}, {fields.body}, {fields.parent}, {fields.is_copyable}, {author})
+    insert into {workspace.editable_records()} (id, kind, name, body, parent, is_copyable, author)
+    values ({id}, {new.kind}, {fields.name}, {fields.body}, {fields.parent}, {fields.is_copyable}, {author})
     returning id, version
     """))
 

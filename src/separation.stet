@@ -24,7 +24,10 @@ pub fn carry_out(edit tx: Tx, collective: Workspace, plan: Plan, given: [Approva
     }
   }
 
-  studio = access.found_workspace(edit tx, plan.outline.studio_name, plan.outline.lead)
+  // Both sides number on from here, so neither gives a new record an id that's in the report.
+  last_record_id = collective.last_record_id(edit tx)
+  studio =
+    access.found_workspace(edit tx, plan.outline.studio_name, plan.outline.lead, last_record_id)
   copy_studio_share(edit tx, collective, studio, plan)
   remove_moved(edit tx, collective, plan)
   reports.file(edit tx, collective, studio, plan.outline, given)

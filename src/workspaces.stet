@@ -39,7 +39,7 @@ data Added is Json { id: Uuid }
 
 fn add_workspace(caller: SignedIn<Text>, edit tx: Tx, new: NewWorkspace) -> Created<Added> {
   check_can_join(caller, edit tx)
-  founded = access.found_workspace(edit tx, new.name, access.account_id(caller))
+  founded = access.found_workspace(edit tx, new.name, access.account_id(caller), last_record_id: 0)
   Created(Added { id: founded.id() })
 }
 

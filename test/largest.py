@@ -70,7 +70,7 @@ def fill(workspace):
           select id, case when id < 3 then 'client' when id < 83 then 'project'
             when id < 1083 then 'license' else 'file' end as kind
           from generate_series(1, 20000) as id) as numbered;
-        select setval('record_id_seq', 20000);
+        update workspace set last_record_id = 20000 where id = '{workspace}';
 
         insert into usage (workspace_id, record_id, asset)
         select '{workspace}'::uuid, project, license
