@@ -71,6 +71,17 @@ pub type Plan {
   pub readonly studio: Catalog,
 }
 
+pub spec fn Plan.share(self, side: Side) -> Catalog {
+  if side == :collective { @collective } else { @studio }
+}
+
+// Whether that side keeps the record, which had that reference and no longer does.
+spec fn is_lost(cut: Cut, items: Catalog, plan: Plan) -> Bool {
+  plan.share(cut.side).has(cut.record)
+    and shares.refers(items, cut.record, cut.relation, cut.target)
+    and not shares.refers(plan.share(cut.side), cut.record, cut.relation, cut.target)
+}
+
 spec fn keeps_what_it_uses(
   items: Catalog,
   share: Catalog,
@@ -135,6 +146,14 @@ pub fn make(proposal: Proposal, items: Catalog, people: [Person]) -> Plan {
       and result.studio.has(entry.id) == (entry.goes_to is :studio | :both)
   }
 
+  // Each cut is a reference that its side loses. Unless it's blocked, every such loss is listed.
+  claim every cut in result.outline.cuts { is_lost(cut, items, result) }
+  claim if result.outline.blockers.is_empty() {
+    every cut: Cut {
+      if is_lost(cut, items, result) { result.outline.cuts.has(cut) }
+    }
+  }
+
   terms = proposal.terms
   clients = terms.clients.keys().filter(id => catalog.is_client(items, id))
   divided = division.divide(items, clients, proposal.assignments)
@@ -163,6 +182,15 @@ pub fn make(proposal: Proposal, items: Catalog, people: [Person]) -> Plan {
 
   prove every _, item in items {
     every asset in item.assets { items.has(asset) }
+  }
+
+  // Without blockers, no cut was left out for being undecided.
+  prove if outline.blockers.is_empty() {
+    every cut: Cut {
+      if shares.refers(items, cut.record, cut.relation, cut.target) {
+        items.has(cut.target) and divided.places[cut.target] != :undecided
+      }
+    }
   }
 
   Plan { fingerprint: fingerprint_of(outline), outline, collective, studio }

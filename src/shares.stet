@@ -61,16 +61,49 @@ pub type Relation = parent | asset
 pub data Cut { side: Side, record: Int, relation: Relation, target: Int }
 pub Cut is Json
 
+pub spec fn refers(items: Catalog, record: Int, relation: Relation, target: Int) -> Bool {
+  items.get(record) is some(item) and match relation {
+    :parent => item.parent == some(target)
+    :asset => item.assets.has(target)
+  }
+}
+
+// Whether `share` has the cut's record, but not the target that it referred to.
+pub spec fn is_cut_off(cut: Cut, items: Catalog, share: Catalog) -> Bool {
+  share.has(cut.record)
+    and not share.has(cut.target)
+    and refers(items, cut.record, cut.relation, cut.target)
+}
+
 // The references that `share` has lost, of those in `items`.
 pub fn cuts(items: Catalog, share: Catalog, side: Side) -> List<Cut> {
+  claim every cut in result { cut.side == side and is_cut_off(cut, items, share) }
+  claim every cut: Cut {
+    if cut.side == side and is_cut_off(cut, items, share) { result.has(cut) }
+  }
+
   var found = List<Cut>()
   for record, _ in share {
+    invariant every cut in found { cut.side == side and is_cut_off(cut, items, share) }
+    invariant every cut: Cut {
+      if cut.side == side and is_cut_off(cut, items, share) and not _rest.has(cut.record) {
+        found.has(cut)
+      }
+    }
+
     before = items[record]
     if before.parent is some(target) and not share.has(target) {
       found.push(Cut { side, record, relation: :parent, target })
     }
 
-    for target in before.assets {
+    spec earlier = found
+    for at, target in before.assets {
+      invariant every cut in found { cut.side == side and is_cut_off(cut, items, share) }
+      invariant every cut in earlier { found.has(cut) }
+      invariant every done in before.assets[..at] {
+        share.has(done) or found.has(Cut { side, record, relation: :asset, target: done })
+      }
+
       if not share.has(target) { found.push(Cut { side, record, relation: :asset, target }) }
     }
   }
