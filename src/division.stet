@@ -38,6 +38,26 @@ pub spec fn is_self_sufficient(items: Catalog, work: Set<Int>) -> Bool {
   }
 }
 
+// Whether the work of the `clients` who leave can't do without the record.
+pub spec fn leavers_need(items: Catalog, clients: [Int], id: Int) -> Bool {
+  opaque
+  every work: Set<Int> {
+    if clients.all(client => work.has(client)) and is_self_sufficient(items, work) { work.has(id) }
+  }
+}
+
+// The same, for all the work that the leavers don't need, including what no client uses.
+pub spec fn stayers_need(items: Catalog, clients: [Int], id: Int) -> Bool {
+  opaque
+  every work: Set<Int> {
+    if has_the_rest(items, clients, work) and is_self_sufficient(items, work) { work.has(id) }
+  }
+}
+
+pub spec fn has_the_rest(items: Catalog, clients: [Int], work: Set<Int>) -> Bool {
+  every id, _ in items { work.has(id) or leavers_need(items, clients, id) }
+}
+
 // `clients` are the ones who leave. An assignment only counts while its license is contested.
 pub fn divide(items: Catalog, clients: [Int], assignments: Map<Int, Side>) -> Division {
   require catalog.is_well_formed(items)
@@ -99,11 +119,34 @@ pub fn divide(items: Catalog, clients: [Int], assignments: Map<Int, Side>) -> Di
     }
   }
 
+  // What only the leavers need moves, and a license is only contested if both sides need it.
+  claim every id, _ in items {
+    if not stayers_need(items, clients, id) { result.places[id] == :studio }
+  }
+
+  claim every id, item in items {
+    result.contested.has(id)
+      == (item.kind == :license
+        and item.is_copyable != some(true)
+        and leavers_need(items, clients, id)
+        and stayers_need(items, clients, id))
+  }
+
   demand = find_demand(items, clients)
   prove every id, item in items {
     every asset in item.assets {
       subject_of(items, id) == id and items.has(asset) and subject_of(items, asset) == asset
     }
+  }
+
+  // Nothing is in a comment, and a side that needs a record needs its comments.
+  prove every _, item in items {
+    if item.parent is some(parent) { items.has(parent) and subject_of(items, parent) == parent }
+  }
+
+  prove every id, _ in items {
+    items.has(subject_of(items, id))
+      and (demand.collective.has(id) or not demand.collective.has(subject_of(items, id)))
   }
 
   var places = Map<Int, Place>()
@@ -143,6 +186,11 @@ fn find_demand(items: Catalog, clients: [Int]) -> Demand {
     }
   }
 
+  claim every id, _ in items { result.studio.has(id) == leavers_need(items, clients, id) }
+  claim every id, _ in items {
+    result.collective.has(id) == stayers_need(items, clients, id)
+  }
+
   // A record that no other brings along is on one side only.
   claim every id, _ in items {
     if every from: Int { not brings(items, from, id) } {
@@ -152,7 +200,20 @@ fn find_demand(items: Catalog, clients: [Int]) -> Demand {
 
   needs = direct_needs(items)
   studio = follow(needs, clients)
-  collective = follow(needs, items.keys().filter(id => not studio.has(id)))
+  rest = items.keys().filter(id => not studio.has(id))
+  collective = follow(needs, rest)
+  prove every work: Set<Int> {
+    if is_self_sufficient(items, work) { is_closed(needs, work) }
+  }
+
+  prove every id, _ in items { studio.has(id) == leavers_need(items, clients, id) }
+  prove has_the_rest(items, clients, collective)
+  prove every work: Set<Int> {
+    if has_the_rest(items, clients, work) and is_self_sufficient(items, work) {
+      rest.all(id => work.has(id)) and every id in collective { work.has(id) }
+    }
+  }
+
   Demand { collective, studio }
 }
 

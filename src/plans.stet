@@ -139,6 +139,23 @@ pub fn make(proposal: Proposal, items: Catalog, people: [Person]) -> Plan {
     }
   }
 
+  // What only their work needs is moved, and not copied. The contested licenses are just those that
+  // both sides need and that can't be copied.
+  spec leaving = proposal.terms.clients.keys().filter(id => catalog.is_client(items, id))
+  claim every id, _ in items {
+    if not division.stayers_need(items, leaving, id) {
+      result.studio.has(id) and not result.collective.has(id)
+    }
+  }
+
+  claim every id, item in items {
+    result.outline.contested.any(contest => contest.id == id)
+      == (item.kind == :license
+        and item.is_copyable != some(true)
+        and division.leavers_need(items, leaving, id)
+        and division.stayers_need(items, leaving, id))
+  }
+
   // The outline lists every record, and says truly where it goes.
   claim result.outline.records.map(entry => entry.id) == items.keys()
   claim every entry in result.outline.records {
@@ -223,17 +240,30 @@ fn entries(items: Catalog, divided: Division, cuts: [Cut]) -> List<Entry> {
 }
 
 fn contests(items: Catalog, divided: Division, assignments: Map<Int, Side>) -> List<Contest> {
+  claim every id: Int {
+    result.any(contest => contest.id == id) == divided.contested.has(id)
+  }
+
   var found = Map.of(divided.contested, id => {
     (id, Contest { id, name: items[id].name, used_by: [], assigned_to: assignments.get(id) })
   })
 
   for id, item in items {
+    invariant is_keyed_by_id(found, divided.contested)
+
     for asset in item.assets {
+      invariant is_keyed_by_id(found, divided.contested)
+
       if edit found.get(asset) is some(contest) { contest.used_by.push(id) }
     }
   }
 
   found.values()
+}
+
+spec fn is_keyed_by_id(found: Map<Int, Contest>, ids: [Int]) -> Bool {
+  (every id in ids { found.has(id) })
+    and every id, contest in found { contest.id == id and ids.has(id) }
 }
 
 fn unassigned(divided: Division, assignments: Map<Int, Side>) -> List<Blocker> {
