@@ -100,6 +100,13 @@ spec fn keeps_what_it_uses(
   }
 }
 
+// Whether the clients and members who leave are all there, and an administrator stays.
+spec fn terms_fit(terms: Terms, items: Catalog, people: [Person]) -> Bool {
+  (every id in terms.clients { items.get(id) is some(item) and item.kind == :client })
+    and (every id in terms.members { people.any(person => person.id == id) })
+    and people.any(person => person.role == :admin and not terms.members.has(person.id))
+}
+
 pub fn make(proposal: Proposal, items: Catalog, people: [Person]) -> Plan {
   require catalog.is_well_formed(items)
 
@@ -170,6 +177,20 @@ pub fn make(proposal: Proposal, items: Catalog, people: [Person]) -> Plan {
       if is_lost(cut, items, result) { result.outline.cuts.has(cut) }
     }
   }
+
+  // It lists everyone, and sends just the named members to the studio.
+  claim result.outline.lead == proposal.terms.lead
+    and result.outline.studio_name == proposal.terms.studio_name
+  claim result.outline.members.size == people.size and every at, seat in result.outline.members {
+    seat.id == people[at].id
+      and seat.role == people[at].role
+      and (seat.goes_to == :studio) == proposal.terms.members.has(seat.id)
+  }
+
+  // It's blocked just when the terms don't fit, or a contested license has yet to be assigned.
+  claim result.outline.blockers.is_empty()
+    == (terms_fit(proposal.terms, items, people)
+      and result.outline.contested.all(contest => proposal.assignments.has(contest.id)))
 
   terms = proposal.terms
   clients = terms.clients.keys().filter(id => catalog.is_client(items, id))
@@ -274,6 +295,8 @@ fn unassigned(divided: Division, assignments: Map<Int, Side>) -> List<Blocker> {
 
 // The ways in which the terms don't fit the workspace.
 fn flaws(terms: Terms, items: Catalog, people: [Person]) -> List<Blocker> {
+  claim result.is_empty() == terms_fit(terms, items, people)
+
   var found = List<Blocker>()
   for id in terms.clients {
     if not catalog.is_client(items, id) { found.push(:missing_client(OfRecord { id })) }
