@@ -1,11 +1,13 @@
 // A plan says what a proposed split would do to the workspace as it is now.
+part fingerprints
+
 import codec
 import json { Json }
 import sha256
 import sql { Row }
 import uuid { Uuid }
 import ./access { Role }
-import ./catalog { Catalog }
+import ./catalog { Catalog, Item }
 import ./division { Division, Place, Side }
 import ./kinds { Kind }
 import ./names { Name }
@@ -107,6 +109,20 @@ spec fn terms_fit(terms: Terms, items: Catalog, people: [Person]) -> Bool {
     and people.any(person => person.role == :admin and not terms.members.has(person.id))
 }
 
+spec fn is_entry_for(entry: Entry, item: Item) -> Bool {
+  entry.kind == item.kind and entry.name == item.name and entry.version == item.version
+}
+
+// A record is affected if it doesn't simply stay, if it loses a reference, or if it's a contested
+// license or a comment on one.
+spec fn is_affected_by(outline: Outline, entry: Entry, item: Item) -> Bool {
+  entry.goes_to != :collective
+    or outline.cuts.any(cut => cut.record == entry.id)
+    or outline.contested.any(contest => {
+      contest.id == entry.id or (item.kind == :comment and item.parent == some(contest.id))
+    })
+}
+
 pub fn make(proposal: Proposal, items: Catalog, people: [Person]) -> Plan {
   require catalog.is_well_formed(items)
 
@@ -178,6 +194,15 @@ pub fn make(proposal: Proposal, items: Catalog, people: [Person]) -> Plan {
     }
   }
 
+  // The fingerprint is this outline's, which has each record as it is now, and says whether the
+  // split affects it.
+  claim result.fingerprint == fingerprint_of(result.outline)
+  claim every entry in result.outline.records {
+    items.get(entry.id) is some(item)
+      and is_entry_for(entry, item)
+      and entry.is_affected == is_affected_by(result.outline, entry, item)
+  }
+
   // It lists everyone, and sends just the named members to the studio.
   claim result.outline.lead == proposal.terms.lead
     and result.outline.studio_name == proposal.terms.studio_name
@@ -231,13 +256,11 @@ pub fn make(proposal: Proposal, items: Catalog, people: [Person]) -> Plan {
     }
   }
 
-  Plan { fingerprint: fingerprint_of(outline), outline, collective, studio }
-}
+  prove every id in divided.contested { division.subject_of(items, id) == id }
+  prove every id in divided.contested { outline.contested.any(contest => contest.id == id) }
+  prove every contest in outline.contested { divided.contested.has(contest.id) }
 
-// This decides which edits are relevant. It covers all of the outline but the unaffected records.
-fn fingerprint_of(outline: Outline) -> Text {
-  relevant = Outline { ..outline, records: outline.records.filter(entry => entry.is_affected) }
-  codec.hex(sha256.sha256(json.encode(relevant)))
+  Plan { fingerprint: fingerprint_of(outline), outline, collective, studio }
 }
 
 fn seat_of(person: Person, terms: Terms) -> Seat {
@@ -246,6 +269,17 @@ fn seat_of(person: Person, terms: Terms) -> Seat {
 }
 
 fn entries(items: Catalog, divided: Division, cuts: [Cut]) -> List<Entry> {
+  claim every entry in result {
+    items.get(entry.id) is some(item) and is_entry_for(entry, item)
+  }
+
+  claim every entry in result {
+    entry.is_affected
+      == (entry.goes_to != :collective
+        or cuts.any(cut => cut.record == entry.id)
+        or divided.contested.has(division.subject_of(items, entry.id)))
+  }
+
   contested = Set.of(divided.contested)
   altered = Set.of(cuts.map(cut => cut.record))
   items.map((id, item) => Entry {
@@ -288,6 +322,8 @@ spec fn is_keyed_by_id(found: Map<Int, Contest>, ids: [Int]) -> Bool {
 }
 
 fn unassigned(divided: Division, assignments: Map<Int, Side>) -> List<Blocker> {
+  claim result.is_empty() == divided.contested.all(id => assignments.has(id))
+
   divided.contested
     .filter(id => not assignments.has(id))
     .map(id => Blocker.unassigned_license(OfRecord { id }))

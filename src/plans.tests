@@ -1,5 +1,3 @@
-import ./catalog { Item }
-
 const ann = Person { id: Uuid { high: 0, low: 1 }, name: "ann", role: :admin }
 const bo = Person { id: Uuid { high: 0, low: 2 }, name: "bo", role: :member }
 
