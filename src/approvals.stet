@@ -45,6 +45,12 @@ pub fn withdraw(edit tx: Tx, workspace: Workspace, side: Side) {
   tx.must_change("delete from {workspace.editable_approvals()} where side = {side}")
 }
 
+// For a handler's claim: it has called `drop_stale` on that workspace, and written nothing since.
+pub spec fn ends_by_dropping_stale(workspace: Workspace) -> Bool {
+  drop_stale(workspace: workspace) returned _
+    and after drop_stale returned _ { db.Db.write never called }
+}
+
 // Every change to a workspace ends with this. An approval of another plan wouldn't count anyway,
 // but without this it would count again once the change was undone.
 pub fn drop_stale(edit tx: Tx, workspace: Workspace) {

@@ -55,6 +55,10 @@ fn withdraw(admin: Admin, edit tx: Tx, id: Uuid) {
 data Joined is Json { workspace: Uuid }
 
 fn accept(caller: SignedIn<Text>, edit tx: Tx, id: Uuid) -> Joined {
+  claim if succeeds {
+    any access.join returned some(joined) { approvals.ends_by_dropping_stale(joined) }
+  }
+
   workspaces.check_can_join(caller, edit tx)
   workspace = error.found(access.join(edit tx, caller, id))
 

@@ -18,6 +18,29 @@ import ./reports
 import ./splits
 import ./workspaces
 
+// Only these handlers write to the database, so a new one has to be put in one of these groups.
+claim never uses Db.write except [
+  // These can change a plan, so each claims `approvals.ends_by_dropping_stale`.
+  invitations.accept,
+  records.add_record,
+  records.delete_record,
+  records.edit_record,
+  splits.assign,
+  splits.propose,
+  workspaces.remove_member,
+  workspaces.set_role,
+
+  // These write nothing that an open plan is made from, or else they close the split.
+  accounts.add_account,
+  accounts.replace_token,
+  invitations.invite,
+  invitations.withdraw,
+  splits.approve,
+  splits.call_off,
+  splits.withdraw,
+  workspaces.add_workspace,
+]
+
 fn add_routes(edit router: http.Router<Text>) {
   accounts.add_routes(edit router)
   workspaces.add_routes(edit router)

@@ -84,6 +84,8 @@ data NewRecord is Json { kind: Kind, fields: format.Flat<Fields> }
 data Saved is Json, Row { id: Int, version: Int }
 
 fn add_record(member: Member, edit tx: Tx, new: NewRecord) -> Created<Saved> {
+  claim if succeeds { approvals.ends_by_dropping_stale(member.workspace) }
+
   (workspace, fields) = (member.workspace, new.fields.value)
   check_fields(new.kind, fields)
   check_references(edit tx, workspace, new.kind, fields)
@@ -112,6 +114,10 @@ fn Record.fields(self) -> Fields {
 }
 
 fn edit_record(member: Member, edit tx: Tx, id: Int, patch: http.Patch<Fields>) -> Saved {
+  claim if succeeds {
+    db.Db.write never called or approvals.ends_by_dropping_stale(member.workspace)
+  }
+
   workspace = member.workspace
   record = error.found(tx.find<Record>(records(workspace), id))
   if record.kind == :comment {
@@ -143,6 +149,8 @@ fn edit_record(member: Member, edit tx: Tx, id: Int, patch: http.Patch<Fields>) 
 
 // Its comments go with it. Anything else that refers to it has to be changed first.
 fn delete_record(member: Member, edit tx: Tx, id: Int) {
+  claim if succeeds { approvals.ends_by_dropping_stale(member.workspace) }
+
   workspace = member.workspace
   dependent = tx.one<Int>("""
     select id from {workspace.records()} where parent = {id} and kind <> 'comment'

@@ -32,6 +32,8 @@ fn open_plan(edit tx: Tx, workspace: Workspace) -> Plan {
 
 // Opens a split, or changes the terms of the one that's open.
 fn propose(admin: Admin, edit tx: Tx, terms: Terms) {
+  claim if succeeds { approvals.ends_by_dropping_stale(admin.workspace) }
+
   error.check(not terms.clients.is_empty(), "select at least one client")
   error.check(terms.members.has(terms.lead), "the lead has to be one of the members who leave")
   tx.execute("""
@@ -76,6 +78,8 @@ data Assignment is Json { side: Side }
 
 // Either side may assign a license to either, since both have to approve the result.
 fn assign(member: Member, edit tx: Tx, id: Int, assignment: Assignment) {
+  claim if succeeds { approvals.ends_by_dropping_stale(member.workspace) }
+
   plan = open_plan(edit tx, member.workspace)
   _ = side_of(member, plan)
   if not plan.outline.contested.any(contest => contest.id == id) {

@@ -63,6 +63,8 @@ data NewRole is Json { role: Role }
 
 // A rule in the database keeps the last administrator.
 fn set_role(admin: Admin, edit tx: Tx, id: Uuid, new: NewRole) {
+  claim if succeeds { approvals.ends_by_dropping_stale(admin.workspace) }
+
   tx.must_change(
     "update {admin.editable_memberships()} set role = {new.role} where account_id = {id}"
   )
@@ -74,6 +76,8 @@ fn set_role(admin: Admin, edit tx: Tx, id: Uuid, new: NewRole) {
 }
 
 fn remove_member(admin: Admin, edit tx: Tx, id: Uuid) {
+  claim if succeeds { approvals.ends_by_dropping_stale(admin.workspace) }
+
   tx.must_change("delete from {admin.editable_memberships()} where account_id = {id}")
   approvals.drop_stale(edit tx, admin.workspace)
 }
