@@ -141,5 +141,12 @@ pub Migrations is db.Schema {
         """,
     ),
     db.step("drop_record_sequence", "drop sequence record_id_seq"),
+    // A fingerprint knows a record's contents only by its version. Carrying out a split alters
+    // records without raising theirs, but it has closed the proposal by the time that it commits.
+    db_rules.on_update(
+      "edit_raises_version",
+      "record",
+      "new.version > old.version or not exists (select 1 from proposal where workspace_id = new.workspace_id)",
+    ),
   ]
 }

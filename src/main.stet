@@ -15,6 +15,7 @@ import ./database
 import ./invitations
 import ./records
 import ./reports
+import ./separation
 import ./splits
 import ./workspaces
 
@@ -39,6 +40,14 @@ claim never uses Db.write except [
   splits.call_off,
   splits.withdraw,
   workspaces.add_workspace,
+]
+
+// A change to what a record uses has to raise its version too, which the database can't check.
+claim never uses access.Workspace.editable_usages except [
+  records.add_record,
+  records.delete_record,
+  records.edit_record,
+  separation.carry_out,
 ]
 
 fn add_routes(edit router: http.Router<Text>) {

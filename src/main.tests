@@ -519,6 +519,24 @@ test "undoing an edit doesn't bring an approval back" {
   })
 }
 
+test "while a split is open, the database refuses an edit that keeps the record's version" {
+  with_server(() => {
+    s = story()
+    s.approve_for_studio()
+    with db.Pool = db.new_pool(), db.Db = test_db.of_scene() {
+      expect db.execute(
+        "update record set body = 'unapproved' where id = {s.logo}"
+      ) fails error.Error { status: 500, .. }
+      expect s.bo.get("/records/{s.logo}").text_at("body") == "all about Logo"
+      expect db.execute("update record set body = 'new', version = 2 where id = {s.logo}") succeeds
+    }
+
+    // The old approval is still there, since no route made that edit, but it doesn't count.
+    expect s.ann.approval_count() == 1
+    expect s.ann.approve().text_at("state") == "awaiting_other_side"
+  })
+}
+
 test "the collective's own work, or an edit that changes nothing, leaves an approval alone" {
   with_server(() => {
     s = story()
