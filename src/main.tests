@@ -9,10 +9,12 @@ import server/db { Schema }
 import server/scenarios { Reply, TestClient, anonymous, as_user, wait }
 import server/test_db
 import server/two_worlds
+import ./access { Role }
 import ./division { Place, Side }
 import ./kinds { Kind }
-import ./plans { Contest, Entry }
+import ./plans { Contest, Entry, Seat }
 import ./shares { Cut }
+import ./roster
 
 with scenarios
 
@@ -780,15 +782,138 @@ fn narrowed(records: [Whole], ids: Set<Int>) -> List<Whole> {
   })
 }
 
-// Gives each contested license to `side`, and returns what the studio then approves of getting.
-fn Story.settle_and_approve(self, side: Side) -> List<Whole> {
-  for contest in list_at<Contest>(@bo.get("/split"), "contested") {
-    expect @bo.assign(contest.id, side).status() == 204
+// A change to anything but a record. Ann always stays, and Bo always leaves.
+type Change =
+  | invite
+  | join
+  | set_dees_role(Role)
+  | remove_cy
+  | toggle_cy      // Whether Cy leaves.
+  | toggle_zenith  // Whether Zenith does.
+  | switch_lead    // Between Bo and Dee.
+  | rename_studio
+  | repeat_terms
+  | reopen
+  | assign(Slot, Side)
+
+data Terms is Json { studio_name: Text, clients: Set<Int>, members: Set<Text>, lead: Text }
+
+// The open split's terms, without any client or member that has gone.
+fn Desk.terms(self) -> Terms {
+  plan = @get("/split")
+  clients = list_at<Entry>(plan, "records")
+    .filter(entry => entry.kind == :client and entry.goes_to == :studio)
+  leavers = list_at<Seat>(plan, "members").filter(seat => seat.goes_to == :studio)
+  Terms {
+    studio_name: plan.text_at("studio_name"),
+    clients: Set.of(clients.map(entry => entry.id)),
+    members: Set.of(leavers.map(seat => "{seat.id}")),
+    lead: plan.text_at("lead"),
+  }
+}
+
+fn Desk.put_terms(self, terms: Terms) -> Reply { @call("PUT", "/split", json.encode(terms)) }
+
+fn toggled<T: Key + Copy + Owned>(set: Set<T>, take item: T) -> Set<T> {
+  one = Set.of([item])
+  set.union(one).difference(set.intersection(one))
+}
+
+// The server may refuse one that names a client, a member or a contest that has gone.
+fn Story.try_change(self, change: Change) {
+  terms = @ann.terms()
+  reply = match change {
+    :invite => @ann.invite(add_person("guest"))
+    :join => {
+      newcomer = add_person("newcomer")
+      newcomer.accept(@ann.invite(newcomer))
+    }
+    :set_dees_role(role) => @ann.set_role(@dee.person, role.name)
+    :remove_cy => @ann.call("DELETE", "/members/{@cy.person.id}")
+    :toggle_cy => @ann.put_terms(Terms { ..terms, members: toggled(terms.members, @cy.person.id) })
+    :toggle_zenith => @ann.put_terms(Terms { ..terms, clients: toggled(terms.clients, @zenith) })
+    :switch_lead => @ann.put_terms(Terms {
+      ..terms,
+      members: toggled(terms.members, @dee.person.id),
+      lead: if terms.lead == @bo.person.id { @dee.person.id } else { @bo.person.id },
+    })
+    :rename_studio => @ann.put_terms(Terms { ..terms, studio_name: "{terms.studio_name}!" })
+    :repeat_terms => @ann.put_terms(terms)
+    :reopen => {
+      expect @ann.call("DELETE", "/split").status() == 204
+      @ann.put_terms(terms)
+    }
+    :assign(slot, side) => {
+      contests = list_at<Contest>(@ann.get("/split"), "contested")
+      @ann.assign(if contests.is_empty() { @font } else { contests[slot % contests.size].id }, side)
+    }
   }
 
-  plan = @bo.get("/split")
-  expect @bo.approve().text_at("state") == "awaiting_other_side"
-  narrowed(@bo.contents(), sent_to(plan, :studio).union(sent_to(plan, :both)))
+  expect reply.status() is 200 | 201 | 204 | 400 | 404
+}
+
+// All that NOTES.md calls relevant to an approval. It has whole records, and makes no use of the
+// server's versions, its `is_affected` or its fingerprint.
+data Stakes {
+  split: Text,
+  terms: Terms,
+  members: Text,
+  contested: List<Contest>,
+  affected: List<Whole>,
+  ours: Set<Int>,  // The affected records that the collective keeps.
+  theirs: Set<Int>,
+}
+
+fn Desk.stakes(self) -> Stakes {
+  plan = @get("/split")
+  (staying, copied) = (sent_to(plan, :collective), sent_to(plan, :both))
+  contested = list_at<Contest>(plan, "contested")
+  kept = staying.union(copied)
+  affected = @contents().filter(record => {
+    not staying.has(record.id)
+      or not record.assets.all(id => kept.has(id))
+      or (record.parent is some(parent) and not kept.has(parent))
+      or contested.any(contest => contest.id == record.id or record.parent == some(contest.id))
+  })
+
+  Stakes {
+    split: plan.text_at("id"),
+    terms: @terms(),
+    members: @get("/members").body,
+    contested,
+    ours: kept.intersection(Set.of(affected.map(record => record.id))),
+    theirs: sent_to(plan, :studio).union(copied),
+    affected,
+  }
+}
+
+fn Story.speaker(self, side: Side) -> Desk {
+  if side == :collective { return @ann }
+  if @ann.terms().lead == @bo.person.id { @bo } else { @dee }
+}
+
+// Clears the blockers, giving unassigned licenses to `side`, and returns what `first` then
+// approves.
+fn Story.settle_and_approve(self, side: Side, first: Side) -> Stakes {
+  expect @ann.put_terms(@ann.terms()).status() == 204
+  speaker = @speaker(first)
+  for contest in list_at<Contest>(speaker.get("/split"), "contested") {
+    if contest.assigned_to is none { expect speaker.assign(contest.id, side).status() == 204 }
+  }
+
+  expect speaker.approve().text_at("state") == "awaiting_other_side"
+  speaker.stakes()
+}
+
+// Expects the approval to stand just if nothing relevant has changed, and renews it otherwise.
+fn Story.check_approval(self, edit approved: Stakes, side: Side, first: Side) {
+  is_unchanged = @ann.stakes() == approved
+  expect @ann.approval_count() == if is_unchanged { 1 } else { 0 }
+  if not is_unchanged { approved = @settle_and_approve(side, first) }
+}
+
+fn Desk.member_ids(self) -> Set<Text> {
+  Set.of(list_at<roster.Person>(@get("/members"), "items").map(person => "{person.id}"))
 }
 
 // The references that `kept` has lost, of those in `before`.
@@ -808,27 +933,34 @@ fn lost_references(before: [Whole], kept: [Whole], side: Side) -> List<Cut> {
   lost
 }
 
-test "whatever is edited, the studio gets what it approved, and the report is true" (
-  early: Edits,
-  late: Edits,
-  side: Side,
-) {
-  set_time_limit(10m)
+type Round = (Edit, Change?)
+type Rounds = List<Round> where it.size <= 8
+
+// `early` comes before the proposal, and `late` after the side that's `first` has approved.
+fn expect_split_as_approved(early: [Edit], late: [Round], side: Side, first: Side) {
   with_server(() => {
     s = story()
     for change in early { s.try_edit(change) }
     expect s.propose().status() == 204
-    var approved = s.settle_and_approve(side)
-    for change in late {
-      s.try_edit(change)
-      if s.ann.approval_count() == 0 { approved = s.settle_and_approve(side) }
+    var approved = s.settle_and_approve(side, first)
+    for (to_record, to_other) in late {
+      s.try_edit(to_record)
+      s.check_approval(edit approved, side, first)
+      if to_other is some(change) {
+        s.try_change(change)
+        s.check_approval(edit approved, side, first)
+      }
     }
 
-    before = s.ann.contents()
-    outcome = s.ann.approve()
+    (before, everyone) = (s.ann.contents(), s.ann.member_ids())
+    outcome = s.speaker(if first == :studio { :collective } else { :studio }).approve()
     studio = s.bo.in_studio(outcome)
+    expect studio.member_ids() == approved.terms.members
+    expect s.ann.member_ids() == everyone.difference(approved.terms.members)
+
     (ours, theirs) = (s.ann.ids(), studio.ids())
-    expect studio.contents() == approved
+    expect studio.contents() == narrowed(approved.affected, approved.theirs)
+    expect ours.intersection(Set.of(approved.affected.map(record => record.id))) == approved.ours
     expect studio.contents() == narrowed(before, theirs)
     expect s.ann.contents() == narrowed(before, ours)
     for record in before {
@@ -844,6 +976,39 @@ test "whatever is edited, the studio gets what it approved, and the report is tr
       == lost_references(before, s.ann.contents(), :collective)
         + lost_references(before, studio.contents(), :studio)
   })
+}
+
+test "whatever is edited, each side gets what it approved, and the report is true" (
+  early: Edits,
+  late: Rounds,
+  side: Side,
+  first: Side,
+) {
+  set_time_limit(10m)
+  expect_split_as_approved(early, late, side, first)
+}
+
+test "every kind of change is judged rightly, whichever side has approved" {
+  changes: List<Change> = [
+    :invite,
+    :repeat_terms,
+    :assign(0, :studio),
+    :assign(0, :collective),
+    :join,
+    :set_dees_role(:member),
+    :set_dees_role(:admin),
+    :toggle_cy,
+    :toggle_cy,
+    :remove_cy,
+    :rename_studio,
+    :reopen,
+    :switch_lead,
+    :toggle_zenith,
+  ]
+
+  // Each record is reworded in turn.
+  late = List.filled_by(changes.size, nth => (Edit.reword(nth % 10), some(changes[nth])))
+  expect_split_as_approved([], late, :studio, each(Side.all))
 }
 
 // ## Races and failures
