@@ -1087,8 +1087,8 @@ test "the database refuses a reference to the other workspace" {
 }
 
 // Works on most kinds of row, including a copy that has the same id on the other side.
-fn Desk.keep_busy(self, copied: Int) -> Reply {
-  (client, colleague) = (@add(:client, "New client"), @add_member("cy"))
+fn Desk.keep_busy(self, copied: Int, newcomer: Str) -> Reply {
+  (client, colleague) = (@add(:client, "New client"), @add_member(newcomer))
   expect @patch(copied, named("Our own deck")).status() == 200
   expect @delete(@comment(copied, "Never mind")).status() == 204
   expect @invite(add_person("guest")).status() == 201
@@ -1115,9 +1115,11 @@ test "after a split, neither side can tell what the other does" {
     _ = worlds.secretly(
       owner: busy.person.client,
       outsiders: [outsider.person.client],
-      () => busy.keep_busy(deck),
+      () => busy.keep_busy(deck, "cy"),
     )
-    _ = outsider.add(:client, "Our new client")
+
+    // They use the same names, in case one would be refused as taken.
+    _ = outsider.keep_busy(deck, "dee")
   })
 }
 
