@@ -307,8 +307,6 @@ fn contests(items: Catalog, divided: Division, assignments: Map<Int, Side>) -> L
     invariant is_keyed_by_id(found, divided.contested)
 
     for asset in item.assets {
-      invariant is_keyed_by_id(found, divided.contested)
-
       if edit found.get(asset) is some(contest) { contest.used_by.push(id) }
     }
   }

@@ -84,7 +84,6 @@ pub fn cuts(items: Catalog, share: Catalog, side: Side) -> List<Cut> {
 
   var found = List<Cut>()
   for record, _ in share {
-    invariant every cut in found { cut.side == side and is_cut_off(cut, items, share) }
     invariant every cut: Cut {
       if cut.side == side and is_cut_off(cut, items, share) and not _rest.has(cut.record) {
         found.has(cut)
@@ -96,10 +95,8 @@ pub fn cuts(items: Catalog, share: Catalog, side: Side) -> List<Cut> {
       found.push(Cut { side, record, relation: :parent, target })
     }
 
-    spec earlier = found
     for at, target in before.assets {
       invariant every cut in found { cut.side == side and is_cut_off(cut, items, share) }
-      invariant every cut in earlier { found.has(cut) }
       invariant every done in before.assets[..at] {
         share.has(done) or found.has(Cut { side, record, relation: :asset, target: done })
       }
