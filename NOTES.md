@@ -15,8 +15,8 @@ SPEC.md is a brief, so these were decided without the owner.
 3. If both sides use such a license, nothing is split until it has been assigned.
 4. Nothing is split until both sides have approved the very plan that's carried out. After a relevant edit, my approval no longer counts.
 5. Nothing is lost. Each side keeps all that its clients' work uses, apart from a license that was assigned to the other, and the report says where everything went.
-6. The studio takes only the selected clients, and what their work contains or uses.
-7. Nobody sees or changes a workspace that they don't belong to, including the one that they've left.
+6. The studio takes only the selected clients, and what their work contains or uses. What only that work uses is moved, and not copied or contested.
+7. Nobody sees or changes a workspace that they don't belong to, including the one that they've left, or can count its records.
 
 ## Other rules
 - An invitation works once, and only for the account that it names. It ends if its sender leaves or stops being an administrator.

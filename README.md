@@ -60,25 +60,43 @@ A record is a `client`, `project`, `file`, `template`, `license` or `comment`. A
 Lists other than the members come in pages of up to 100: pass one's `next` as `after`. A write with an `Idempotency-Key` header can safely be sent again.
 
 ## What's proved
+The leavers *need* their clients, and all that those contain or use, however indirectly. The collective needs every other record, and all that those contain or use.
+
 These hold for every plan that's made:
 - Neither side's records refer to anything that it doesn't get.
-- The studio gets the selected clients and no others, and nothing beyond what their work contains or uses.
-- The plan lists every record, and says truly which side gets it.
+- The studio gets the selected clients and no others, and nothing that the leavers don't need.
+- What only the leavers need is moved, and not copied.
+- The contested licenses are just those that both sides need and that can't be copied.
+- The plan lists every record, at its current version, and says truly which side gets it. It lists every member, and sends just the named ones to the studio.
+- Each of its `cuts` is a reference that that side loses.
+- It's blocked just when a contested license is unassigned, a named client or member has gone, or no administrator would stay.
 
 These hold for a plan with no blockers, which is the only kind that can be carried out:
 - No record is lost, and a license that can't be copied is on exactly one side.
-- A side gets all that its records use, apart from such a license that was assigned to the other. So one that both sides use blocks the split until it's assigned.
+- A side gets all that its records use, apart from such a license that was assigned to the other.
+- Every reference that a side loses is in its `cuts`.
 
-A plan is only carried out with two approvals of its fingerprint: one from the lead that it names, and one from another person, whom it lists as an administrator who stays.
+These are about approvals:
+- A plan is only carried out with two approvals of its fingerprint: one from the lead that it names, and one from another person, whom it lists as an administrator who stays.
+- A record is affected just if it doesn't simply stay, loses a reference, or is a contested license or a comment on one.
+- Unless SHA-256 collides, two plans have the same fingerprint just if they agree on the proposal's id, the studio's name, the lead, the members, the contests, the cuts, the blockers, and each affected record's id, kind, name, version and destination. Two such plans move and copy the same records, at the same versions.
+- If a route for records, roles, joining, removing a member, the terms or an assignment saves anything, it then calls the function that ends that workspace's stale approvals, and writes nothing afterward.
+
+The compiler refuses a new route that writes until it's listed in src/main.stet, as one that can change a plan or one that can't. It doesn't check that a route is in the right group, or that one added to the first has the same claim as the rest.
+
+The proofs start from the rows that were loaded, and stop at the plan. They don't see what a SQL statement does.
 
 ## What's checked at run time
 - The database refuses a reference from one workspace's record to another's, and a workspace with no administrator.
+- While a split is open, it refuses an update of a record that doesn't raise its version. That doesn't cover the record's `assets`, which are rows of their own.
 - Each time a plan is made, its records' references are checked to be of the kinds above.
 
 ## What's only tested
-- That the SQL loads the workspace faithfully and saves just what was planned, and that the report is true, including its list of lost references.
-- That a relevant edit changes the fingerprint and ends an approval, and that another edit doesn't.
-- That what only the leaving clients use is moved and not copied, and that a plan isn't blocked without cause.
-- That the right members move, that roles are enforced, and that nobody sees or changes a workspace that they don't belong to.
+- That the SQL loads the workspace faithfully and saves just what was planned, including the members, and that the report repeats the plan.
+- That a change to a record's `assets` raises its version, that a stale approval is really deleted, and that any other is kept. Generated changes to the records, members, terms and assignments try this, with either side approving first.
+- That no cut is listed twice, what a contest says about who uses the license and whom it's assigned to, and which reasons a blocked plan gives.
+- That roles are enforced, and that nobody sees or changes a workspace that they don't belong to. The access test tries every route but the operator's two, which have a plain test.
+- That after a split, no reply tells one side what the other does, even by a record's id. How long a reply takes isn't compared.
+- That a workspace never gives a record's id twice, even across the upgrade from the shared sequence.
 - That a split happens once, and whole or not at all, despite races and crashes.
 - The quotas, and that the largest workspace can be split.
