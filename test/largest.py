@@ -166,6 +166,7 @@ def main():
     terms = {"studio_name": NAME, "clients": [1], "members": leavers, "lead": bo_id}
     call(ann, "PUT", f"{base}/split", terms, 204)
     approve(bo, base)
+    sql("analyze record, usage")  # As Postgres does by itself, within a minute of filling a table.
     outcome = approve(ann, base)
     studio = f"/workspaces/{outcome['studio']}"
     assert len(call(bo, "GET", f"{studio}/members")["items"]) == 998
@@ -176,6 +177,11 @@ def main():
     assert len(report["cuts"]) == len(PROJECTS) * 500 + 1083
     counts = sql("select count(*) from record group by workspace_id order by 1")
     assert counts == [str(1 + 40 + 500), str(1 + 40 + 500 + len(FILES))], counts
+
+    # The studio can be used at once, though Postgres has yet to learn that it's there.
+    assert len(call(bo, "GET", f"{studio}/records?limit=100")["items"]) == 100
+    heir = next(leaver for leaver in leavers if leaver != bo_id)
+    call(bo, "PUT", f"{studio}/split", {**terms, "members": [heir], "lead": heir}, 204)
 
 
 def wait_until_ready(server):
