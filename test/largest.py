@@ -3,50 +3,16 @@
 
 The bulk of the rows go in by psql, since a request for each would take minutes.
 """
-import json
-import os
-import subprocess
-import time
-import urllib.error
-import urllib.request
 import uuid
 
-OPERATOR = "the-operator's-token-for-this-test"
+from harness import add_person, approve, call, running_server, sql
+
 NAME = "\N{ARTIST PALETTE}" * 200
 BODY = "x" * 20_000
 
 
-def call(token, method, path, body=None, status=200):
-    request = urllib.request.Request(
-        os.environ["URL"] + path,
-        method=method,
-        data=None if body is None else json.dumps(body).encode(),
-        headers={"authorization": f"Bearer {token}", "content-type": "application/json"},
-    )
-    began = time.monotonic()
-    try:
-        reply = urllib.request.urlopen(request, timeout=120)
-    except urllib.error.HTTPError as refusal:
-        reply = refusal
-    text = reply.read()
-    print(f"{time.monotonic() - began:6.2f} s {len(text):9} bytes  {reply.status} {method} {path}")
-    assert reply.status == status, text[:500]
-    return json.loads(text) if text else None
-
-
 def expect_quota(token, method, path, body=None):
     assert call(token, method, path, body, 409)["code"] == "quota"
-
-
-def sql(statement):
-    command = ["psql", "-qAt", "-v", "ON_ERROR_STOP=1", os.environ["DATABASE_URL"]]
-    done = subprocess.run(command, input=statement.encode(), stdout=subprocess.PIPE, check=True)
-    return done.stdout.decode().split()
-
-
-def add_person():
-    account = call(OPERATOR, "POST", "/accounts", {"name": NAME}, 201)["id"]
-    return account, call(OPERATOR, "POST", f"/accounts/{account}/token", status=201)["token"]
 
 
 # Client 1 leaves, and client 2 stays. Each has 40 projects, which all use the same 1000 licenses.
@@ -83,7 +49,7 @@ def fill(workspace):
 def try_people(ann, bo_id, bo, workspace):
     """Makes Bo the thousandth member, and tries the quotas on members and workspaces."""
     base = f"/workspaces/{workspace}"
-    cy_id, cy = add_person()
+    cy_id, cy = add_person(NAME)
     for_bo, for_cy = (
         call(ann, "POST", f"{base}/invitations", {"account": account}, 201)["id"]
         for account in (bo_id, cy_id)
@@ -126,11 +92,6 @@ def propose(ann, lead, workspace):
     return leavers
 
 
-def approve(token, base):
-    fingerprint = call(token, "GET", f"{base}/split")["fingerprint"]
-    return call(token, "POST", f"{base}/split/approval", {"fingerprint": fingerprint})
-
-
 def try_edits(ann, bo, base, leaver):
     """An edit costs the most while there's an approval, since the split is planned again."""
     largest = {"kind": "project", "name": NAME, "body": BODY, "parent": 2, "assets": list(LICENSES)}
@@ -153,7 +114,7 @@ def try_edits(ann, bo, base, leaver):
 
 
 def main():
-    (_, ann), (bo_id, bo) = add_person(), add_person()
+    (_, ann), (bo_id, bo) = add_person(NAME), add_person(NAME)
     workspace = call(ann, "POST", "/workspaces", {"name": NAME}, 201)["id"]
     base = f"/workspaces/{workspace}"
     fill(workspace)
@@ -184,20 +145,5 @@ def main():
     call(bo, "PUT", f"{studio}/split", {**terms, "members": [heir], "lead": heir}, 204)
 
 
-def wait_until_ready(server):
-    for _ in range(300):
-        assert server.poll() is None, "the server stopped"
-        try:
-            return urllib.request.urlopen(os.environ["URL"] + "/healthz")
-        except OSError:
-            time.sleep(0.1)
-    raise TimeoutError("the server didn't start")
-
-
-server = subprocess.Popen([os.environ["PROGRAM"]], env={**os.environ, "OPERATOR_TOKEN": OPERATOR})
-try:
-    wait_until_ready(server)
+with running_server():
     main()
-finally:
-    server.terminate()
-    server.wait()

@@ -1,0 +1,65 @@
+"""What the scripts share: running the built program, and calling it and its database."""
+import contextlib
+import json
+import os
+import subprocess
+import time
+import urllib.error
+import urllib.request
+
+OPERATOR = "the-operator's-token-for-this-test"
+
+
+def call(token, method, path, body=None, status=200):
+    request = urllib.request.Request(
+        os.environ["URL"] + path,
+        method=method,
+        data=None if body is None else json.dumps(body).encode(),
+        headers={"authorization": f"Bearer {token}", "content-type": "application/json"},
+    )
+    began = time.monotonic()
+    try:
+        reply = urllib.request.urlopen(request, timeout=120)
+    except urllib.error.HTTPError as refusal:
+        reply = refusal
+    text = reply.read()
+    print(f"{time.monotonic() - began:6.2f} s {len(text):9} bytes  {reply.status} {method} {path}")
+    assert reply.status == status, text[:500]
+    return json.loads(text) if text else None
+
+
+def sql(statement):
+    command = ["psql", "-qAt", "-v", "ON_ERROR_STOP=1", os.environ["DATABASE_URL"]]
+    done = subprocess.run(command, input=statement.encode(), stdout=subprocess.PIPE, check=True)
+    return done.stdout.decode().split()
+
+
+def add_person(name):
+    account = call(OPERATOR, "POST", "/accounts", {"name": name}, 201)["id"]
+    return account, call(OPERATOR, "POST", f"/accounts/{account}/token", status=201)["token"]
+
+
+def approve(token, base):
+    fingerprint = call(token, "GET", f"{base}/split")["fingerprint"]
+    return call(token, "POST", f"{base}/split/approval", {"fingerprint": fingerprint})
+
+
+def wait_until_ready(server):
+    for _ in range(300):
+        assert server.poll() is None, "the server stopped"
+        try:
+            return urllib.request.urlopen(os.environ["URL"] + "/healthz")
+        except OSError:
+            time.sleep(0.1)
+    raise TimeoutError("the server didn't start")
+
+
+@contextlib.contextmanager
+def running_server():
+    server = subprocess.Popen([os.environ["PROGRAM"]], env={**os.environ, "OPERATOR_TOKEN": OPERATOR})
+    try:
+        wait_until_ready(server)
+        yield
+    finally:
+        server.terminate()
+        server.wait()
