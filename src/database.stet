@@ -148,5 +148,34 @@ pub Migrations is db.Schema {
       "record",
       "new.version > old.version or not exists (select 1 from proposal where workspace_id = new.workspace_id)",
     ),
+    // Postgres is to keep no statistics on the keys of these two tables. Those make it take a
+    // workspace that it hasn't seen, such as a new studio, for a single row. Any index that starts
+    // with the workspace then seems as good as the right one, so each lookup, even a foreign key's,
+    // may read the whole workspace. Giving a column the type that it has drops its old statistics,
+    // and rewrites nothing, but can't be done under a rule.
+    db_rules.drop("edit_raises_version"),
+    db.step(
+      "no_statistics_on_record_keys",
+      """
+        alter table record
+          alter workspace_id set statistics 0, alter workspace_id type uuid,
+          alter id set statistics 0, alter id type bigint,
+          alter parent set statistics 0, alter parent type bigint
+        """,
+    ),
+    db_rules.on_update(
+      "update_raises_version",
+      "record",
+      "new.version > old.version or not exists (select 1 from proposal where workspace_id = new.workspace_id)",
+    ),
+    db.step(
+      "no_statistics_on_usage_keys",
+      """
+        alter table usage
+          alter workspace_id set statistics 0, alter workspace_id type uuid,
+          alter record_id set statistics 0, alter record_id type bigint,
+          alter asset set statistics 0, alter asset type bigint
+        """,
+    ),
   ]
 }

@@ -309,6 +309,29 @@ test "a workspace from before the counters numbers on from the shared sequence" 
   })
 }
 
+// A thousand records that use each other, which Postgres has analyzed.
+const analyzed_rows: Sql = """
+  insert into account (name) values ('ann');
+  with added as (insert into workspace (name, last_record_id) values ('Old', 1000) returning id)
+  insert into membership select added.id, account.id, 'admin' from added, account;
+  insert into record (workspace_id, id, kind, name, body, author)
+  select id, n, 'template', 'Deck', '', 'ann' from workspace, generate_series(1, 1000) as n;
+  insert into usage select workspace_id, id, id - 1 from record where id > 1;
+  analyze record, usage
+  """
+
+test "an upgrade drops the statistics that Postgres had on records' keys, and keeps the rows" {
+  test_db.run(main, database.Migrations.steps[..14], inserts: [analyzed_rows], () => {
+    expect test_db.rows("""
+      select attname from pg_stats where tablename in ('record', 'usage')
+        and attname in ('workspace_id', 'id', 'parent', 'record_id', 'asset')
+      """)
+      .is_empty()
+    expect test_db.rows("select attname from pg_stats where attname = 'is_copyable'").size == 1
+    expect test_db.rows("select asset from usage").size == 999
+  })
+}
+
 // ## Planning a split
 
 // Ann runs the collective, and Dee stays with her. Bo and Cy leave with Acme, and Bo leads.

@@ -28,14 +28,21 @@ fn load(edit tx: Tx, workspace: Workspace) -> Proposal? {
 }
 
 data Numbered is Row { id: Int, item: Item }
+data Uses is Row { record_id: Int, assets: List<Int> }
 
-// The order is fixed, so that the same records always give the same plan.
+// The order is fixed, so that the same records always give the same plan. Each table is read once,
+// with no join, since Postgres can only guess how large a workspace is (see database.stet).
 fn load_catalog(edit tx: Tx, workspace: Workspace) -> Catalog {
   rows = tx.all<Numbered>("""
-    select id, kind, name, version, parent, is_copyable,
-      array(select asset from {workspace.usages()} where record_id = record.id order by asset) as assets
+    select id, kind, name, version, parent, is_copyable, array[]::bigint[] as assets
     from {workspace.records()} order by id
     """)
+  uses = tx.all<Uses>("""
+    select record_id, array_agg(asset order by asset) as assets
+    from {workspace.usages()} group by record_id
+    """)
 
-  Map.of(rows, row => (row.id, row.item))
+  var items = Map.of(rows, row => (row.id, row.item))
+  for used in uses { items[used.record_id].assets = used.assets }
+  items
 }
