@@ -42,6 +42,24 @@ claim never uses Db.write except [
   workspaces.add_workspace,
 ]
 
+// These say which of them can write what a plan is made from, so that one which can change a plan
+// can't be put in the second group by mistake.
+claim never uses access.Admin.editable_proposal except [splits.propose, splits.call_off]
+claim never uses access.Workspace.editable_assignments except [splits.assign]
+claim never uses access.join except [invitations.accept]
+
+claim never uses access.Admin.editable_memberships except [
+  workspaces.remove_member,
+  workspaces.set_role,
+]
+
+claim never uses access.Workspace.editable_records except [
+  records.add_record,
+  records.delete_record,
+  records.edit_record,
+  separation.carry_out,
+]
+
 // A change to what a record uses has to raise its version too, which the database can't check.
 claim never uses access.Workspace.editable_usages except [
   records.add_record,
