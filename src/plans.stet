@@ -139,6 +139,15 @@ pub fn make(proposal: Proposal, items: Catalog, people: [Person]) -> Plan {
     }
   }
 
+  // A side that has a record has all that's in it, whoever else uses that.
+  claim every side: Side {
+    every id, item in items {
+      if item.parent is some(parent) and result.share(side).has(parent) {
+        result.share(side).has(id)
+      }
+    }
+  }
+
   // Unless it's blocked, a side only loses a license that it uses if that was assigned to the
   // other.
   claim if result.outline.blockers.is_empty() {
@@ -203,9 +212,12 @@ pub fn make(proposal: Proposal, items: Catalog, people: [Person]) -> Plan {
       and entry.is_affected == is_affected_by(result.outline, entry, item)
   }
 
-  // It lists everyone, and sends just the named members to the studio.
-  claim result.outline.lead == proposal.terms.lead
+  // It's for this proposal, so that no other's approvals fit it.
+  claim result.outline.id == proposal.id
+    and result.outline.lead == proposal.terms.lead
     and result.outline.studio_name == proposal.terms.studio_name
+
+  // It lists everyone, and sends just the named members to the studio.
   claim result.outline.members.size == people.size and every at, seat in result.outline.members {
     seat.id == people[at].id
       and seat.role == people[at].role
