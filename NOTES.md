@@ -2,11 +2,16 @@
 
 ## Open questions
 SPEC.md is a brief, so these were decided without the owner.
-- **Who speaks for a side?** The proposal names one leaver as the studio's lead, who approves for the studio. Any administrator who stays approves for the collective. The other leavers aren't asked.
+- **Who speaks for a side?** The proposal names one leaver as the studio's lead, who approves for the studio. Any administrator who stays approves for the collective. The other leavers aren't asked. Should they be, and should each staying administrator?
+- **May an administrator who's leaving still change roles and members?** They may. So one can demote those who stay, bring in a friend to approve for the collective, and leave with every client, which can't be undone. The alternative is that only those who were administrators before the proposal, or a fixed owner, can speak for the collective.
+- **Who may say that a license can be copied?** Any member, even a leaver while the split is open. That ends the contest, and the plan then just shows the license going to `both`, with no word of who changed it. Both sides still have to approve. The alternative is to leave this to administrators, or to fix it when the license is added.
+- **Should an assignment outlast a change of terms?** It does, even if quite different clients now leave, so the license isn't a blocker again. Both sides still have to approve. The alternative is to clear the assignments when the clients change.
 - **What can't be duplicated?** Only a license that's marked as not copyable. Files and templates always count as shareable, even a file in the project of a client on the other side.
 - **What happens to the side that loses a license?** It keeps its work, and loses the reference to the license. The plan and the report list each such reference, so that it knows what to buy again.
 - **Which edits are relevant?** Those to the proposal, to an assignment, to the workspace's members or their roles, and to any record that the split would move, copy, alter or have to settle. Other work on the collective's own records isn't.
-- **Should both sides get the whole report?** They do, so each keeps the names (but not the contents) of what the other got.
+- **Should both sides get the whole report?** They do, so each keeps the names (but not the contents) of what the other got, including its clients, and shows them to anyone who joins later. The alternative is to leave out of the studio's report what simply stayed.
+- **Should a member be able to leave, or a workspace be deleted?** Neither can be done. Only an administrator removes a member, and nothing frees a workspace's rows.
+- **Should a caller's rate be limited?** It isn't. While an approval stands, each edit plans the split again, so a burst of hundreds in the largest workspace gets 503s and delays other workspaces by a second or two.
 - **Should a file hold uploaded bytes?** It doesn't. Like every record, it has a name and a text.
 
 ## Rules that must always hold
@@ -34,6 +39,6 @@ SPEC.md is a brief, so these were decided without the owner.
 - A comment goes wherever the record that it's on goes, so it's copied with a shared file or template.
 - Each workspace numbers its own records, and never gives an id twice.
 - A record keeps its id in a split, and a copy has the same id as its original. Both sides number on from the collective's last id, so a later id means different records on the two sides.
-- The lead has left once the split is complete, so if theirs was the last approval, repeating it gets 404. `GET /workspaces` then shows the studio.
+- The lead has left once the split is complete, so if theirs was the last approval, repeating it gets 404, or 409 `already_done` under the same `Idempotency-Key`. `GET /workspaces` then shows the studio.
 - A workspace holds at most 20,000 records, 100,000 uses of assets, 1000 members and 1000 open invitations. Someone who is in 100 workspaces can't create or join another.
 - A name has at most 200 characters, a record's text at most 20,000 bytes, and a record uses at most 1000 assets.

@@ -57,7 +57,7 @@ Each takes a bearer token. `…` stands for `/workspaces/:workspace`.
 
 A record is a `client`, `project`, `file`, `template`, `license` or `comment`. A project's `parent` may be a client, a file's a client or a project, and a comment's anything but a comment. Clients, projects, files and templates list the files, templates and licenses that they use as `assets`. A license has to say whether it `is_copyable`.
 
-Lists other than the members come in pages of up to 100: pass one's `next` as `after`. A write with an `Idempotency-Key` header can safely be sent again.
+Lists other than the members come in pages of up to 100: pass one's `next` as `after`. A write with an `Idempotency-Key` header can safely be sent again, except a request for a token, which ends the last one each time. A repeat gets the first reply, so read the plan to see whether an approval still stands.
 
 ## What's proved
 The leavers *need* their clients, and all that those contain or use, however indirectly. The collective needs every other record, and all that those contain or use.
@@ -66,6 +66,7 @@ These hold for every plan that's made:
 - Neither side's records refer to anything that it doesn't get.
 - The studio gets the selected clients and no others, and nothing that the leavers don't need.
 - What only the leavers need is moved, and not copied.
+- A side that gets a record gets all that's in it.
 - The contested licenses are just those that both sides need and that can't be copied.
 - The plan lists every record, at its current version, and says truly which side gets it. It lists every member, and sends just the named ones to the studio.
 - Each of its `cuts` is a reference that that side loses.
@@ -82,7 +83,7 @@ These are about approvals:
 - Unless SHA-256 collides, two plans have the same fingerprint just if they agree on the proposal's id, the studio's name, the lead, the members, the contests, the cuts, the blockers, and each affected record's id, kind, name, version and destination. Two such plans move and copy the same records, at the same versions.
 - If a route for records, roles, joining, removing a member, the terms or an assignment saves anything, it then calls the function that ends that workspace's stale approvals, and writes nothing afterward.
 
-The compiler refuses a new route that writes until it's listed in src/main.stet, as one that can change a plan or one that can't. It doesn't check that a route is in the right group, or that one added to the first has the same claim as the rest.
+The compiler refuses a new route that writes until it's listed in src/main.stet, along with each table of a plan's that it writes. It doesn't check that a new one ends stale approvals. If one didn't, a changed plan would still need fresh approval, but undoing the change would bring the old approval back.
 
 The proofs start from the rows that were loaded, and stop at the plan. They don't see what a SQL statement does.
 
@@ -100,3 +101,4 @@ The proofs start from the rows that were loaded, and stop at the plan. They don'
 - That a workspace never gives a record's id twice, even across the upgrade from the shared sequence.
 - That a split happens once, and whole or not at all, despite races and crashes.
 - The quotas, and that the largest workspace can be split.
+- That a large workspace, or a studio just split from one, stays quick when Postgres's statistics are out of date. Four such cases are tried.
