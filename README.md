@@ -83,7 +83,7 @@ These are about approvals:
 - Unless SHA-256 collides, two plans have the same fingerprint just if they agree on the proposal's id, the studio's name, the lead, the members, the contests, the cuts, the blockers, and each affected record's id, kind, name, version and destination. Two such plans move and copy the same records, at the same versions.
 - If a route for records, roles, joining, removing a member, the terms or an assignment saves anything, it then calls the function that ends that workspace's stale approvals, and writes nothing afterward.
 
-The compiler refuses a new route that writes until it's listed in src/main.stet, along with each table of a plan's that it writes. It doesn't check that a new one ends stale approvals. If one didn't, a changed plan would still need fresh approval, but undoing the change would bring the old approval back.
+The compiler refuses a new route that writes until it's listed in src/main.stet, and listed again for each kind of row that it writes and that plans are made from. It doesn't check that a new one ends stale approvals. If one didn't, a changed plan would still need fresh approval, but undoing the change would bring the old approval back.
 
 The proofs start from the rows that were loaded, and stop at the plan. They don't see what a SQL statement does.
 
