@@ -681,6 +681,30 @@ test "after a relevant edit, it takes both approvals again" {
   })
 }
 
+// ## Speaking for the collective
+
+type Ploy = go_ahead | demote_ann | remove_ann | name_ann_as_leaving
+
+test "a leaver and his friend can't take every client without the founder" {
+  with_server(() => {
+    ann = found_workspace("ann")
+    clients = [ann.add(:client, "Acme"), ann.add(:client, "Zenith")]
+    bo = ann.add_member("bo", "admin")
+    eve = bo.add_member("eve", "admin")
+    expect bo.propose(clients, [bo]).status() == 204
+    match each(Ploy.all) {
+      :go_ahead => {}
+      :demote_ann => expect bo.set_role(ann.person, "member").status() == 409
+      :remove_ann => expect bo.call("DELETE", "/members/{ann.person.id}").status() == 409
+      :name_ann_as_leaving => expect bo.propose(clients, [bo, ann]).status() == 400
+    }
+
+    expect bo.approve().text_at("state") == "awaiting_other_side"
+    expect eve.approve().status() == 403
+    expect ann.ids() == Set.of(clients)
+  })
+}
+
 // ## Reports
 
 test "both sides keep the same report of where everything went, whatever changes later" {
