@@ -705,6 +705,69 @@ test "a leaver and his friend can't take every client without the founder" {
   })
 }
 
+// One of four people, by their position. Ann is the first.
+type Who = Int where 0 <= it < 4
+
+type Move =
+  | set_role(Who, Role)
+  | remove(Who)
+  | bring_in(Who)
+  | propose(lead: Who, follower: Who)
+  | call_off
+  | approve
+
+type Moves = List<(Who, Move)> where it.size <= 12
+
+// The server may refuse it. `fingerprint` is that of the open plan.
+fn Desk.try_move(self, move: Move, desks: [Desk], client: Int, fingerprint: Str) -> Reply {
+  match move {
+    :set_role(whom, role) => @set_role(desks[whom].person, role.name)
+    :remove(whom) => @call("DELETE", "/members/{desks[whom].person.id}")
+    :bring_in(whom) => {
+      invitation = @invite(desks[whom].person, "admin")
+      if invitation.status() == 201 { desks[whom].person.accept(invitation) } else { invitation }
+    }
+    :propose(lead, follower) => @propose([client], Set.of([lead, follower]).map(who => desks[who]))
+    :call_off => @call("DELETE", "/split")
+    :approve => @approve_plan(fingerprint)
+  }
+}
+
+test "whatever anyone does, only a plan that the founder approved is carried out" (moves: Moves) {
+  set_time_limit(5m)
+  with_server(() => {
+    ann = found_workspace("ann")
+    desks = [
+      ann,
+      ann.add_member("bo", "admin"),
+      ann.add_member("cy"),
+      ann.add_member("dee", "admin"),
+    ]
+    acme = ann.add(:client, "Acme")
+    expect desks[1].propose([acme], [desks[1]]).status() == 204
+
+    // In the end, everyone approves what's open, and then does so again for terms that fit.
+    all_approve: Moves = [(3, :approve), (2, :approve), (1, :approve), (0, :approve)]
+    start_over: Moves = [(0, :bring_in(1)), (0, :propose(1, 1))]
+    var approved = Set<Text>()
+    for (who, move) in moves + all_approve + start_over + all_approve {
+      plan = ann.get("/split")
+      fingerprint = if plan.status() == 200 { plan.text_at("fingerprint") } else { "" }
+      reply = desks[who].try_move(move, desks, acme, fingerprint)
+      expect reply.status() < 500
+      if who == 0 and move is :approve and reply.status() == 200 { approved.add(fingerprint) }
+
+      expect ann.get("/members").text_at("items.0.role") == "admin"
+      if workspace_count() > 1 {
+        expect approved.has(fingerprint)
+        return
+      }
+    }
+
+    panic("both sides approved, but nothing was split")
+  })
+}
+
 // ## Reports
 
 test "both sides keep the same report of where everything went, whatever changes later" {
