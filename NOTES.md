@@ -25,7 +25,7 @@ SPEC.md is a brief, so these were decided without the owner.
 
 ## Other rules
 - An invitation works once, and only for the account that it names. It ends if its sender leaves or stops being an administrator.
-- A workspace always has an administrator, so the last one can't be removed or demoted.
+- A workspace's creator is its owner, who is always an administrator. Demoting or removing the owner gets 409, even if the owner asks.
 - Someone who isn't in a workspace gets 404 for all of it, and so does the operator.
 - A record keeps its author as a name, and not as a reference to a member.
 - Any member may edit or delete any record, which includes saying whether a license can be copied. A comment can be deleted, but not edited.
@@ -35,7 +35,7 @@ SPEC.md is a brief, so these were decided without the owner.
 - Whoever speaks for either side may assign a contested license, to either side. An assignment outlasts a change of terms, but only counts while the license is contested.
 - A record that neither side's clients use stays with the collective, and counts as the collective's use of its own assets.
 - A blocked plan can't be approved. Undoing a relevant edit doesn't bring an approval back.
-- The collective keeps its workspace, and the studio gets a new one. The lead is its administrator, and the other leavers are members, whatever they were before.
+- The collective keeps its workspace, and the studio gets a new one. The lead is its owner, and the other leavers are members, whatever they were before.
 - A comment goes wherever the record that it's on goes, so it's copied with a shared file or template.
 - Each workspace numbers its own records, and never gives an id twice.
 - A record keeps its id in a split, and a copy has the same id as its original. Both sides number on from the collective's last id, so a later id means different records on the two sides.

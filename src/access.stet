@@ -76,14 +76,22 @@ pub fn workspaces_of(caller: SignedIn<Text>) -> sql.Rows<Workspaces> {
   Workspaces.readable_in(Memberships.tenants_of(caller.owner()))
 }
 
-// Creates a workspace whose only member is its administrator. Its new records are numbered from
-// after `last_record_id`.
-pub fn found_workspace(edit tx: Tx, name: Str, admin_id: Uuid, last_record_id: Int) -> Workspace {
-  tenant = Workspaces.add_tenant(edit tx, "name = {name}, last_record_id = {last_record_id}")
+// Creates a workspace whose only member is its owner. Its new records are numbered from after
+// `last_record_id`.
+pub fn found_workspace(edit tx: Tx, name: Str, owner: Uuid, last_record_id: Int) -> Workspace {
+  tenant = Workspaces.add_tenant(
+    edit tx,
+    "name = {name}, owner = {owner}, last_record_id = {last_record_id}",
+  )
   tx.execute(
-    "insert into {Memberships.writable(tenant)} (account_id, role) values ({admin_id}, 'admin')"
+    "insert into {Memberships.writable(tenant)} (account_id, role) values ({owner}, 'admin')"
   )
   Workspace { tenant }
+}
+
+// The owner's account. A rule in the database keeps them an administrator.
+pub fn Workspace.owner(self, edit tx: Tx) -> Uuid {
+  row.required(tx.one<Uuid>("select owner from {Workspaces.readable(@tenant)}"))
 }
 
 // ## Members

@@ -177,5 +177,30 @@ pub Migrations is db.Schema {
           alter asset set statistics 0, alter asset type bigint
         """,
     ),
+    // Nothing records who created an existing workspace, so its owner is the first administrator by
+    // id, passing over leavers unless all are. An older build would let others speak for the owner.
+    // The column has no default, so one that's still serving can't found a studio.
+    db.step(
+      "add_workspace_owner",
+      """
+        alter table workspace add owner uuid not null default '00000000-0000-0000-0000-000000000000';
+        alter table workspace alter owner drop default;
+        update workspace set owner = (
+          select account_id from membership left join proposal using (workspace_id)
+          where workspace_id = workspace.id and role = 'admin'
+          order by coalesce(account_id = any(proposal.members), false), account_id limit 1)
+        """,
+    ).block_rollback(),
+    db_rules.always(
+      "owner_is_admin",
+      "workspace",
+      """
+        exists (
+          select 1 from membership
+          where workspace_id = workspace.id and account_id = workspace.owner and role = 'admin')
+        """,
+      message: "a workspace's owner can't be demoted or removed",
+    ),
+    db_rules.drop("workspace_has_admin"),  // The rule above implies it.
   ]
 }

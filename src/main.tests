@@ -150,13 +150,65 @@ test "the operator has no way into a workspace" {
   })
 }
 
+fn list_at<T: Json + Owned>(reply: Reply, path: Str) -> List<T> {
+  json.decode<List<T>>(reply.json_at(path)) catch _ { panic("not the list that was expected") }
+}
+
+data Listed is Json { id: Text, role: Role, is_owner: Bool }
+
+// Expects there to be exactly one, who is an administrator.
+fn Desk.owner(self) -> Text {
+  owners = list_at<Listed>(@get("/members"), "items").filter(member => member.is_owner)
+  expect owners.size == 1 and owners[0].role == :admin
+  owners[0].id
+}
+
+test "a workspace's creator owns it, and nobody can demote or remove them" {
+  with_server(() => {
+    ann = found_workspace("ann")
+    for desk in [ann, ann.add_member("bo", "admin")] {
+      expect desk.set_role(ann.person, "member").status() == 409
+      expect desk.call("DELETE", "/members/{ann.person.id}").status() == 409
+      expect desk.set_role(ann.person, "admin").status() == 204
+      expect desk.owner() == ann.person.id
+    }
+  })
+}
+
 test "a workspace keeps an administrator, even if two step down at once" {
   with_server(() => {
     ann = found_workspace("ann")
     expect ann.call("DELETE", "/members/{ann.person.id}").status() == 409
     admins = [ann, ann.add_member("bo", "admin")]
     statuses = tasks.map_index(2, i => admins[i].set_role(admins[i].person, "member").status())
-    expect statuses.sorted() == [204, 409]
+    expect statuses == [409, 204]
+  })
+}
+
+// Accounts 1 to 4 are in each workspace, and all but the first administer it. Their ids sort by
+// number, and their names the other way. Each workspace is named for those who are leaving it.
+const rows_before_owners: Sql = """
+  insert into account (id, name)
+  select (n || '0000000-0000-4000-8000-000000000000')::uuid, 'person ' || 5 - n
+  from generate_series(4, 1, -1) as n;
+  with added as (
+    insert into workspace (name, last_record_id)
+    values ('', 1), ('1', 1), ('2', 1), ('23', 1), ('234', 1), ('3', 1) returning id)
+  insert into membership
+  select added.id, account.id, case name when 'person 4' then 'member' else 'admin' end
+  from added, account;
+  insert into record (workspace_id, id, kind, name, body, author)
+  select id, 1, 'client', 'Acme', '', 'ann' from workspace;
+  insert into proposal (workspace_id, studio_name, clients, members, lead)
+  select workspace.id, 'Studio', array[1], array_agg(account.id), (array_agg(account.id))[1]
+  from workspace join account on strpos(workspace.name, left(account.id::text, 1)) > 0
+  group by workspace.id
+  """
+
+test "an upgrade gives each workspace to its first administrator by id, passing over leavers" {
+  test_db.run(main, database.Migrations.steps[..18], inserts: [rows_before_owners], () => {
+    owners = test_db.rows("select name || ':' || left(owner::text, 1) from workspace order by name")
+    expect owners.map(row => row[0] else "") == [":2", "1:2", "2:3", "23:4", "234:2", "3:2"]
   })
 }
 
@@ -379,10 +431,6 @@ fn Story.propose(self, name: Str = "Bo & Co") -> Reply { @ann.propose([@acme], [
 
 fn Desk.assign(self, license: Int, side: Side) -> Reply {
   @call("PUT", "/split/licenses/{license}", json.object().put("side", side).finish())
-}
-
-fn list_at<T: Json + Owned>(reply: Reply, path: Str) -> List<T> {
-  json.decode<List<T>>(reply.json_at(path)) catch _ { panic("not the list that was expected") }
 }
 
 // The records that a plan or a report sends to `place`.
@@ -612,6 +660,7 @@ test "the second approval makes two workspaces, each with its own records and me
     expect studio.get("/members").int_at("items.size") == 2
     expect studio.get("/members").text_at("items.0.role") == "admin"
     expect studio.get("/members").text_at("items.1.role") == "member"
+    expect studio.owner() == s.bo.person.id and s.ann.owner() == s.ann.person.id
     expect s.cy.person.client.get("/workspaces").text_at("items.0.name") == "Bo & Co"
     for desk in [s.bo, s.cy, s.ann.in_studio(outcome), s.dee.in_studio(outcome)] {
       expect desk.get("/records").status() == 404

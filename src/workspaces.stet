@@ -1,5 +1,6 @@
 // Workspaces, and who belongs to them.
 import error
+import format
 import json { Json }
 import sql { Row }
 import uuid { Uuid }
@@ -53,15 +54,21 @@ fn list_workspaces(
   tx.page<Summary>(access.workspaces_of(caller), "name, id", paging.page())
 }
 
-data Roster is Json { items: List<Person> }
+data Listed is Json { person: format.Flat<Person>, is_owner: Bool }
+data Roster is Json { items: List<Listed> }
 
 fn list_members(member: Member, edit tx: Tx) -> Roster {
-  Roster { items: roster.load(edit tx, member.workspace) }
+  owner = member.workspace.owner(edit tx)
+  items = roster.load(edit tx, member.workspace).map(person => {
+    Listed { is_owner: person.id == owner, person: format.Flat { value: person } }
+  })
+
+  Roster { items }
 }
 
 data NewRole is Json { role: Role }
 
-// A rule in the database keeps the last administrator.
+// A rule in the database refuses to demote the owner, or to remove them.
 fn set_role(admin: Admin, edit tx: Tx, id: Uuid, new: NewRole) {
   claim if succeeds { approvals.ends_by_dropping_stale(admin.workspace) }
 

@@ -25,8 +25,8 @@ def add_others(count, size):
         begin;
         with admin as (insert into account (name) values ('Zed') returning id),
           others as (
-            insert into workspace (name, last_record_id)
-            select 'Other', {size} from generate_series(1, {count}) returning id)
+            insert into workspace (name, owner, last_record_id)
+            select 'Other', admin.id, {size} from admin, generate_series(1, {count}) returning id)
         insert into membership select others.id, admin.id, 'admin' from others, admin;
 
         insert into record (workspace_id, id, kind, name, body, parent, author)
