@@ -2,8 +2,7 @@
 
 ## Open questions
 SPEC.md is a brief, so these were decided without the owner.
-- **Who speaks for a side?** The proposal names one leaver as the studio's lead, who approves for the studio. Any administrator who stays approves for the collective. The other leavers aren't asked. Should they be, and should each staying administrator?
-- **May an administrator who's leaving still change roles and members?** They may. So one can demote those who stay, bring in a friend to approve for the collective, and leave with every client, which can't be undone. The alternative is that only those who were administrators before the proposal, or a fixed owner, can speak for the collective.
+- **Who speaks for a side?** The proposal names one leaver as the studio's lead, who approves for the studio. The workspace's owner approves for the collective. The other leavers aren't asked. Should they be?
 - **Who may say that a license can be copied?** Any member, even a leaver while the split is open. That ends the contest, and the plan then just shows the license going to `both`, with no word of who changed it. Both sides still have to approve. The alternative is to leave this to administrators, or to fix it when the license is added.
 - **Should an assignment outlast a change of terms?** It does, even if quite different clients now leave, so the license isn't a blocker again. Both sides still have to approve. The alternative is to clear the assignments when the clients change.
 - **What can't be duplicated?** Only a license that's marked as not copyable. Files and templates always count as shareable, even a file in the project of a client on the other side.
@@ -22,6 +21,7 @@ SPEC.md is a brief, so these were decided without the owner.
 5. Nothing is lost. Each side keeps all that its clients' work uses, apart from a license that was assigned to the other, and the report says where everything went.
 6. The studio takes only the selected clients, and what their work contains or uses. What only that work uses is moved, and not copied or contested.
 7. Nobody sees or changes a workspace that they don't belong to, including the one that they've left, or can count its records.
+8. No workspace is split without its owner's approval of that very plan.
 
 ## Other rules
 - An invitation works once, and only for the account that it names. It ends if its sender leaves or stops being an administrator.
@@ -30,8 +30,9 @@ SPEC.md is a brief, so these were decided without the owner.
 - A record keeps its author as a name, and not as a reference to a member.
 - Any member may edit or delete any record, which includes saying whether a license can be copied. A comment can be deleted, but not edited.
 - Deleting a record deletes its comments. It's refused while anything else is in the record or uses it.
-- A workspace has one open split at a time. It needs at least one client, a lead who leaves and an administrator who stays.
+- A workspace has one open split at a time. It needs at least one client, a lead who leaves and an owner who stays. Any administrator may propose it or call it off.
 - A client or a member that's named in the open split can still be removed. The split is then blocked until its terms are changed.
+- The owner alone speaks for the collective, and the lead for the studio: to assign, to approve and to withdraw. Anyone else gets 403.
 - Whoever speaks for either side may assign a contested license, to either side. An assignment outlasts a change of terms, but only counts while the license is contested.
 - A record that neither side's clients use stays with the collective, and counts as the collective's use of its own assets.
 - A blocked plan can't be approved. Undoing a relevant edit doesn't bring an approval back.

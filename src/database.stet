@@ -202,5 +202,6 @@ pub Migrations is db.Schema {
       message: "a workspace's owner can't be demoted or removed",
     ),
     db_rules.drop("workspace_has_admin"),  // The rule above implies it.
+    db.step("end_approvals_without_owner", "delete from approval"),
   ]
 }

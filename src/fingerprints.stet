@@ -11,6 +11,7 @@ fn fingerprint_of(outline: Outline) -> Text { codec.hex(sha256.sha256(relevant_t
 spec fn is_same_split(a: Outline, b: Outline) -> Bool {
   a.id == b.id
     and a.studio_name == b.studio_name
+    and a.owner == b.owner
     and a.lead == b.lead
     and a.members == b.members
     and a.contested == b.contested
@@ -38,12 +39,13 @@ pub fn approval_binds(
   proposals: [Proposal; 2],
   items: [Catalog; 2],
   people: [List<Person>; 2],
+  owners: [Uuid; 2],
 ) -> ProofOnly<Bool> {
   require catalog.is_well_formed(items[0]) and catalog.is_well_formed(items[1])
   claim result
 
-  a = make(proposals[0], items[0], people[0])
-  b = make(proposals[1], items[1], people[1])
+  a = make(proposals[0], items[0], people[0], owners[0])
+  b = make(proposals[1], items[1], people[1], owners[1])
   prove every id, _ in items[0] { a.outline.records.map(entry => entry.id).has(id) }
   prove every id, _ in items[0] {
     any entry in a.outline.records { entry.id == id }

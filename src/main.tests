@@ -202,13 +202,30 @@ const rows_before_owners: Sql = """
   insert into proposal (workspace_id, studio_name, clients, members, lead)
   select workspace.id, 'Studio', array[1], array_agg(account.id), (array_agg(account.id))[1]
   from workspace join account on strpos(workspace.name, left(account.id::text, 1)) > 0
-  group by workspace.id
+  group by workspace.id;
+  insert into approval (workspace_id, side, approver, fingerprint)
+  select workspace_id, 'studio', lead, 'approved' from proposal;
+  insert into report (workspace_id, id, side, studio_name, document)
+  select id, id, 'collective', 'Gone', json_build_object('studio_name', 'Gone') from workspace
   """
 
 test "an upgrade gives each workspace to its first administrator by id, passing over leavers" {
   test_db.run(main, database.Migrations.steps[..18], inserts: [rows_before_owners], () => {
     owners = test_db.rows("select name || ':' || left(owner::text, 1) from workspace order by name")
     expect owners.map(row => row[0] else "") == [":2", "1:2", "2:3", "23:4", "234:2", "3:2"]
+  })
+}
+
+test "an upgrade ends the approvals that stand, and leaves open splits and old reports" {
+  test_db.run(main, database.Migrations.steps[..18], inserts: [rows_before_owners], () => {
+    for (leavers, blockers) in [("2", "[]"), ("234", `[{"reason":"owner_leaves"}]`)] {
+      [some(id), some(workspace)] = test_db.rows(
+        "select owner, id from workspace where name = {leavers}"
+      )[0] else panic("there's no such workspace")
+      owner = sign_in_again(id, workspace)
+      expect owner.approval_count() == 0 and owner.get("/split").json_at("blockers") == blockers
+      expect owner.get("/reports/{workspace}").body == `{"studio_name" : "Gone"}`
+    }
   })
 }
 
@@ -350,12 +367,16 @@ const rows_before_counters: Sql = """
   delete from record where id = 3
   """
 
+fn sign_in_again(id: Str, workspace: Str) -> Desk {
+  client = with_token("ann", operator().post("/accounts/{id}/token", "").text_at("token"))
+  Desk { person: Person { id, client }, workspace }
+}
+
 test "a workspace from before the counters numbers on from the shared sequence" {
   test_db.run(main, database.Migrations.steps[..10], inserts: [rows_before_counters], () => {
     [some(id), some(workspace)] = test_db.rows("select account_id, workspace_id from membership")[0]
       else panic("Ann has no workspace")
-    client = with_token("ann", operator().post("/accounts/{id}/token", "").text_at("token"))
-    ann = Desk { person: Person { id, client }, workspace }
+    ann = sign_in_again(id, workspace)
     _ = ann.add(:client, "Zenith")
     expect ann.ids() == Set.of([1, 2, 4])
   })
@@ -708,15 +729,18 @@ test "a file that the other side uses is copied out of its project" {
   })
 }
 
-test "two administrators who stay can't split the workspace between them" {
+test "another administrator who stays may propose or call off, but speaks for neither side" {
   with_server(() => {
     s = story()
     _ = s.ann.set_role(s.dee.person, "admin")
-    _ = s.propose()
+    expect s.dee.propose([s.acme], [s.bo]).status() == 204
+    expect s.dee.get("/split").text_at("owner") == s.ann.person.id
+    expect s.dee.assign(s.font, :collective).status() == 403
     _ = s.ann.assign(s.font, :collective)
-    for desk in [s.ann, s.dee] {
-      expect desk.approve().text_at("state") == "awaiting_other_side"
-    }
+    expect s.ann.approve().text_at("state") == "awaiting_other_side"
+    expect s.dee.approve().status() == 403
+    expect s.dee.call("DELETE", "/split/approval").status() == 403 and s.ann.approval_count() == 1
+    expect s.dee.call("DELETE", "/split").status() == 204
   })
 }
 
@@ -833,6 +857,7 @@ test "both sides keep the same report of where everything went, whatever changes
     expect sent_to(report, :both) == Set.of([s.deck])
     expect report.text_at("contested.0.assigned_to") == "studio"
     expect report.int_at("cuts.0.record") == s.catalog and report.int_at("cuts.0.target") == s.font
+    expect report.text_at("owner") == s.ann.person.id
     expect report.text_at("approvals.0.approver") == s.ann.person.id
     expect report.text_at("approvals.1.approver") == s.bo.person.id
     expect not report.contains("all about")
@@ -1296,6 +1321,9 @@ fn set_up_customer(name: Str) -> Customer {
   s.approve_for_studio()
 
   spare = s.ann.add_member("spare of {name}", "admin")
+  expect s.ann.set_role(s.cy.person, "admin").status() == 204
+  visitor = s.ann.add_member("visitor of {name}")
+  expect s.ann.call("DELETE", "/members/{visitor.person.id}").status() == 204
   _ = s.ann.invite(add_person("guest of {name}"))
   _ = s.ann.approve()
   (ann, dee, workspace) = (s.ann.person.client, s.dee.person.client, s.ann.workspace)

@@ -41,7 +41,7 @@ pub type Blocker =
   | unassigned_license(OfRecord)
   | missing_client(OfRecord)
   | missing_member(OfMember)
-  | no_admin_stays
+  | owner_leaves
 
 pub Blocker is Json { tag = :member("reason") }
 
@@ -49,6 +49,7 @@ pub Blocker is Json { tag = :member("reason") }
 pub data Outline is Json {
   id: Uuid,
   studio_name: Text,
+  owner: Uuid,
   lead: Uuid,
   members: List<Seat>,
   records: List<Entry>,
@@ -57,13 +58,10 @@ pub data Outline is Json {
   blockers: List<Blocker>,
 }
 
-// The lead speaks for the studio, and any administrator who stays speaks for the collective.
+// The lead speaks for the studio, and the owner for the collective. If they're the same person, the
+// plan is blocked.
 pub fn Outline.speaks_for(self, account: Uuid) -> Side? {
-  seat = try @members.first_where(seat => seat.id == account)
-  match seat.goes_to {
-    :studio => if account == @lead { :studio } else { none }
-    :collective => if seat.role == :admin { :collective } else { none }
-  }
+  if account == @lead { :studio } else if account == @owner { :collective } else { none }
 }
 
 pub type Plan {
@@ -72,6 +70,10 @@ pub type Plan {
   pub readonly collective: Catalog,
   pub readonly studio: Catalog,
 }
+  // Unless it's blocked, the collective keeps its owner.
+  claim if @outline.blockers.is_empty() {
+    every seat in @outline.members { seat.id != @outline.owner or seat.goes_to == :collective }
+  }
 
 pub spec fn Plan.share(self, side: Side) -> Catalog {
   if side == :collective { @collective } else { @studio }
@@ -102,11 +104,11 @@ spec fn keeps_what_it_uses(
   }
 }
 
-// Whether the clients and members who leave are all there, and an administrator stays.
-spec fn terms_fit(terms: Terms, items: Catalog, people: [Person]) -> Bool {
+// Whether the clients and members who leave are all there, and the owner stays.
+spec fn terms_fit(terms: Terms, items: Catalog, people: [Person], owner: Uuid) -> Bool {
   (every id in terms.clients { items.get(id) is some(item) and item.kind == :client })
     and (every id in terms.members { people.any(person => person.id == id) })
-    and people.any(person => person.role == :admin and not terms.members.has(person.id))
+    and not terms.members.has(owner)
 }
 
 spec fn is_entry_for(entry: Entry, item: Item) -> Bool {
@@ -123,7 +125,7 @@ spec fn is_affected_by(outline: Outline, entry: Entry, item: Item) -> Bool {
     })
 }
 
-pub fn make(proposal: Proposal, items: Catalog, people: [Person]) -> Plan {
+pub fn make(proposal: Proposal, items: Catalog, people: [Person], owner: Uuid) -> Plan {
   require catalog.is_well_formed(items)
 
   // Neither side refers to anything that it doesn't have.
@@ -212,8 +214,9 @@ pub fn make(proposal: Proposal, items: Catalog, people: [Person]) -> Plan {
       and entry.is_affected == is_affected_by(result.outline, entry, item)
   }
 
-  // It's for this proposal, so that no other's approvals fit it.
+  // It's for this proposal and this owner, so that no other's approvals fit it.
   claim result.outline.id == proposal.id
+    and result.outline.owner == owner
     and result.outline.lead == proposal.terms.lead
     and result.outline.studio_name == proposal.terms.studio_name
 
@@ -226,7 +229,7 @@ pub fn make(proposal: Proposal, items: Catalog, people: [Person]) -> Plan {
 
   // It's blocked just when the terms don't fit, or a contested license has yet to be assigned.
   claim result.outline.blockers.is_empty()
-    == (terms_fit(proposal.terms, items, people)
+    == (terms_fit(proposal.terms, items, people, owner)
       and result.outline.contested.all(contest => proposal.assignments.has(contest.id)))
 
   terms = proposal.terms
@@ -243,12 +246,13 @@ pub fn make(proposal: Proposal, items: Catalog, people: [Person]) -> Plan {
   outline = Outline {
     id: proposal.id,
     studio_name: terms.studio_name,
+    owner,
     lead: terms.lead,
     members: people.map(person => seat_of(person, terms)),
     records: entries(items, divided, cuts),
     contested: contests(items, divided, proposal.assignments),
     cuts,
-    blockers: flaws(terms, items, people) + unassigned(divided, proposal.assignments),
+    blockers: flaws(terms, items, people, owner) + unassigned(divided, proposal.assignments),
   }
 
   prove if outline.blockers.is_empty() {
@@ -340,8 +344,8 @@ fn unassigned(divided: Division, assignments: Map<Int, Side>) -> List<Blocker> {
 }
 
 // The ways in which the terms don't fit the workspace.
-fn flaws(terms: Terms, items: Catalog, people: [Person]) -> List<Blocker> {
-  claim result.is_empty() == terms_fit(terms, items, people)
+fn flaws(terms: Terms, items: Catalog, people: [Person], owner: Uuid) -> List<Blocker> {
+  claim result.is_empty() == terms_fit(terms, items, people, owner)
 
   var found = List<Blocker>()
   for id in terms.clients {
@@ -352,9 +356,6 @@ fn flaws(terms: Terms, items: Catalog, people: [Person]) -> List<Blocker> {
     if not people.any(person => person.id == id) { found.push(:missing_member(OfMember { id })) }
   }
 
-  if not people.any(person => person.role == :admin and not terms.members.has(person.id)) {
-    found.push(:no_admin_stays)
-  }
-
+  if terms.members.has(owner) { found.push(:owner_leaves) }
   found
 }

@@ -24,25 +24,25 @@ fn bo_leaves(license_goes_to: Side?) -> Proposal {
 }
 
 test "a contested license is listed, and blocks the plan until it's assigned" {
-  open = make(bo_leaves(none), two_clients(), [ann, bo]).outline
+  open = make(bo_leaves(none), two_clients(), [ann, bo], ann.id).outline
   expect open.members.map(seat => seat.goes_to) == [:collective, :studio]
   expect open.records.map(entry => entry.goes_to) == [:studio, :collective, :undecided]
   expect open.contested == [Contest { id: 3, name: "Font", used_by: [1, 2], assigned_to: none }]
   expect open.blockers == [:unassigned_license(OfRecord { id: 3 })] and open.cuts == []
 
-  settled = make(bo_leaves(:studio), two_clients(), [ann, bo]).outline
+  settled = make(bo_leaves(:studio), two_clients(), [ann, bo], ann.id).outline
   expect settled.blockers == [] and settled.contested[0].assigned_to == :studio
   expect settled.cuts == [Cut { side: :collective, record: 2, relation: :asset, target: 3 }]
 }
 
-test "a plan is blocked if a client or a member has gone, or no administrator would stay" {
+test "a plan is blocked if a client or a member has gone, or the owner would leave" {
   var items = two_clients()
   _ = items.swap_remove(1)
-  expect make(bo_leaves(none), items, [ann, bo]).outline.blockers
+  expect make(bo_leaves(none), items, [ann, bo], ann.id).outline.blockers
     == [:missing_client(OfRecord { id: 1 })]
-  expect make(bo_leaves(:studio), two_clients(), [ann]).outline.blockers
+  expect make(bo_leaves(:studio), two_clients(), [ann], ann.id).outline.blockers
     == [:missing_member(OfMember { id: bo.id })]
 
-  swapped = [Person { ..ann, role: :member }, Person { ..bo, role: :admin }]
-  expect make(bo_leaves(:studio), two_clients(), swapped).outline.blockers == [:no_admin_stays]
+  admins = [ann, Person { ..bo, role: :admin }]
+  expect make(bo_leaves(:studio), two_clients(), admins, bo.id).outline.blockers == [:owner_leaves]
 }

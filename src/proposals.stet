@@ -11,7 +11,8 @@ import ./roster
 // It's none if no split is open.
 pub fn current_plan(edit tx: Tx, workspace: Workspace) -> Plan? {
   proposal = try load(edit tx, workspace)
-  plans.make(proposal, load_catalog(edit tx, workspace), roster.load(edit tx, workspace))
+  items = load_catalog(edit tx, workspace)
+  plans.make(proposal, items, roster.load(edit tx, workspace), workspace.owner(edit tx))
 }
 
 data Stored is Row { id: Uuid, terms: Terms }

@@ -21,6 +21,7 @@ pub fn add_routes(edit router: http.Router<Text>) {
 data Report is Json {
   id: Uuid,
   studio_name: Text,
+  owner: Uuid,  // The collective's, at the time.
   approvals: List<Approval>,
   members: List<Seat>,
   records: List<Entry>,
@@ -39,6 +40,7 @@ pub fn file(
   document = json.encode(Report {
     id: outline.id,
     studio_name: outline.studio_name,
+    owner: outline.owner,
     approvals: given,
     members: outline.members,
     records: outline.records,

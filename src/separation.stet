@@ -9,18 +9,19 @@ import ./reports
 
 // Returns the studio's new workspace. The collective keeps the one that it has.
 pub fn carry_out(edit tx: Tx, collective: Workspace, plan: Plan, given: [Approval]) -> Workspace {
-  // Nothing is left to settle, and two people have approved this plan: the studio's lead, and an
-  // administrator who stays.
+  // Nothing is left to settle, and two people have approved this plan: the studio's lead, and the
+  // owner, who stays.
   proved require plan.outline.blockers.is_empty()
   proved require any ours in given {
     any theirs in given {
       ours.fingerprint == plan.fingerprint
         and theirs.fingerprint == plan.fingerprint
         and theirs.approver == plan.outline.lead
+        and ours.approver == plan.outline.owner
         and ours.approver != theirs.approver
-        and plan.outline.members.any(seat => {
-          seat.id == ours.approver and seat.role == :admin and seat.goes_to == :collective
-        })
+        and plan.outline.members.all(
+          seat => seat.id != ours.approver or seat.goes_to == :collective
+        )
     }
   }
 

@@ -48,7 +48,7 @@ fn propose(admin: Admin, edit tx: Tx, terms: Terms) {
     match blocker {
       :missing_client(client) => fail error.bad_request("{client.id} isn't a client here")
       :missing_member(_) => fail error.bad_request("someone who's to leave isn't a member here")
-      :no_admin_stays => fail error.bad_request("an administrator has to stay")
+      :owner_leaves => fail error.bad_request("the owner has to stay")
       :unassigned_license(_) => {}
     }
   }
@@ -71,7 +71,7 @@ fn call_off(admin: Admin, edit tx: Tx) { tx.must_change("delete from {admin.edit
 
 fn side_of(member: Member, plan: Plan) -> Side {
   plan.outline.speaks_for(member.id)
-    else fail error.forbidden("only the studio's lead, or an administrator who stays, may do that")
+    else fail error.forbidden("only the studio's lead or the workspace's owner may do that")
 }
 
 data Assignment is Json { side: Side }
