@@ -11,6 +11,7 @@ import server/db { Db }
 import server/http
 import ./access
 import ./accounts
+import ./approvals
 import ./database
 import ./invitations
 import ./records
@@ -41,6 +42,21 @@ claim never uses Db.write except [
   splits.withdraw,
   workspaces.add_workspace,
 ]
+
+// No change is saved without ending stale approvals, unless its handler is in the second group. The
+// library calls `Tx.record` between a handler and its commit, so this covers a new route too.
+claim before db.Tx.record inside db.change {
+  approvals.drop_stale returned _
+    or accounts.add_account returned _
+    or accounts.replace_token returned _
+    or invitations.invite returned _
+    or invitations.withdraw returned _
+    or splits.approve returned _
+    or splits.call_off returned _
+    or splits.withdraw returned _
+    or workspaces.add_workspace returned _
+    or records.edit_record returned _  // It claims to end them whenever it writes.
+}
 
 // These say which of them can write what a plan is made from, so that one which can change a plan
 // can't be put in the second group by mistake.
