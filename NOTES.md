@@ -7,7 +7,7 @@ SPEC.md is a brief, so these were decided without the owner.
 - **Should an assignment outlast a change of terms?** It does, even if quite different clients now leave, so the license isn't a blocker again. Both sides still have to approve. The alternative is to clear the assignments when the clients change.
 - **What can't be duplicated?** Only a license that's marked as not copyable. Files and templates always count as shareable, even a file in the project of a client on the other side.
 - **What happens to the side that loses a license?** It keeps its work, and loses the reference to the license. The plan and the report list each such reference, so that it knows what to buy again.
-- **Which edits are relevant?** Those to the proposal, to an assignment, to the workspace's members or their roles, and to any record that the split would move, copy, alter or have to settle. Other work on the collective's own records isn't.
+- **Which edits are relevant?** Those to the proposal, to an assignment, to the workspace's members, their roles or its owner, and to any record that the split would move, copy, alter or have to settle. Other work on the collective's own records isn't.
 - **Should both sides get the whole report?** They do, so each keeps the names (but not the contents) of what the other got, including its clients, and shows them to anyone who joins later. The alternative is to leave out of the studio's report what simply stayed.
 - **Should a member be able to leave, or a workspace be deleted?** Neither can be done. Only an administrator removes a member, and nothing frees a workspace's rows.
 - **Should a caller's rate be limited?** It isn't. While an approval stands, each edit plans the split again, so a burst of hundreds in the largest workspace gets 503s and delays other workspaces by a second or two.
@@ -22,10 +22,12 @@ SPEC.md is a brief, so these were decided without the owner.
 6. The studio takes only the selected clients, and what their work contains or uses. What only that work uses is moved, and not copied or contested.
 7. Nobody sees or changes a workspace that they don't belong to, including the one that they've left, or can count its records.
 8. No workspace is split without its owner's approval of that very plan.
+9. A workspace always has exactly one owner, and only the owner can change who that is.
 
 ## Other rules
 - An invitation works once, and only for the account that it names. It ends if its sender leaves or stops being an administrator.
 - A workspace's creator is its owner, who is always an administrator. Demoting or removing the owner gets 409, even if the owner asks.
+- The owner may hand over to any of the workspace's administrators, and stays one. Naming anyone else gets 400, and naming oneself changes nothing. Another member gets 403, whatever they send.
 - Someone who isn't in a workspace gets 404 for all of it, and so does the operator.
 - A record keeps its author as a name, and not as a reference to a member.
 - Any member may edit or delete any record, which includes saying whether a license can be copied. A comment can be deleted, but not edited.
@@ -33,6 +35,7 @@ SPEC.md is a brief, so these were decided without the owner.
 - A workspace has one open split at a time. It needs at least one client, a lead who leaves and an owner who stays. Any administrator may propose it or call it off.
 - A client or a member that's named in the open split can still be removed. The split is then blocked until its terms are changed.
 - The owner alone speaks for the collective, and the lead for the studio: to assign, to approve and to withdraw. Anyone else gets 403.
+- Terms that name the owner as leaving get 400. Handing over to a leaver works, but blocks the split with `owner_leaves`. That owner still speaks for the collective, or for the studio if they're its lead, so their approval gets 409 and not 403.
 - Whoever speaks for either side may assign a contested license, to either side. An assignment outlasts a change of terms, but only counts while the license is contested.
 - A record that neither side's clients use stays with the collective, and counts as the collective's use of its own assets.
 - A blocked plan can't be approved. Undoing a relevant edit doesn't bring an approval back.

@@ -161,6 +161,24 @@ pub fn Admin.editable_memberships(self) -> sql.Writable<Memberships> {
   Memberships.writable(@workspace.tenant)
 }
 
+// The member who owns the workspace. Nobody else can hand it over.
+pub check Owner { workspace: Workspace }
+
+// A handler asks for this, and doesn't take it as its caller, so that a former owner who repeats a
+// handover is still sent the first reply.
+pub fn Member.as_owner(self, edit tx: Tx) -> Owner {
+  claim if succeeds {
+    any Workspace.owner(asked) returned owner { asked == @workspace and owner == @id }
+  }
+
+  if @workspace.owner(edit tx) != @id { fail error.forbidden("only the owner may do that") }
+  Owner { workspace: @workspace }
+}
+
+pub fn Owner.hand_over(self, edit tx: Tx, account: Uuid) {
+  tx.must_change("update {Workspaces.writable(@workspace.tenant)} set owner = {account}")
+}
+
 // ## Invitations
 
 pub type Invitations {}

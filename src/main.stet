@@ -29,6 +29,7 @@ claim never uses Db.write except [
   records.edit_record,
   splits.assign,
   splits.propose,
+  workspaces.hand_over,
   workspaces.remove_member,
   workspaces.set_role,
 
@@ -63,6 +64,7 @@ claim before db.Tx.record inside db.change {
 claim never uses access.Admin.editable_proposal except [splits.propose, splits.call_off]
 claim never uses access.Workspace.editable_assignments except [splits.assign]
 claim never uses access.join except [invitations.accept]
+claim never uses access.Owner.hand_over except [workspaces.hand_over]
 
 claim never uses access.Admin.editable_memberships except [
   workspaces.remove_member,

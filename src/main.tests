@@ -185,6 +185,60 @@ test "a workspace keeps an administrator, even if two step down at once" {
   })
 }
 
+fn Desk.hand_over(self, person: Person) -> Reply {
+  @call("PUT", "/owner", json.object().put("account", person.id).finish())
+}
+
+test "only the owner hands a workspace over, and only to one of its administrators" {
+  with_server(() => {
+    (ann, zed) = (found_workspace("ann"), found_workspace("zed"))
+    (bo, cy) = (ann.add_member("bo", "admin"), ann.add_member("cy"))
+    for desk in [bo, cy] {
+      expect desk.hand_over(bo.person).status() == 403
+      expect desk.call("PUT", "/owner", `{}`).status() == 403
+    }
+
+    expect Desk { ..zed, workspace: ann.workspace }.hand_over(bo.person).status() == 404
+    expect ann.hand_over(cy.person).status() == 400 and ann.hand_over(zed.person).status() == 400
+    expect ann.call("PUT", "/owner", `{}`).status() == 400
+    expect ann.hand_over(ann.person).status() == 204 and cy.owner() == ann.person.id
+
+    retrying = ann.person.client.with_header("idempotency-key", "hand over")
+    for _ in 0..2 {
+      expect Desk { ..ann, person: Person { ..ann.person, client: retrying } }.hand_over(bo.person)
+          .status()
+        == 204
+    }
+
+    expect cy.owner() == bo.person.id and zed.owner() == zed.person.id
+    expect cy.get("/members").text_at("items.0.role") == "admin"
+    expect ann.hand_over(ann.person).status() == 403
+    expect ann.set_role(bo.person, "member").status() == 409
+    expect bo.call("DELETE", "/members/{ann.person.id}").status() == 204
+  })
+}
+
+test "a workspace has one owner, even if two handovers race with an heir's demotion" {
+  with_server(() => {
+    ann = found_workspace("ann")
+    (bo, cy) = (ann.add_member("bo", "admin"), ann.add_member("cy", "admin"))
+    first = each(0..3)
+    statuses = simulate(only: [], () => tasks.map_index(3, i => {
+      if i != first { wait(1ms) }
+      reply = match i {
+        0 => ann.hand_over(bo.person)
+        1 => ann.hand_over(cy.person)
+        else => cy.set_role(bo.person, "member")
+      }
+
+      reply.status()
+    }))
+
+    expect statuses is [204, 403, 409] | [400 | 403, 204, 204]
+    expect ann.owner() == if statuses[0] == 204 { bo.person.id } else { cy.person.id }
+  })
+}
+
 // Accounts 1 to 4 are in each workspace, and all but the first administer it. Their ids sort by
 // number, and their names the other way. Each workspace is named for those who are leaving it.
 const rows_before_owners: Sql = """
@@ -613,6 +667,37 @@ test "undoing an edit doesn't bring an approval back" {
   })
 }
 
+test "a handover ends either side's approval, and handing back doesn't restore it" {
+  with_server(() => {
+    s = story()
+    _ = s.ann.set_role(s.dee.person, "admin")
+    expect s.propose().status() == 204 and s.ann.assign(s.font, :studio).status() == 204
+    expect [s.ann, s.bo][each(0, 1)].approve().text_at("state") == "awaiting_other_side"
+    approved = s.ann.fingerprint()
+    expect s.ann.hand_over(s.ann.person).status() == 204 and s.ann.approval_count() == 1
+    expect s.ann.hand_over(s.dee.person).status() == 204 and s.ann.approval_count() == 0
+    expect s.dee.approve_plan(approved).text_at("code") == "plan_changed"
+    expect s.dee.hand_over(s.ann.person).status() == 204
+    expect s.ann.fingerprint() == approved and s.ann.approval_count() == 0
+  })
+}
+
+test "an owner who's named as leaving blocks the split, even if they aren't the lead" {
+  with_server(() => {
+    s = story()
+    _ = s.ann.set_role(s.cy.person, "admin")
+    s.approve_for_studio()
+    expect s.ann.hand_over(s.cy.person).status() == 204
+    expect s.ann.get("/split").json_at("blockers") == `[{"reason":"owner_leaves"}]`
+    for desk in [s.bo, s.cy] { expect desk.approve().text_at("code") == "blocked" }
+    expect s.ann.approve().status() == 403 and s.propose().status() == 400
+
+    expect s.ann.propose([s.acme], [s.bo]).status() == 204
+    _ = s.cy.approve()
+    expect s.bo.approve().text_at("state") == "complete"
+  })
+}
+
 test "while a split is open, the database refuses an edit that keeps the record's version" {
   with_server(() => {
     s = story()
@@ -785,6 +870,7 @@ type Move =
   | set_role(Who, Role)
   | remove(Who)
   | bring_in(Who)
+  | hand_over(Who)
   | propose(lead: Who, follower: Who)
   | call_off
   | approve
@@ -800,44 +886,55 @@ fn Desk.try_move(self, move: Move, desks: [Desk], client: Int, fingerprint: Str)
       invitation = @invite(desks[whom].person, "admin")
       if invitation.status() == 201 { desks[whom].person.accept(invitation) } else { invitation }
     }
+    :hand_over(whom) => @hand_over(desks[whom].person)
     :propose(lead, follower) => @propose([client], Set.of([lead, follower]).map(who => desks[who]))
     :call_off => @call("DELETE", "/split")
     :approve => @approve_plan(fingerprint)
   }
 }
 
-test "whatever anyone does, only a plan that the founder approved is carried out" (moves: Moves) {
+// What the test knows of a workspace, from the moves alone.
+data Game { desks: List<Desk>, client: Int, owner: Who = 0, approved: Set<Text> = Set() }
+
+// Does nothing once the workspace has been split.
+fn Game.play(edit self, who: Who, move: Move) {
+  if workspace_count() > 1 { return }
+  plan = @desks[@owner].get("/split")
+  fingerprint = if plan.status() == 200 { plan.text_at("fingerprint") } else { "" }
+  status = @desks[who].try_move(move, @desks, @client, fingerprint).status()
+  expect status < 500
+
+  if who == @owner and status < 300 {
+    if move is :approve { @approved.add(fingerprint) }
+    if move is :hand_over(heir) and heir != who {
+      @owner = heir
+      @approved = Set()
+    }
+  }
+
+  expect @desks[@owner].owner() == @desks[@owner].person.id
+  if workspace_count() > 1 { expect @approved.has(fingerprint) }
+}
+
+test "whatever anyone does, only the owner names an heir, or lets a plan be carried out" (
+  moves: Moves,
+) {
   set_time_limit(5m)
   with_server(() => {
     ann = found_workspace("ann")
-    desks = [
-      ann,
-      ann.add_member("bo", "admin"),
-      ann.add_member("cy"),
-      ann.add_member("dee", "admin"),
-    ]
-    acme = ann.add(:client, "Acme")
-    expect desks[1].propose([acme], [desks[1]]).status() == 204
+    (bo, cy, dee) =
+      (ann.add_member("bo", "admin"), ann.add_member("cy"), ann.add_member("dee", "admin"))
+    var game = Game { desks: [ann, bo, cy, dee], client: ann.add(:client, "Acme") }
+    expect bo.propose([game.client], [bo]).status() == 204
+    for (who, move) in moves { game.play(who, move) }
 
     // In the end, everyone approves what's open, and then does so again for terms that fit.
-    all_approve: Moves = [(3, :approve), (2, :approve), (1, :approve), (0, :approve)]
-    start_over: Moves = [(0, :bring_in(1)), (0, :propose(1, 1))]
-    var approved = Set<Text>()
-    for (who, move) in moves + all_approve + start_over + all_approve {
-      plan = ann.get("/split")
-      fingerprint = if plan.status() == 200 { plan.text_at("fingerprint") } else { "" }
-      reply = desks[who].try_move(move, desks, acme, fingerprint)
-      expect reply.status() < 500
-      if who == 0 and move is :approve and reply.status() == 200 { approved.add(fingerprint) }
-
-      expect ann.get("/members").text_at("items.0.role") == "admin"
-      if workspace_count() > 1 {
-        expect approved.has(fingerprint)
-        return
-      }
-    }
-
-    panic("both sides approved, but nothing was split")
+    for who in reverse 0..4 { game.play(who, :approve) }
+    lead = (game.owner + 1) % 4
+    game.play(game.owner, :bring_in(lead))
+    game.play(game.owner, :propose(lead, lead))
+    for who in reverse 0..4 { game.play(who, :approve) }
+    expect workspace_count() == 2
   })
 }
 
@@ -975,6 +1072,7 @@ type Change =
   | toggle_cy      // Whether Cy leaves.
   | toggle_zenith  // Whether Zenith does.
   | switch_lead    // Between Bo and Dee.
+  | switch_owner   // Between Ann and Dee. Ann names herself if Dee leaves.
   | rename_studio
   | repeat_terms
   | reopen
@@ -1005,12 +1103,17 @@ fn toggled<T: Key + Copy + Owned>(set: Set<T>, take item: T) -> Set<T> {
 
 // The server may refuse one that names a client, a member or a contest that has gone.
 fn Story.try_change(self, change: Change) {
-  terms = @ann.terms()
+  (terms, owner) = (@ann.terms(), @speaker(:collective))
+  dee_owns = owner.person.id == @dee.person.id
   reply = match change {
     :invite => @ann.invite(add_person("guest"))
     :join => {
       newcomer = add_person("newcomer")
       newcomer.accept(@ann.invite(newcomer))
+    }
+    :set_dees_role(:member) if dee_owns => {
+      expect @ann.set_role(@dee.person, "member").status() == 409
+      return
     }
     :set_dees_role(role) => @ann.set_role(@dee.person, role.name)
     :remove_cy => @ann.call("DELETE", "/members/{@cy.person.id}")
@@ -1021,6 +1124,9 @@ fn Story.try_change(self, change: Change) {
       members: toggled(terms.members, @dee.person.id),
       lead: if terms.lead == @bo.person.id { @dee.person.id } else { @bo.person.id },
     })
+    :switch_owner => owner.hand_over(
+      if dee_owns or terms.members.has(@dee.person.id) { @ann.person } else { @dee.person }
+    )
     :rename_studio => @ann.put_terms(Terms { ..terms, studio_name: "{terms.studio_name}!" })
     :repeat_terms => @ann.put_terms(terms)
     :reopen => {
@@ -1029,7 +1135,10 @@ fn Story.try_change(self, change: Change) {
     }
     :assign(slot, side) => {
       contests = list_at<Contest>(@ann.get("/split"), "contested")
-      @ann.assign(if contests.is_empty() { @font } else { contests[slot % contests.size].id }, side)
+      owner.assign(
+        if contests.is_empty() { @font } else { contests[slot % contests.size].id },
+        side,
+      )
     }
   }
 
@@ -1072,7 +1181,10 @@ fn Desk.stakes(self) -> Stakes {
 }
 
 fn Story.speaker(self, side: Side) -> Desk {
-  if side == :collective { return @ann }
+  if side == :collective {
+    return if @ann.owner() == @ann.person.id { @ann } else { @dee }
+  }
+
   if @ann.terms().lead == @bo.person.id { @bo } else { @dee }
 }
 
@@ -1181,12 +1293,16 @@ test "every kind of change is judged rightly, whichever side has approved" {
     :join,
     :set_dees_role(:member),
     :set_dees_role(:admin),
+    :switch_owner,
+    :set_dees_role(:member),
+    :switch_owner,
     :toggle_cy,
     :toggle_cy,
     :remove_cy,
     :rename_studio,
     :reopen,
     :switch_lead,
+    :switch_owner,
     :toggle_zenith,
   ]
 

@@ -19,6 +19,7 @@ pub fn add_routes(edit router: http.Router<Text>) {
   router.query("GET /workspaces/:workspace/members", list_members)
   router.change("PUT /workspaces/:workspace/members/:id", set_role)
   router.change("DELETE /workspaces/:workspace/members/:id", remove_member)
+  router.change("PUT /workspaces/:workspace/owner", hand_over)
 }
 
 const max_workspaces = 100
@@ -87,4 +88,22 @@ fn remove_member(admin: Admin, edit tx: Tx, id: Uuid) {
 
   tx.must_change("delete from {admin.editable_memberships()} where account_id = {id}")
   approvals.drop_stale(edit tx, admin.workspace)
+}
+
+data NewOwner is Json { account: Uuid }
+
+// The former owner stays an administrator.
+fn hand_over(member: Member, edit tx: Tx, body: http.Later<NewOwner>) {
+  claim if succeeds { approvals.ends_by_dropping_stale(member.workspace) }
+
+  owner = member.as_owner(edit tx)
+  account = body.read().account
+  people = roster.load(edit tx, member.workspace)
+  error.check(
+    people.any(person => person.id == account and person.role == :admin),
+    "the new owner has to be an administrator here",
+  )
+
+  owner.hand_over(edit tx, account)
+  approvals.drop_stale(edit tx, member.workspace)
 }
