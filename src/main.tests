@@ -574,6 +574,32 @@ test "those who speak for a side assign a contested license, and no other" {
   })
 }
 
+test "only the owner changes whether a license can be copied, so a leaver can't end its contest" {
+  with_server(() => {
+    s = story()
+    _ = s.ann.set_role(s.bo.person, "admin")
+    expect s.propose().status() == 204
+    before = s.ann.get("/records/{s.font}").body
+    for desk in [s.cy, s.bo] {
+      expect desk.patch(s.font, `{"name":"Free font","is_copyable":true}`).status() == 403
+    }
+
+    expect s.ann.get("/records/{s.font}").body == before
+    expect s.ann.get("/split").int_at("blockers.0.id") == s.font
+    expect s.cy.patch(s.font, `{"body":"ours","is_copyable":false}`).int_at("version") == 2
+    expect s.ann.patch(s.font, `{"is_copyable":true}`).int_at("version") == 3
+    expect sent_to(s.ann.get("/split"), :both).has(s.font)
+
+    // It's the same the other way, and with no split open.
+    expect s.ann.call("DELETE", "/split").status() == 204
+    expect s.bo.patch(s.font, `{"is_copyable":false}`).status() == 403
+    expect s.cy.patch(s.cy.add_license("Icons", true), `{"is_copyable":false}`).status() == 403
+    expect s.ann.hand_over(s.bo.person).status() == 204
+    expect s.ann.patch(s.font, `{"is_copyable":false}`).status() == 403
+    expect s.bo.patch(s.font, `{"is_copyable":false}`).status() == 200
+  })
+}
+
 // ## Approving
 
 fn Desk.fingerprint(self) -> Text { @get("/split").text_at("fingerprint") }
