@@ -1462,6 +1462,7 @@ fn set_up_customer(name: Str) -> Customer {
   expect s.ann.propose([s.acme, s.zenith], [s.bo, s.cy]).status() == 204
   s.approve_for_studio()
 
+  eve = s.ann.add_member("eve of {name}", "admin").person.client
   spare = s.ann.add_member("spare of {name}", "admin")
   expect s.ann.set_role(s.cy.person, "admin").status() == 204
   visitor = s.ann.add_member("visitor of {name}")
@@ -1471,16 +1472,29 @@ fn set_up_customer(name: Str) -> Customer {
   (ann, dee, workspace) = (s.ann.person.client, s.dee.person.client, s.ann.workspace)
   removal = "/workspaces/{workspace}/members/{spare.person.id}"
   Customer {
-    people: [ann, dee],
+    people: [ann, eve, dee],
     refused: [
       (dee, "POST PUT DELETE /workspaces/:workspace/split/*"),
       (dee, "/workspaces/:workspace/invitations/*"),
+      (eve, "/workspaces/:workspace/split/approval"),
+      (eve, "/workspaces/:workspace/split/licenses/:id"),
+      (eve, "/workspaces/:workspace/owner"),
     ],
     never_changes: [
       ([dee], "select * from membership where workspace_id = {workspace}::uuid"),
       ([dee], "select * from invitation"),
       ([dee], "select * from proposal"),
-      ([ann, dee], "select * from report"),
+      ([ann, eve, dee], "select * from report"),
+      ([eve, dee], "select owner from workspace where id = {workspace}::uuid"),
+
+      // They may delete a license, so this finds any that's there and isn't as the owner left it.
+      (
+        [eve, dee],
+        """
+          select id from record where workspace_id = {workspace}::uuid and id in ({s.font}, {s.photo})
+            and is_copyable <> (id = {s.photo})
+          """,
+      ),
     ],
     leavers: [(spare.person.client, ann.new_request("DELETE", removal, ""))],
   }

@@ -118,6 +118,13 @@ fn edit_record(member: Member, edit tx: Tx, id: Int, patch: http.Patch<Fields>) 
     db.Db.write never called or approvals.ends_by_dropping_stale(member.workspace)
   }
 
+  // Nothing is written unless the caller is the owner, or leaves `is_copyable` as it's stored.
+  claim before db.Db.write {
+    access.Member.as_owner(member) returned _ or any db.Tx.find<Record> returned some(stored) {
+      any http.Patch<Fields>.applied_to returned sent { sent.is_copyable == stored.is_copyable }
+    }
+  }
+
   workspace = member.workspace
   record = error.found(tx.find<Record>(records(workspace), id))
   if record.kind == :comment {
