@@ -3,7 +3,6 @@
 ## Open questions
 SPEC.md is a brief, so these were decided without the owner.
 - **Who speaks for a side?** The proposal names one leaver as the studio's lead, who approves for the studio. The workspace's owner approves for the collective. The other leavers aren't asked. Should they be?
-- **Who may say that a license can be copied?** Any member, even a leaver while the split is open. That ends the contest, and the plan then just shows the license going to `both`, with no word of who changed it. Both sides still have to approve. The alternative is to leave this to administrators, or to fix it when the license is added.
 - **Should an assignment outlast a change of terms?** It does, even if quite different clients now leave, so the license isn't a blocker again. Both sides still have to approve. The alternative is to clear the assignments when the clients change.
 - **What can't be duplicated?** Only a license that's marked as not copyable. Files and templates always count as shareable, even a file in the project of a client on the other side.
 - **What happens to the side that loses a license?** It keeps its work, and loses the reference to the license. The plan and the report list each such reference, so that it knows what to buy again.
@@ -23,6 +22,7 @@ SPEC.md is a brief, so these were decided without the owner.
 7. Nobody sees or changes a workspace that they don't belong to, including the one that they've left, or can count its records.
 8. No workspace is split without its owner's approval of that very plan.
 9. A workspace always has exactly one owner, and only the owner can change who that is.
+10. Only the owner changes whether a license can be copied.
 
 ## Other rules
 - An invitation works once, and only for the account that it names. It ends if its sender leaves or stops being an administrator.
@@ -30,7 +30,8 @@ SPEC.md is a brief, so these were decided without the owner.
 - The owner may hand over to any of the workspace's administrators, and stays one. Naming anyone else gets 400, and naming oneself changes nothing. Another member gets 403, whatever they send.
 - Someone who isn't in a workspace gets 404 for all of it, and so does the operator.
 - A record keeps its author as a name, and not as a reference to a member.
-- Any member may edit or delete any record, which includes saying whether a license can be copied. A comment can be deleted, but not edited.
+- Any member may add, edit or delete any record. A comment can be deleted, but not edited.
+- An edit that changes a license's `is_copyable`, either way, gets 403 unless it's the owner's, and then changes no other field. Anyone may send the value that it has. A null gets 400, whoever sends it.
 - Deleting a record deletes its comments. It's refused while anything else is in the record or uses it.
 - A workspace has one open split at a time. It needs at least one client, a lead who leaves and an owner who stays. Any administrator may propose it or call it off.
 - A client or a member that's named in the open split can still be removed. The split is then blocked until its terms are changed.

@@ -161,7 +161,8 @@ pub fn Admin.editable_memberships(self) -> sql.Writable<Memberships> {
   Memberships.writable(@workspace.tenant)
 }
 
-// The member who owns the workspace. Nobody else can hand it over.
+// The member who owns the workspace. Nobody else can hand it over, or change whether a license
+// can be copied.
 pub check Owner { workspace: Workspace }
 
 // A handler asks for this, and doesn't take it as its caller, so that a former owner who repeats a

@@ -663,7 +663,7 @@ test "an edit to a record that the split affects requires fresh approval" {
     s.expect_relevant(change: () => s.dee.post_comment(s.rebrand, "One more thing"))
     s.expect_relevant(change: () => s.dee.delete(s.remark))
     s.expect_relevant(change: () => s.dee.patch(s.catalog, "\{\"parent\":{s.acme}}"))
-    s.expect_relevant(change: () => s.dee.patch(s.photo, `{"is_copyable":true}`))
+    s.expect_relevant(change: () => s.ann.patch(s.photo, `{"is_copyable":true}`))
     s.expect_relevant(change: () => s.dee.set_assets(s.zenith, [s.photo]))
   })
 }
@@ -1068,8 +1068,8 @@ fn Story.try_edit(self, change: Edit) {
     :use(slot, used) =>
       @dee.set_assets(at(records, slot).id, at(records, slot).assets + [at(records, used).id])
     :drop_uses(slot) => @dee.set_assets(at(records, slot).id, [])
-    :set_copyable(slot, to) =>
-      @dee.patch(at(records, slot).id, json.object().put("is_copyable", to).finish())
+    :set_copyable(slot, to) => @speaker(:collective)
+      .patch(at(records, slot).id, json.object().put("is_copyable", to).finish())
     :delete(slot) => if at(records, slot).id == @acme {
       return
     } else {

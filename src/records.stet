@@ -1,5 +1,5 @@
 // The routes for a workspace's records: its clients, projects, files, templates, licenses and
-// comments. Any member may use them.
+// comments. Any member may use them, but only the owner changes whether a license can be copied.
 import error
 import format
 import json { Json }
@@ -136,6 +136,7 @@ fn edit_record(member: Member, edit tx: Tx, id: Int, patch: http.Patch<Fields>) 
   if fields == record.fields() { return Saved { id, version: record.version } }
 
   check_fields(record.kind, fields)
+  if fields.is_copyable != record.is_copyable { _ = member.as_owner(edit tx) }
   error.check(not fields.assets.has(id), "a record can't use itself")
   check_references(edit tx, workspace, record.kind, fields)
   if fields.assets != record.assets {
