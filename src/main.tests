@@ -1505,9 +1505,53 @@ test "each route keeps workspaces apart" {
   set_time_limit(10m)
   access_test.run(with_server, set_up_customer, read_rows: test_db.rows, except: [
     :untested("/accounts/*"),  // Only the operator can call these.
-    :untested("POST /invitations/:id/acceptance"),  // The next test has this one.
+    :untested("POST /invitations/:id/acceptance"),  // A later test has this one.
     :shared_input("POST /workspaces/:workspace/invitations", "account"),  // Anyone can be invited.
   ])
+}
+
+// The last test's first terms are carried out, so it can't send them again as someone else. These
+// stay open.
+fn set_up_proposer(name: Str) -> Customer {
+  ann = found_workspace(name)
+  (bo, dee) = (ann.add_member("bo of {name}"), ann.add_member("dee of {name}"))
+  spare = ann.add_member("spare of {name}", "admin")
+  clients = [ann.add(:client, "Acme of {name}"), ann.add(:client, "Zenith of {name}")]
+  expect ann.propose(clients, [bo], "Studio of {name}").status() == 204
+  expect ann.propose(clients[..1], [bo], "Atelier of {name}").status() == 204
+
+  removal = "/workspaces/{ann.workspace}/members/{spare.person.id}"
+  Customer {
+    people: [ann.person.client, dee.person.client],
+    refused: [(dee.person.client, "PUT DELETE /workspaces/:workspace/split")],
+    never_changes: [([dee.person.client], "select * from proposal")],
+    leavers: [(spare.person.client, ann.person.client.new_request("DELETE", removal, ""))],
+  }
+}
+
+test "proposing a split keeps workspaces apart" {
+  set_time_limit(5m)
+  access_test.run(with_server, set_up_proposer, read_rows: test_db.rows, except: [
+    :untested("/* except /workspaces /workspaces/:workspace/split"),  // The last test has these.
+  ])
+}
+
+// The access test doesn't try someone who has left one workspace for another.
+test "an administrator of another workspace can't propose, change or call off this one's split" {
+  with_server(() => {
+    s = story()
+    s.approve_for_studio()
+    expect s.ann.approve().text_at("state") == "complete"
+    outsider = [s.bo, Desk { ..found_workspace("zed"), workspace: s.ann.workspace }][each(0, 1)]
+    expect outsider.propose([s.zenith], [s.dee]).status() == 404
+    expect s.ann.get("/split").status() == 404
+
+    expect s.ann.propose([s.zenith], [s.dee]).status() == 204
+    plan = s.ann.get("/split").body
+    expect outsider.propose([s.zenith], [s.dee], "Another name").status() == 404
+    expect outsider.call("DELETE", "/split").status() == 404
+    expect s.ann.get("/split").body == plan
+  })
 }
 
 // Everyone who accepts an invitation has to be one of the `people`. The story's lead can't be,
@@ -1521,6 +1565,6 @@ test "accepting an invitation keeps workspaces apart" {
   set_time_limit(5m)
   access_test.run(with_server, set_up_newcomer, [
     :untested("/accounts/*"),
-    :untested("/workspaces/:workspace/*"),  // The last test has these.
+    :untested("/workspaces/:workspace/*"),  // The tests above have these.
   ])
 }
