@@ -889,6 +889,85 @@ test "a leaver and his friend can't take every client without the founder" {
   })
 }
 
+test "one workspace goes through a contest, handovers and a split, with its owner deciding" {
+  with_server(() => {
+    ann = found_workspace("ann")
+    (bo, cy) = (ann.add_member("bo", "admin"), ann.add_member("cy"))
+    (dee, eve) = (ann.add_member("dee", "admin"), ann.add_member("eve", "admin"))
+    font = ann.add_license("Font", false)
+    (acme, zenith) =
+      (ann.add(:client, "Acme", assets: [font]), ann.add(:client, "Zenith", assets: [font]))
+
+    // Nobody can unseat Ann.
+    expect cy.owner() == ann.person.id
+    for desk in [bo, ann] {
+      expect desk.set_role(ann.person, "member").status() == 409
+      expect desk.call("DELETE", "/members/{ann.person.id}").status() == 409
+    }
+
+    expect bo.hand_over(eve.person).status() == 403 and ann.hand_over(cy.person).status() == 400
+    expect bo.propose([acme], [bo, ann]).status() == 400
+
+    // Nobody else speaks for the collective.
+    expect bo.propose([acme, zenith], [bo, cy]).status() == 204
+    expect bo.approve().text_at("state") == "awaiting_other_side"
+    expect bo.get("/split").text_at("owner") == ann.person.id
+    expect eve.approve().status() == 403 and dee.approve().status() == 403
+    expect ann.ids() == Set.of([font, acme, zenith])
+
+    // Only she says whether the font can be copied.
+    expect bo.propose([acme], [bo, cy]).status() == 204
+    before = ann.get("/records/{font}").body
+    for desk in [cy, bo] {
+      expect desk.patch(font, `{"name":"Free font","is_copyable":true}`).status() == 403
+    }
+
+    expect ann.get("/records/{font}").body == before
+    expect ann.get("/split").int_at("blockers.0.id") == font
+    expect cy.patch(font, `{"body":"One seat","is_copyable":false}`).status() == 200
+    expect ann.patch(font, `{"is_copyable":true}`).status() == 200
+    expect sent_to(ann.get("/split"), :both) == Set.of([font])
+    expect ann.patch(font, `{"is_copyable":false}`).status() == 200
+    expect dee.assign(font, :studio).status() == 403 and bo.assign(font, :studio).status() == 204
+
+    // An owner who leaves blocks the split.
+    expect ann.hand_over(bo.person).status() == 204
+    expect ann.get("/split").json_at("blockers") == `[{"reason":"owner_leaves"}]`
+    expect bo.approve().status() == 409
+    expect bo.hand_over(ann.person).status() == 204
+      and ann.get("/split").json_at("blockers") == "[]"
+
+    // Undoing a handover doesn't bring an approval back.
+    expect bo.approve().status() == 200
+    expect ann.hand_over(ann.person).status() == 204 and ann.approval_count() == 1
+    expect ann.hand_over(dee.person).status() == 204 and dee.hand_over(ann.person).status() == 204
+    expect ann.approval_count() == 0
+
+    // The new owner approves the split.
+    expect ann.hand_over(dee.person).status() == 204 and ann.approve().status() == 403
+    expect dee.approve().text_at("state") == "awaiting_other_side"
+    outcome = bo.approve()
+    expect outcome.text_at("state") == "complete"
+    studio = bo.in_studio(outcome)
+    expect list_at<Listed>(dee.get("/members"), "items") == [
+      Listed { id: ann.person.id, role: :admin, is_owner: false },
+      Listed { id: dee.person.id, role: :admin, is_owner: true },
+      Listed { id: eve.person.id, role: :admin, is_owner: false },
+    ]
+    expect list_at<Listed>(studio.get("/members"), "items") == [
+      Listed { id: bo.person.id, role: :admin, is_owner: true },
+      Listed { id: cy.person.id, role: :member, is_owner: false },
+    ]
+    for desk in [dee, studio] {
+      expect desk.get("/reports/{outcome.text_at("report")}").text_at("owner") == dee.person.id
+    }
+
+    // Bo has no more say in the collective.
+    expect bo.propose([zenith], [eve]).status() == 404 and dee.get("/split").status() == 404
+    expect bo.hand_over(eve.person).status() == 404
+  })
+}
+
 // One of four people, by their position. Ann is the first.
 type Who = Int where 0 <= it < 4
 

@@ -113,14 +113,29 @@ def try_edits(ann, bo, base, leaver):
     call(ann, "DELETE", f"{base}/members/{leaver}", status=204)
 
 
+def try_owner(ann_id, ann, bo_id, bo, base):
+    """Uses what only the owner may, with an approval standing."""
+    call(ann, "PUT", f"{base}/members/{bo_id}", {"role": "admin"}, 204)
+    approve(bo, base)
+    call(bo, "PATCH", f"{base}/records/83", {"is_copyable": True}, 403)
+    call(ann, "PATCH", f"{base}/records/83", {"is_copyable": True})
+    call(ann, "PATCH", f"{base}/records/83", {"is_copyable": False})
+    approve(bo, base)
+    call(ann, "DELETE", f"{base}/members/{ann_id}", status=409)
+    call(ann, "PUT", f"{base}/owner", {"account": bo_id}, 204)
+    call(bo, "PUT", f"{base}/owner", {"account": ann_id}, 204)
+    assert call(ann, "GET", f"{base}/split")["approvals"] == []
+
+
 def main():
-    (_, ann), (bo_id, bo) = add_person(NAME), add_person(NAME)
+    (ann_id, ann), (bo_id, bo) = add_person(NAME), add_person(NAME)
     workspace = call(ann, "POST", "/workspaces", {"name": NAME}, 201)["id"]
     base = f"/workspaces/{workspace}"
     fill(workspace)
     try_people(ann, bo_id, bo, workspace)
     leavers = propose(ann, bo_id, workspace)
     gone = next(leaver for leaver in leavers if leaver != bo_id)
+    try_owner(ann_id, ann, bo_id, bo, base)
     try_edits(ann, bo, base, gone)
 
     leavers.remove(gone)
