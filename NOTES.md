@@ -1,16 +1,7 @@
 # Notes
 
 ## Open questions
-SPEC.md is a brief, so these were decided without the owner.
-- **Who speaks for a side?** The proposal names one leaver as the studio's lead, who approves for the studio. The workspace's owner approves for the collective. The other leavers aren't asked. Should they be?
-- **Should an assignment outlast a change of terms?** It does, even if quite different clients now leave, so the license isn't a blocker again. Both sides still have to approve. The alternative is to clear the assignments when the clients change.
-- **What can't be duplicated?** Only a license that's marked as not copyable. Files and templates always count as shareable, even a file in the project of a client on the other side.
-- **What happens to the side that loses a license?** It keeps its work, and loses the reference to the license. The plan and the report list each such reference, so that it knows what to buy again.
-- **Which edits are relevant?** Those to the proposal, to an assignment, to the workspace's members, their roles or its owner, and to any record that the split would move, copy, alter or have to settle. Other work on the collective's own records isn't.
-- **Should both sides get the whole report?** They do, so each keeps the names (but not the contents) of what the other got, including its clients, and shows them to anyone who joins later. The alternative is to leave out of the studio's report what simply stayed.
-- **Should a member be able to leave, or a workspace be deleted?** Neither can be done. Only an administrator removes a member, and nothing frees a workspace's rows.
-- **Should a caller's rate be limited?** It isn't. While an approval stands, each edit plans the split again, so a burst of hundreds in the largest workspace gets 503s and delays other workspaces by a second or two.
-- **Should a file hold uploaded bytes?** It doesn't. Like every record, it has a name and a text.
+- **May a member swap a license for a copyable look-alike?** They may, since anyone can add a license, change what a record uses and delete what's unused. That ends a contest without changing any license's `is_copyable`. The new license is in the plan, which the workspace's owner still has to approve. The alternative is to let only that owner add a copyable license while a split is open.
 
 ## Rules that must always hold
 1. After the split, none of my records refers to anything in the other workspace.
@@ -31,13 +22,13 @@ SPEC.md is a brief, so these were decided without the owner.
 - Someone who isn't in a workspace gets 404 for all of it, and so does the operator.
 - A record keeps its author as a name, and not as a reference to a member.
 - Any member may add, edit or delete any record. A comment can be deleted, but not edited.
-- An edit that changes a license's `is_copyable`, either way, gets 403 unless it's the owner's, and then changes no other field. Anyone may send the value that it has. A null gets 400, whoever sends it.
+- An edit that changes a license's `is_copyable`, either way, gets 403 unless it's the owner's. A refused edit changes no field. Anyone may send the value that it has. A null gets 400, whoever sends it.
 - Deleting a record deletes its comments. It's refused while anything else is in the record or uses it.
 - A workspace has one open split at a time. It needs at least one client, a lead who leaves and an owner who stays. Any administrator may propose it or call it off.
 - A client or a member that's named in the open split can still be removed. The split is then blocked until its terms are changed.
 - The owner alone speaks for the collective, and the lead for the studio: to assign, to approve and to withdraw. Anyone else gets 403.
 - Terms that name the owner as leaving get 400. Handing over to a leaver works, but blocks the split with `owner_leaves`. That owner still speaks for the collective, or for the studio if they're its lead, so their approval gets 409 and not 403.
-- Whoever speaks for either side may assign a contested license, to either side. An assignment outlasts a change of terms, but only counts while the license is contested.
+- Whoever speaks for either side may assign a contested license, to either side.
 - A record that neither side's clients use stays with the collective, and counts as the collective's use of its own assets.
 - A blocked plan can't be approved. Undoing a relevant edit doesn't bring an approval back.
 - The collective keeps its workspace, and the studio gets a new one. The lead is its owner, and the other leavers are members, whatever they were before.
@@ -47,3 +38,15 @@ SPEC.md is a brief, so these were decided without the owner.
 - The lead has left once the split is complete, so if theirs was the last approval, repeating it gets 404, or 409 `already_done` under the same `Idempotency-Key`. `GET /workspaces` then shows the studio.
 - A workspace holds at most 20,000 records, 100,000 uses of assets, 1000 members and 1000 open invitations. Someone who is in 100 workspaces can't create or join another.
 - A name has at most 200 characters, a record's text at most 20,000 bytes, and a record uses at most 1000 assets.
+
+### Decided
+These were open questions, and stand as built.
+- The proposal names one leaver as the studio's lead. The other leavers aren't asked.
+- An assignment outlasts a change of terms, even if quite different clients now leave, so the license isn't a blocker again. It only counts while the license is contested.
+- Only a license that's marked as not copyable can't be duplicated. Files and templates are always shareable, even a file in the project of a client on the other side.
+- The side that loses a license keeps its work, and loses the reference to the license. The plan and the report list each such reference.
+- The relevant edits are those to the proposal, to an assignment, to the workspace's members, their roles or its owner, and to any record that the split would move, copy, alter or have to settle. Other work on the collective's own records isn't relevant.
+- Both sides get the whole report. So each keeps the names (but not the contents) of what the other got, including its clients, and shows them to anyone who joins later.
+- A plain member can't leave by themselves, since only an administrator removes anyone. A workspace can't be deleted.
+- No caller's rate is limited. While an approval stands, each edit plans the split again, so a burst of hundreds in the largest workspace gets 503s and delays other workspaces by a second or two.
+- A file holds no uploaded bytes. Like every record, it has a name and a text.

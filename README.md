@@ -1,13 +1,15 @@
 # Spinning Off a Studio
 An HTTP service, on Postgres, that divides a design collective's workspace into two independent ones. An administrator selects the clients and members who leave. The service moves what only those clients use, copies what can be shared, and lists the licenses that the two sides have to settle. When both sides have approved, the studio gets its own workspace, and each gets a report of where everything went.
 
+Each workspace has one owner, who is an administrator, and who alone speaks for the collective. That's its creator, or a studio's lead, until they hand it over. **The owner is trusted,** so one who means to leave chooses who speaks for the collective.
+
 ## Running it
 ```sh
 stet build
 export OPERATOR_TOKEN=$(od -An -N16 -tx1 /dev/urandom | tr -d ' ')
 kit/bin/with-database tmp/main &
 ```
-That uses a development database, unless DATABASE_URL names another. The server creates its tables, and listens on HOST and PORT, which default to 127.0.0.1 and 8080. If you're upgrading from a build whose workspaces shared one sequence of record ids, stop it first. It can't add records or workspaces once this one has migrated.
+That uses a development database, unless DATABASE_URL names another. The server creates its tables, and listens on HOST and PORT, which default to 127.0.0.1 and 8080.
 
 Here Bo leaves with the client Acme, and gets the font that both clients use.
 ```sh
@@ -35,6 +37,11 @@ report=$(call $ann POST $w/split/approval $consent | field report)
 call $ann GET $w/reports/$report
 ```
 
+## Upgrading
+If you're upgrading from a build without owners, stop it first. Once this one has migrated, that one can't add a workspace, carry out a split or start again. One whose workspaces shared a sequence of record ids can't add records either.
+
+Nothing records who created an existing workspace. Its owner becomes the administrator whose account id sorts first, passing over those named as leaving unless all are. Approvals that stand then are ended. Old reports stay as they are, with no `owner`.
+
 ## Routes
 Each takes a bearer token. `…` stands for `/workspaces/:workspace`.
 
@@ -45,13 +52,14 @@ Each takes a bearer token. `…` stands for `/workspaces/:workspace`.
 | `POST`, `GET /workspaces` | Any account | `name` |
 | `POST`, `GET …/invitations`, `DELETE …/invitations/:id` | Administrator | `account`, `role` |
 | `POST /invitations/:id/acceptance` | The invited account | Joins the workspace |
-| `GET …/members` | Member | |
-| `PUT`, `DELETE …/members/:id` | Administrator | `role`: `member` or `admin` |
+| `GET …/members` | Member | Each one's `role`, and whether it `is_owner` |
+| `PUT`, `DELETE …/members/:id` | Administrator | `role`: `member` or `admin`. The owner can't be demoted or removed |
+| `PUT …/owner` | Owner | `account`: the administrator who takes over |
 | `POST`, `GET …/records` | Member | `kind`, `name`, `body`, `parent`, `assets`, `is_copyable`. The list can be filtered by `kind` and `parent` |
-| `GET`, `PATCH`, `DELETE …/records/:id` | Member | Any of those but `kind` |
+| `GET`, `PATCH`, `DELETE …/records/:id` | Member | Any of those but `kind`. Only the owner may change `is_copyable` |
 | `PUT`, `DELETE …/split` | Administrator | `studio_name`, `clients`, `members`, `lead` |
-| `GET …/split` | Member | The plan: where each record `goes_to`, the `contested` licenses, the references that it `cuts`, its `blockers`, its `fingerprint` and its `approvals` |
-| `PUT …/split/licenses/:id` | The lead, or an administrator who stays | `side`: `collective` or `studio` |
+| `GET …/split` | Member | The plan: its `owner`, where each record `goes_to`, the `contested` licenses, the references that it `cuts`, its `blockers`, its `fingerprint` and its `approvals` |
+| `PUT …/split/licenses/:id` | The lead or the owner | `side`: `collective` or `studio` |
 | `POST`, `DELETE …/split/approval` | The same | The `fingerprint` of the plan that they read. The second side's approval carries it out |
 | `GET …/reports`, `…/reports/:id` | Member | |
 
@@ -70,7 +78,7 @@ These hold for every plan that's made:
 - The contested licenses are just those that both sides need and that can't be copied.
 - The plan lists every record, at its current version, and says truly which side gets it. It lists every member, and sends just the named ones to the studio.
 - Each of its `cuts` is a reference that that side loses.
-- It's blocked just when a contested license is unassigned, a named client or member has gone, or no administrator would stay.
+- It's blocked just when a contested license is unassigned, a named client or member has gone, or the owner is named as leaving.
 
 These hold for a plan with no blockers, which is the only kind that can be carried out:
 - No record is lost, and a license that can't be copied is on exactly one side.
@@ -78,25 +86,32 @@ These hold for a plan with no blockers, which is the only kind that can be carri
 - Every reference that a side loses is in its `cuts`.
 
 These are about approvals:
-- A plan is only carried out with two approvals of its fingerprint: one from the lead that it names, and one from another person, whom it lists as an administrator who stays.
+- A plan is only carried out with two approvals of its fingerprint: one from the lead that it names, and one from the owner that it names, who is another person and isn't sent to the studio.
 - A record is affected just if it doesn't simply stay, loses a reference, or is a contested license or a comment on one.
-- Unless SHA-256 collides, two plans have the same fingerprint just if they agree on the proposal's id, the studio's name, the lead, the members, the contests, the cuts, the blockers, and each affected record's id, kind, name, version and destination. Two such plans move and copy the same records, at the same versions.
-- If a route for records, roles, joining, removing a member, the terms or an assignment saves anything, it then calls the function that ends that workspace's stale approvals, and writes nothing afterward.
+- Unless SHA-256 collides, two plans have the same fingerprint just if they agree on the proposal's id, the studio's name, the owner, the lead, the members, the contests, the cuts, the blockers, and each affected record's id, kind, name, version and destination. Two such plans move and copy the same records, at the same versions.
+- If a route for records, roles, joining, removing a member, a handover, the terms or an assignment saves anything, it then calls the function that ends that workspace's stale approvals, and writes nothing afterward.
+- Every route that's added with `router.change`, including any new one, calls that function before it commits, unless src/main.stet names it as exempt. This rule doesn't say that the call comes after the route's writes, which is left to the route's own claim.
 
-The compiler refuses a new route that writes until it's listed in src/main.stet, and listed again for each kind of row that it writes and that plans are made from. It doesn't check that a new one ends stale approvals. If one didn't, a changed plan would still need fresh approval, but undoing the change would bring the old approval back.
+These are about the owner:
+- The right to hand a workspace over is only given to a caller who was just read as its owner.
+- An edit that asks to change a license's `is_copyable` writes nothing unless its caller was just read as the owner.
+
+The compiler refuses a new route that writes until it's listed in src/main.stet, and listed again for each kind of row that it writes and that plans are made from.
 
 The proofs start from the rows that were loaded, and stop at the plan. They don't see what a SQL statement does.
 
 ## What's checked at run time
-- The database refuses a reference from one workspace's record to another's, and a workspace with no administrator.
+- The database refuses a reference from one workspace's record to another's, and a workspace whose one owner isn't among its administrators.
 - While a split is open, it refuses an update of a record that doesn't raise its version. That doesn't cover the record's `assets`, which are rows of their own.
 - Each time a plan is made, its records' references are checked to be of the kinds above.
 
 ## What's only tested
-- That the SQL loads the workspace faithfully and saves just what was planned, including the members, and that the report repeats the plan.
-- That a change to a record's `assets` raises its version, that a stale approval is really deleted, and that any other is kept. Generated changes to the records, members, terms and assignments try this, with either side approving first.
+- That the SQL loads the workspace faithfully and saves just what was planned, including the members and the owner, and that the report repeats the plan.
+- That a change to a record's `assets` raises its version, that a stale approval is really deleted, and that any other is kept. Generated changes to the records, members, owner, terms and assignments try this, with either side approving first.
 - That no cut is listed twice, what a contest says about who uses the license and whom it's assigned to, and which reasons a blocked plan gives.
-- That roles are enforced, and that nobody sees or changes a workspace that they don't belong to. The access test tries every route but the operator's two, which have a plain test.
+- That roles are enforced, and that nobody sees or changes a workspace that they don't belong to. Three access tests between them try every route but the operator's two, which have a plain test. The main one can't fully try `PUT …/split`, since its first terms only work once, so that route has its own. None tries someone who has left one workspace for another, which only plain tests do.
+- That no other route lets anyone but the owner change the owner or a license's `is_copyable`, and that only the lead and the owner assign or withdraw. Generated moves by four members also try to unseat the owner, or to split without them.
+- Who becomes the owner in an upgrade, and that it ends approvals and keeps reports.
 - That after a split, no reply tells one side what the other does, even by a record's id. How long a reply takes isn't compared.
 - That a workspace never gives a record's id twice, even across the upgrade from the shared sequence.
 - That a split happens once, and whole or not at all, despite races and crashes.

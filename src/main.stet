@@ -44,7 +44,7 @@ claim never uses Db.write except [
   workspaces.add_workspace,
 ]
 
-// No change is saved without ending stale approvals, unless its handler is in the second group. The
+// No change is saved without ending stale approvals, unless its handler is named here. The
 // library calls `Tx.record` between a handler and its commit, so this covers a new route too.
 claim before db.Tx.record inside db.change {
   approvals.drop_stale returned _
