@@ -865,6 +865,44 @@ test "after a relevant edit, it takes both approvals again" {
   })
 }
 
+// What the last build without placements gave as the fingerprint of the plan below.
+const fingerprint_before_placements: Str =
+  "42dc63bd3669e2707ae4cf54787f56bc8aedcb960b7e79f2193b3f8c12d7e14d"
+
+// Ann is account 1, and Bo is 2. He has approved leaving with Acme and the font that both use.
+const rows_before_placements: Sql = """
+  insert into account (id, name) values
+    ('10000000-0000-4000-8000-000000000000', 'ann'), ('20000000-0000-4000-8000-000000000000', 'bo');
+  with added as (
+    insert into workspace (name, last_record_id, owner)
+    select 'Old', 5, id from account where name = 'ann' returning id)
+  insert into membership select added.id, account.id, 'admin' from added, account;
+  insert into record (workspace_id, id, kind, name, body, parent, is_copyable, author)
+  select workspace.id, n, kind, title, 'old', parent, is_copyable, 'ann' from workspace, (values
+    (1, 'client', 'Acme', null, null), (2, 'client', 'Zenith', null, null),
+    (3, 'template', 'Deck', null, null), (4, 'license', 'Font', null, false),
+    (5, 'comment', null, 3, null)) as old (n, kind, title, parent, is_copyable);
+  insert into usage select id, record_id, asset
+  from workspace, (values (1, 3), (2, 3), (3, 4)) as old (record_id, asset);
+  insert into proposal (workspace_id, id, studio_name, clients, members, lead)
+  select workspace.id, '30000000-0000-4000-8000-000000000000', 'Studio', array[1], array[account.id], account.id
+  from workspace, account where account.name = 'bo';
+  insert into assignment select id, 4, 'studio' from workspace;
+  insert into approval (workspace_id, side, approver, fingerprint)
+  select workspace_id, 'studio', lead, '42dc63bd3669e2707ae4cf54787f56bc8aedcb960b7e79f2193b3f8c12d7e14d' from proposal
+  """
+
+test "a split from before placements keeps its fingerprint and its approval" {
+  test_db.run(main, database.Migrations.steps[..22], inserts: [rows_before_placements], () => {
+    [some(id), some(workspace)] =
+      test_db.rows("select owner, id from workspace")[0] else panic("Ann has no workspace")
+    ann = sign_in_again(id, workspace)
+    expect ann.fingerprint() == fingerprint_before_placements
+    expect ann.patch(2, named("Zenith Ltd")).status() == 200 and ann.approval_count() == 1
+    expect ann.approve().text_at("state") == "complete"
+  })
+}
+
 // ## Speaking for the collective
 
 type Ploy = go_ahead | demote_ann | remove_ann | name_ann_as_leaving
