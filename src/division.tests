@@ -20,8 +20,12 @@ fn two_clients(leaving_uses: List<Int>, staying_uses: List<Int>, rest: List<Item
   numbered(first + rest)
 }
 
-fn places_of_rest(items: Catalog, assignments: Map<Int, Side> = Map()) -> List<Place> {
-  places = divide(items, [0], assignments).places.values()
+fn places_of_rest(
+  items: Catalog,
+  assignments: Map<Int, Side> = Map(),
+  placements: Placements = Map(),
+) -> List<Place> {
+  places = divide(items, [0], assignments, placements).places.values()
   expect places[..4] == [:studio, :collective, :studio, :collective]
   copy places[4..]
 }
@@ -61,7 +65,7 @@ test "a license in a shared template is contested, and its comment follows its a
     [Item { kind: :template, assets: [5] }, license(false), Item { kind: :comment, parent: 5 }],
   )
 
-  expect divide(items, [0], Map()).contested == [5]
+  expect divide(items, [0], Map(), Map()).contested == [5]
   expect places_of_rest(items) == [:both, :undecided, :undecided]
   expect places_of_rest(items, Map.of_pairs([(5, Side.studio)])) == [:both, :studio, :studio]
 }
@@ -72,10 +76,73 @@ test "an assignment can't take a license from the only side that uses it" {
   expect places_of_rest(items, assignments) == [:studio, :collective]
 }
 
+// ## Placements
+
+fn placing(pairs: List<(Int, Placement)>) -> Placements { Map.of_pairs(pairs) }
+
+// The leavers use file 4, which is in the collective's project, and uses templates 5 and 6. They
+// use 6 directly too. Comment 7 is on the file.
+fn shared_file() -> Catalog {
+  two_clients(
+    [4, 6],
+    [],
+    [
+      Item { kind: :file, parent: 3, assets: [5, 6] },
+      Item { kind: :template },
+      Item { kind: :template },
+      Item { kind: :comment, parent: 4 },
+    ],
+  )
+}
+
+test "a side doesn't follow what's placed with the other, but keeps what it needs some other way" {
+  items = shared_file()
+  expect places_of_rest(items) == [:both, :both, :both, :both]
+  expect places_of_rest(items, placements: placing([(4, :collective)]))
+    == [:collective, :collective, :both, :collective]
+  expect places_of_rest(items, placements: placing([(4, :studio)]))
+    == [:studio, :studio, :studio, :studio]
+}
+
+test "a placed comment moves nothing else, and is unfit for a side that lacks its record" {
+  items = shared_file()
+  expect places_of_rest(items, placements: placing([(7, :studio)]))
+    == [:both, :both, :both, :studio]
+
+  divided = divide(items, [0], Map(), placing([(4, :collective), (7, each(:studio, :both))]))
+  expect divided.places[4] == :collective and divided.places[7] == :collective
+  expect divided.unfit == [7]
+}
+
+test "placing a template can start a contest, and placing the license ends it" {
+  items = two_clients([], [], [Item { kind: :template, assets: [5] }, license(false)])
+  assignments = Map.of_pairs([(5, Side.studio)])
+  expect places_of_rest(items, Map(), placing([(4, :both)])) == [:both, :undecided]
+  expect places_of_rest(items, assignments, placing([(4, :both)])) == [:both, :studio]
+
+  divided = divide(items, [0], assignments, placing([(4, :both), (5, :collective)]))
+  expect divided.places[5] == :collective and divided.contested == []
+}
+
+test "a license that can't be copied ignores a placement with both, which is unfit" {
+  items = two_clients([4, 5], [5], List.filled(3, license(false)))
+  placements = placing([(4, :both), (5, :both), (6, :both)])
+  expect places_of_rest(items, Map(), placements) == [:studio, :undecided, :collective]
+  expect divide(items, [0], Map(), placements).unfit == [4, 5, 6]
+}
+
 // ## Against a slow model
 
 type Slot = Int where 0 <= it < 10
-data Draft { kind: Kind, parent: Slot, assets: [Slot; 3], is_copyable: Bool, assigned: Side? }
+
+data Draft {
+  kind: Kind,
+  parent: Slot,
+  assets: [Slot; 3],
+  is_copyable: Bool,
+  assigned: Side?,
+  placed: Placement?,
+}
 
 // Keeps the references that the routes would accept.
 fn drafted(drafts: [Draft; 8]) -> Catalog {
@@ -107,26 +174,47 @@ fn drafted(drafts: [Draft; 8]) -> Catalog {
   items
 }
 
-fn model_work(items: Catalog, starts: [Int]) -> Set<Int> {
+// What a side needs, if it begins with `starts`. `alone` is a placement with just that side.
+fn model_work(items: Catalog, placed: Placements, alone: Place, starts: [Int]) -> Set<Int> {
   var work = Set.of(starts)
   for _ in 0..items.size {
     for id, item in items {
-      if item.parent is some(parent) and work.has(parent) { work.add(id) }
-      if work.has(id) { work.extend(item.assets) }
+      is_needed = if placed.get(id) is some(place) {
+        place == alone or place == :both
+      } else {
+        (item.parent is some(parent) and work.has(parent))
+          or work.any(user => items[user].assets.has(id))
+      }
+
+      if is_needed { work.add(id) }
     }
   }
 
   work
 }
 
-fn model_place(items: Catalog, assignments: Map<Int, Side>, id: Int) -> Place {
+fn model_place(
+  items: Catalog,
+  assignments: Map<Int, Side>,
+  placements: Placements,
+  id: Int,
+) -> Place {
   item = items[id]
-  if item.kind == :comment and item.parent is some(parent) {
-    return model_place(items, assignments, parent)
+  if placements.get(id) is some(place) and not model_is_unfit(items, assignments, placements, id) {
+    return place
   }
 
-  theirs = model_work(items, [0])
-  ours = model_work(items, items.keys().filter(other => not theirs.has(other)))
+  if item.kind == :comment and item.parent is some(parent) {
+    return model_place(items, assignments, placements, parent)
+  }
+
+  var placed = copy placements
+  placed.retain((other, _) => {
+    items[other].kind != :comment and not model_is_unfit(items, assignments, placements, other)
+  })
+
+  theirs = model_work(items, placed, :studio, [0])
+  ours = model_work(items, placed, :collective, items.keys().filter(other => not theirs.has(other)))
   if not (theirs.has(id) and ours.has(id)) {
     return if theirs.has(id) { :studio } else { :collective }
   }
@@ -136,17 +224,37 @@ fn model_place(items: Catalog, assignments: Map<Int, Side>, id: Int) -> Place {
   if side == :studio { :studio } else { :collective }
 }
 
-test "the division agrees with a slow model" (drafts: [Draft; 8]) {
-  items = drafted(drafts)
-  var assignments = Map<Int, Side>()
-  for at, draft in drafts {
-    if draft.assigned is some(side) { assignments[at + 2] = side }
+fn model_is_unfit(
+  items: Catalog,
+  assignments: Map<Int, Side>,
+  placements: Placements,
+  id: Int,
+) -> Bool {
+  place = placements.get(id) else return false
+  item = items[id]
+  if item.kind == :comment and item.parent is some(parent) {
+    parent_place = model_place(items, assignments, placements, parent)
+    return Side.all.any(side => place.includes(side) and not parent_place.includes(side))
   }
 
-  division = divide(items, [0], assignments)
-  for id, item in items {
-    expect division.places[id] == model_place(items, assignments, id)
-    expect division.contested.has(id)
-      == (item.kind == :license and model_place(items, Map(), id) == :undecided)
+  place == :both and item.is_copyable == some(false)
+}
+
+test "the division agrees with a slow model" (drafts: [Draft; 8]) {
+  items = drafted(drafts)
+  var assignments = Map<Int, Side>(), drafted_placements = Placements()
+  for at, draft in drafts {
+    if draft.assigned is some(side) { assignments[at + 2] = side }
+    if draft.placed is some(place) and draft.kind != :client { drafted_placements[at + 2] = place }
+  }
+
+  for placements in [Placements(), drafted_placements] {
+    division = divide(items, [0], assignments, placements)
+    for id, item in items {
+      expect division.places[id] == model_place(items, assignments, placements, id)
+      expect division.contested.has(id)
+        == (item.kind == :license and model_place(items, Map(), placements, id) == :undecided)
+      expect division.unfit.has(id) == model_is_unfit(items, assignments, placements, id)
+    }
   }
 }

@@ -168,7 +168,7 @@ pub fn make(proposal: Proposal, items: Catalog, people: [Person], owner: Uuid) -
 
   claim every work: Set<Int> {
     if (every id in proposal.terms.clients { work.has(id) })
-        and division.is_self_sufficient(items, work) {
+        and division.is_self_sufficient(items, Map(), :studio, work) {
       every id, _ in result.studio { work.has(id) }
     }
   }
@@ -177,7 +177,7 @@ pub fn make(proposal: Proposal, items: Catalog, people: [Person], owner: Uuid) -
   // both sides need and that can't be copied.
   spec leaving = proposal.terms.clients.keys().filter(id => catalog.is_client(items, id))
   claim every id, _ in items {
-    if not division.stayers_need(items, leaving, id) {
+    if not division.stayers_need(items, leaving, Map(), id) {
       result.studio.has(id) and not result.collective.has(id)
     }
   }
@@ -186,8 +186,8 @@ pub fn make(proposal: Proposal, items: Catalog, people: [Person], owner: Uuid) -
     result.outline.contested.any(contest => contest.id == id)
       == (item.kind == :license
         and item.is_copyable != some(true)
-        and division.leavers_need(items, leaving, id)
-        and division.stayers_need(items, leaving, id))
+        and division.leavers_need(items, leaving, Map(), id)
+        and division.stayers_need(items, leaving, Map(), id))
   }
 
   // The outline lists every record, and says truly where it goes.
@@ -234,7 +234,7 @@ pub fn make(proposal: Proposal, items: Catalog, people: [Person], owner: Uuid) -
 
   terms = proposal.terms
   clients = terms.clients.keys().filter(id => catalog.is_client(items, id))
-  divided = division.divide(items, clients, proposal.assignments)
+  divided = division.divide(items, clients, proposal.assignments, Map())
   collective = shares.share_of(items, divided, :collective)
   studio = shares.share_of(items, divided, :studio)
 

@@ -10,7 +10,7 @@ fn borrowed_file() -> Catalog {
 
 test "a side loses only its references to what the other side alone gets" {
   items = borrowed_file()
-  divided = division.divide(items, [1], Map.of_pairs([(4, Side.collective)]))
+  divided = division.divide(items, [1], Map.of_pairs([(4, Side.collective)]), Map())
 
   collective = share_of(items, divided, :collective)
   expect collective.keys() == [2, 3, 4]
