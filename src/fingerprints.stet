@@ -34,6 +34,7 @@ pub proof fn fingerprint_is_exact(a: Outline, b: Outline) {
 
 // Whatever one plan gives the studio or takes from the collective, another that's the same split
 // treats alike, at the same version. So no record moves or is copied except as it was approved.
+// The two have the same placements too.
 // Nothing calls this, since it's only here to be proved.
 pub fn approval_binds(
   proposals: [Proposal; 2],
@@ -42,6 +43,8 @@ pub fn approval_binds(
   owners: [Uuid; 2],
 ) -> ProofOnly<Bool> {
   require catalog.is_well_formed(items[0]) and catalog.is_well_formed(items[1])
+  require division.can_place(items[0], proposals[0].placements)
+  require division.can_place(items[1], proposals[1].placements)
   claim result
 
   a = make(proposals[0], items[0], people[0], owners[0])
@@ -69,5 +72,9 @@ pub fn approval_binds(
     }
   }
 
-  proof_only(not is_same_split(a.outline, b.outline) or is_treated_alike)
+  spec is_placed_alike = every id: Int {
+    proposals[0].placements.get(id) == proposals[1].placements.get(id)
+  }
+
+  proof_only(not is_same_split(a.outline, b.outline) or (is_treated_alike and is_placed_alike))
 }

@@ -8,7 +8,7 @@ import sql { Row }
 import uuid { Uuid }
 import ./access { Role }
 import ./catalog { Catalog, Item }
-import ./division { Division, Place, Side }
+import ./division { Division, Place, Placement, Placements, Side }
 import ./kinds { Kind }
 import ./names { Name }
 import ./roster { Person }
@@ -17,7 +17,7 @@ import ./shares { Cut }
 // The clients and members who leave. The lead is the member who speaks for the studio.
 pub data Terms is Json, Row { studio_name: Name, clients: Set<Int>, members: Set<Uuid>, lead: Uuid }
 
-pub data Proposal { id: Uuid, terms: Terms, assignments: Map<Int, Side> }
+pub data Proposal { id: Uuid, terms: Terms, assignments: Map<Int, Side>, placements: Placements }
 
 pub data Seat is Json { id: Uuid, name: Text, role: Role, goes_to: Side }
 
@@ -27,7 +27,9 @@ pub data Entry is Json {
   name: Text?,
   version: Int,  // It goes up with each edit.
   goes_to: Place,
-  is_affected: Bool,  // Whether the split moves, copies or alters it, or has to settle it.
+  placed: Placement? = none,  // A none is left out, so it's no part of the fingerprint.
+  // Whether it's placed, or the split moves, copies, alters or has to settle it.
+  is_affected: Bool,
 }
 
 // A license that the two sides have to settle.
@@ -39,6 +41,7 @@ pub data OfMember { id: Uuid }
 // A reason that the split can't go ahead. A client or a member may have gone since it was proposed.
 pub type Blocker =
   | unassigned_license(OfRecord)
+  | unfit_placement(OfRecord)
   | missing_client(OfRecord)
   | missing_member(OfMember)
   | owner_leaves
@@ -89,19 +92,42 @@ spec fn is_lost(cut: Cut, items: Catalog, plan: Plan) -> Bool {
 spec fn keeps_what_it_uses(
   items: Catalog,
   share: Catalog,
-  assignments: Map<Int, Side>,
+  proposal: Proposal,
   other: Side,
 ) -> Bool {
   every id, item in items {
     every asset in item.assets {
       if share.has(id) and not share.has(asset) {
-        items.get(asset) is some(lost)
-          and lost.kind == :license
-          and lost.is_copyable != some(true)
-          and assignments.get(asset) == some(other)
+        is_placed_with_only(proposal, asset, other)
+          or (items.get(asset) is some(lost)
+            and lost.kind == :license
+            and lost.is_copyable != some(true)
+            and proposal.assignments.get(asset) == some(other))
       }
     }
   }
+}
+
+spec fn is_placed_with_only(proposal: Proposal, id: Int, side: Side) -> Bool {
+  (proposal.placements.get(id), side) is (some(:collective), :collective) | (some(:studio), :studio)
+}
+
+// Whether just the sides that `place` names get the record.
+spec fn Plan.sends(self, id: Int, place: Place) -> Bool {
+  @collective.has(id) == (place is :collective | :both)
+    and @studio.has(id) == (place is :studio | :both)
+}
+
+// Whether a placement would part a comment from its record, or copy a license that can't be copied.
+spec fn is_unfit(plan: Plan, items: Catalog, id: Int, placement: Placement) -> Bool {
+  subject = division.subject_of(items, id)
+  items.get(id) is some(item)
+    and if item.kind == :comment {
+      (placement != :studio and not plan.collective.has(subject))
+        or (placement != :collective and not plan.studio.has(subject))
+    } else {
+      placement == :both and item.kind == :license and item.is_copyable != some(true)
+    }
 }
 
 // Whether the clients and members who leave are all there, and the owner stays.
@@ -115,10 +141,11 @@ spec fn is_entry_for(entry: Entry, item: Item) -> Bool {
   entry.kind == item.kind and entry.name == item.name and entry.version == item.version
 }
 
-// A record is affected if it doesn't simply stay, if it loses a reference, or if it's a contested
-// license or a comment on one.
+// A record is affected if it doesn't simply stay, if it's placed, if it loses a reference, or if
+// it's a contested license or a comment on one.
 spec fn is_affected_by(outline: Outline, entry: Entry, item: Item) -> Bool {
   entry.goes_to != :collective
+    or entry.placed is not none
     or outline.cuts.any(cut => cut.record == entry.id)
     or outline.contested.any(contest => {
       contest.id == entry.id or (item.kind == :comment and item.parent == some(contest.id))
@@ -127,6 +154,7 @@ spec fn is_affected_by(outline: Outline, entry: Entry, item: Item) -> Bool {
 
 pub fn make(proposal: Proposal, items: Catalog, people: [Person], owner: Uuid) -> Plan {
   require catalog.is_well_formed(items)
+  require division.can_place(items, proposal.placements)
 
   // Neither side refers to anything that it doesn't have.
   claim shares.is_self_contained(result.collective) and shares.is_self_contained(result.studio)
@@ -141,24 +169,41 @@ pub fn make(proposal: Proposal, items: Catalog, people: [Person], owner: Uuid) -
     }
   }
 
-  // A side that has a record has all that's in it, whoever else uses that.
+  // Unless it's blocked, each placed record is on just the sides that it was placed with.
+  claim if result.outline.blockers.is_empty() {
+    every id, placement in proposal.placements { result.sends(id, placement) }
+  }
+
+  // A side that has a record has all that's in it, whoever else uses that, unless it's placed with
+  // the other. No side has a comment without the record that it's on.
+  claim every id, item in items {
+    if item.parent is some(parent) {
+      (if result.collective.has(parent) {
+        result.collective.has(id) or is_placed_with_only(proposal, id, :studio)
+      })
+        and (if result.studio.has(parent) {
+          result.studio.has(id) or is_placed_with_only(proposal, id, :collective)
+        })
+    }
+  }
+
   claim every side: Side {
     every id, item in items {
-      if item.parent is some(parent) and result.share(side).has(parent) {
-        result.share(side).has(id)
+      if item.kind == :comment and item.parent is some(parent) and result.share(side).has(id) {
+        result.share(side).has(parent)
       }
     }
   }
 
-  // Unless it's blocked, a side only loses a license that it uses if that was assigned to the
-  // other.
+  // Unless it's blocked, a side only loses what it uses if that was placed with the other, or is a
+  // license that was assigned to the other.
   claim if result.outline.blockers.is_empty() {
-    keeps_what_it_uses(items, result.collective, proposal.assignments, :studio)
-      and keeps_what_it_uses(items, result.studio, proposal.assignments, :collective)
+    keeps_what_it_uses(items, result.collective, proposal, :studio)
+      and keeps_what_it_uses(items, result.studio, proposal, :collective)
   }
 
-  // The studio gets the selected clients and no others, and nothing that their work could do
-  // without.
+  // The studio gets the selected clients and no others, and nothing that their work, and what's
+  // placed with it, could do without.
   claim every id, item in items {
     if item.kind == :client {
       result.studio.has(id) == proposal.terms.clients.has(id)
@@ -168,7 +213,7 @@ pub fn make(proposal: Proposal, items: Catalog, people: [Person], owner: Uuid) -
 
   claim every work: Set<Int> {
     if (every id in proposal.terms.clients { work.has(id) })
-        and division.is_self_sufficient(items, Map(), :studio, work) {
+        and division.is_self_sufficient(items, proposal.placements, :studio, work) {
       every id, _ in result.studio { work.has(id) }
     }
   }
@@ -177,7 +222,7 @@ pub fn make(proposal: Proposal, items: Catalog, people: [Person], owner: Uuid) -
   // both sides need and that can't be copied.
   spec leaving = proposal.terms.clients.keys().filter(id => catalog.is_client(items, id))
   claim every id, _ in items {
-    if not division.stayers_need(items, leaving, Map(), id) {
+    if not division.stayers_need(items, leaving, proposal.placements, id) {
       result.studio.has(id) and not result.collective.has(id)
     }
   }
@@ -186,15 +231,14 @@ pub fn make(proposal: Proposal, items: Catalog, people: [Person], owner: Uuid) -
     result.outline.contested.any(contest => contest.id == id)
       == (item.kind == :license
         and item.is_copyable != some(true)
-        and division.leavers_need(items, leaving, Map(), id)
-        and division.stayers_need(items, leaving, Map(), id))
+        and division.leavers_need(items, leaving, proposal.placements, id)
+        and division.stayers_need(items, leaving, proposal.placements, id))
   }
 
-  // The outline lists every record, and says truly where it goes.
+  // The outline lists every record, and says truly where it goes and where it's placed.
   claim result.outline.records.map(entry => entry.id) == items.keys()
   claim every entry in result.outline.records {
-    result.collective.has(entry.id) == (entry.goes_to is :collective | :both)
-      and result.studio.has(entry.id) == (entry.goes_to is :studio | :both)
+    result.sends(entry.id, entry.goes_to) and entry.placed == proposal.placements.get(entry.id)
   }
 
   // Each cut is a reference that its side loses. Unless it's blocked, every such loss is listed.
@@ -227,14 +271,18 @@ pub fn make(proposal: Proposal, items: Catalog, people: [Person], owner: Uuid) -
       and (seat.goes_to == :studio) == proposal.terms.members.has(seat.id)
   }
 
-  // It's blocked just when the terms don't fit, or a contested license has yet to be assigned.
+  // It's blocked just when the terms don't fit, a placement is unfit, or a contested license has
+  // yet to be assigned.
   claim result.outline.blockers.is_empty()
     == (terms_fit(proposal.terms, items, people, owner)
+      and (every id, placement in proposal.placements {
+        not is_unfit(result, items, id, placement)
+      })
       and result.outline.contested.all(contest => proposal.assignments.has(contest.id)))
 
   terms = proposal.terms
   clients = terms.clients.keys().filter(id => catalog.is_client(items, id))
-  divided = division.divide(items, clients, proposal.assignments, Map())
+  divided = division.divide(items, clients, proposal.assignments, proposal.placements)
   collective = shares.share_of(items, divided, :collective)
   studio = shares.share_of(items, divided, :studio)
 
@@ -249,10 +297,12 @@ pub fn make(proposal: Proposal, items: Catalog, people: [Person], owner: Uuid) -
     owner,
     lead: terms.lead,
     members: people.map(person => seat_of(person, terms)),
-    records: entries(items, divided, cuts),
+    records: entries(items, divided, cuts, proposal.placements),
     contested: contests(items, divided, proposal.assignments),
     cuts,
-    blockers: flaws(terms, items, people, owner) + unassigned(divided, proposal.assignments),
+    blockers: flaws(terms, items, people, owner)
+      + divided.unfit.map(id => Blocker.unfit_placement(OfRecord { id }))
+      + unassigned(divided, proposal.assignments),
   }
 
   prove if outline.blockers.is_empty() {
@@ -284,14 +334,17 @@ fn seat_of(person: Person, terms: Terms) -> Seat {
   Seat { id: person.id, name: person.name, role: person.role, goes_to }
 }
 
-fn entries(items: Catalog, divided: Division, cuts: [Cut]) -> List<Entry> {
+fn entries(items: Catalog, divided: Division, cuts: [Cut], placements: Placements) -> List<Entry> {
   claim every entry in result {
-    items.get(entry.id) is some(item) and is_entry_for(entry, item)
+    items.get(entry.id) is some(item)
+      and is_entry_for(entry, item)
+      and entry.placed == placements.get(entry.id)
   }
 
   claim every entry in result {
     entry.is_affected
       == (entry.goes_to != :collective
+        or entry.placed is not none
         or cuts.any(cut => cut.record == entry.id)
         or divided.contested.has(division.subject_of(items, entry.id)))
   }
@@ -304,7 +357,9 @@ fn entries(items: Catalog, divided: Division, cuts: [Cut]) -> List<Entry> {
     name: item.name,
     version: item.version,
     goes_to: divided.places[id],
+    placed: placements.get(id),
     is_affected: divided.places[id] != :collective
+      or placements.has(id)
       or altered.has(id)
       or contested.has(division.subject_of(items, id)),
   })

@@ -20,7 +20,7 @@ fn bo_leaves(license_goes_to: Side?) -> Proposal {
     lead: bo.id,
   }
 
-  Proposal { id: uuid.nil, terms, assignments }
+  Proposal { id: uuid.nil, terms, assignments, placements: Map() }
 }
 
 test "a contested license is listed, and blocks the plan until it's assigned" {
@@ -45,4 +45,29 @@ test "a plan is blocked if a client or a member has gone, or the owner would lea
 
   admins = [ann, Person { ..bo, role: :admin }]
   expect make(bo_leaves(:studio), two_clients(), admins, bo.id).outline.blockers == [:owner_leaves]
+}
+
+fn plan_placing(id: Int, placement: Placement) -> Plan {
+  var proposal = bo_leaves(none), items = two_clients()
+  proposal.placements[id] = placement
+  items[4] = Item { kind: :comment, parent: 3 }
+  items[5] = Item { kind: :template }
+  make(proposal, items, [ann, bo], ann.id)
+}
+
+test "a license that's placed with one side isn't contested, and the other side's use is cut" {
+  outline = plan_placing(3, :collective).outline
+  expect outline.contested == [] and outline.blockers == []
+  expect outline.cuts == [Cut { side: :studio, record: 1, relation: :asset, target: 3 }]
+  expect outline.records.map(entry => entry.placed) == [none, none, :collective, none, none]
+  expect outline.records.map(entry => entry.is_affected) == [true, false, true, false, false]
+}
+
+test "a comment on an undecided license can't be placed anywhere, nor the license with both" {
+  (id, placement) = each((3, Place.both), (4, Place.collective), (4, Place.studio), (4, Place.both))
+  outline = plan_placing(id, placement).outline
+  expect outline.blockers
+    == [:unfit_placement(OfRecord { id }), :unassigned_license(OfRecord { id: 3 })]
+  expect outline.records[id - 1].goes_to == :undecided
+    and outline.records[id - 1].placed == placement
 }

@@ -25,6 +25,7 @@ fn load(edit tx: Tx, workspace: Workspace) -> Proposal? {
     id: stored.id,
     terms: stored.terms,
     assignments: Map.of(assigned, each => (each.license, each.side)),
+    placements: Map(),
   }
 }
 

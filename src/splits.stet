@@ -49,7 +49,7 @@ fn propose(admin: Admin, edit tx: Tx, terms: Terms) {
       :missing_client(client) => fail error.bad_request("{client.id} isn't a client here")
       :missing_member(_) => fail error.bad_request("someone who's to leave isn't a member here")
       :owner_leaves => fail error.bad_request("the owner has to stay")
-      :unassigned_license(_) => {}
+      :unassigned_license(_) | :unfit_placement(_) => {}
     }
   }
 
