@@ -279,6 +279,20 @@ pub fn Workspace.editable_assignments(self) -> sql.Writable<Assignments> {
   Assignments.writable(@tenant)
 }
 
+pub type Placements {}
+
+Placements is tables.OfTenant {
+  Tenant = WorkspaceKind
+  name = "placement"
+  tenant_column = "workspace_id"
+}
+
+pub fn Workspace.placements(self) -> sql.Rows<Placements> { Placements.readable(@tenant) }
+
+pub fn Workspace.editable_placements(self) -> sql.Writable<Placements> {
+  Placements.writable(@tenant)
+}
+
 pub type Approvals {}
 
 Approvals is tables.OfTenant {

@@ -203,5 +203,17 @@ pub Migrations is db.Schema {
     ),
     db_rules.drop("workspace_has_admin"),  // The rule above implies it.
     db.step("end_approvals_without_owner", "delete from approval"),
+    // An older build would ignore these, and give a side what was placed with the other.
+    db.step(
+      "create_placement",
+      """
+        create table placement (
+          workspace_id uuid not null references proposal on delete cascade,
+          record_id bigint not null,
+          goes_to text not null check (goes_to in ('collective', 'studio', 'both')),
+          primary key (workspace_id, record_id),
+          foreign key (workspace_id, record_id) references record (workspace_id, id) on delete cascade)
+        """,
+    ).block_rollback(),
   ]
 }

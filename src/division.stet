@@ -11,6 +11,7 @@ pub Side is Row
 // Where a record ends up. Only a contested license and its comments can be undecided.
 pub type Place = collective | studio | both | undecided
 pub Place is Json
+pub Place is Row
 
 pub table Place.includes(self, side: Side) -> Bool {
   :both       | _           => true

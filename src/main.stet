@@ -28,6 +28,7 @@ claim never uses Db.write except [
   records.delete_record,
   records.edit_record,
   splits.assign,
+  splits.place,
   splits.propose,
   workspaces.hand_over,
   workspaces.remove_member,
@@ -63,6 +64,7 @@ claim before db.Tx.record inside db.change {
 // can't be put in the second group by mistake.
 claim never uses access.Admin.editable_proposal except [splits.propose, splits.call_off]
 claim never uses access.Workspace.editable_assignments except [splits.assign]
+claim never uses access.Workspace.editable_placements except [splits.place]
 claim never uses access.join except [invitations.accept]
 claim never uses access.Owner.hand_over except [workspaces.hand_over]
 

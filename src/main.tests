@@ -10,7 +10,7 @@ import server/scenarios { Reply, TestClient, anonymous, as_user, wait }
 import server/test_db
 import server/two_worlds
 import ./access { Role }
-import ./division { Place, Side }
+import ./division { Place, Placement, Placements, Side }
 import ./kinds { Kind }
 import ./plans { Contest, Entry, Seat }
 import ./shares { Cut }
@@ -1081,6 +1081,113 @@ test "whatever anyone does, only the owner names an heir, or lets a plan be carr
   })
 }
 
+// ## Placing
+
+fn Desk.place(self, records: [Int], goes_to: Str) -> Reply {
+  body = json.object().put("records", records).put("goes_to", goes_to)
+  @call("POST", "/split/placements", body.finish())
+}
+
+// The records that a plan or a report gives as `placed`, and where.
+fn placed_in(reply: Reply) -> Placements {
+  var placements = Placements()
+  for entry in list_at<Entry>(reply, "records") {
+    if entry.placed is some(placement) { placements[entry.id] = placement }
+  }
+
+  placements
+}
+
+fn Desk.placements(self) -> Placements { placed_in(@get("/split")) }
+
+test "only the owner and the lead place records, and only while a split is open" {
+  with_server(() => {
+    s = story()
+    stranger = Desk { ..found_workspace("zed"), workspace: s.ann.workspace }
+    for desk in [s.ann, s.bo, s.dee] {
+      expect desk.place([s.deck], "studio").status() == 404 and desk.place([], "?").status() == 404
+    }
+
+    for desk in [s.cy, s.dee] { expect s.ann.set_role(desk.person, "admin").status() == 204 }
+    expect s.propose().status() == 204
+    for (desk, status) in [(s.cy, 403), (s.dee, 403), (stranger, 404)] {
+      expect desk.place([s.deck], "studio").status() == status
+      expect desk.place([], "?").status() == status
+    }
+
+    expect s.ann.placements().is_empty()
+    for desk in [s.ann, s.bo] {
+      for place in [Placement(:collective), :studio, :both] {
+        expect desk.place([s.deck, s.logo], "{place}").status() == 204
+        expect s.dee.placements() == Map.of([s.deck, s.logo], id => (id, place))
+      }
+
+      expect desk.place([s.deck, s.logo], "default").status() == 204
+      expect s.dee.placements().is_empty()
+    }
+  })
+}
+
+test "a request that's refused changes no placement, and ends no approval" {
+  with_server(() => {
+    (s, zed) = (story(), found_workspace("zed"))
+    theirs = zed.add_above(s.remark, :template)
+    expect s.propose().status() == 204 and s.ann.place([s.deck], "collective").status() == 204
+    s.approve_for_studio()
+    before = s.ann.get("/split").body
+
+    for goes_to in ["collective", "studio", "both", "default"] {
+      for other in [s.acme, s.zenith, s.deck, theirs, -1] {
+        expect s.ann.place([s.deck, other], goes_to).status() == 400
+      }
+
+      expect s.ann.place([], goes_to).status() == 400
+    }
+
+    expect s.ann.place([s.deck, s.font], "both").status() == 400
+    expect s.ann.place([s.deck], "undecided").status() == 400
+    expect s.ann.call("POST", "/split/placements", "\{\"records\":[{s.deck}]}").status() == 400
+    expect s.ann.get("/split").body == before
+  })
+}
+
+test "a placement outlasts new terms and a new owner, but not its record or its split" {
+  with_server(() => {
+    s = story()
+    expect s.propose().status() == 204
+    expect s.bo.place([s.spare, s.logo, s.remark], "both").status() == 204
+    expect s.ann.propose([s.zenith], [s.cy]).status() == 204
+    expect s.ann.set_role(s.dee.person, "admin").status() == 204
+    expect s.ann.hand_over(s.dee.person).status() == 204
+    expect s.ann.placements().size == 3
+    for desk in [s.ann, s.bo] { expect desk.place([s.spare], "default").status() == 403 }
+
+    // The remark is deleted with the logo.
+    expect s.ann.delete(s.logo).status() == 204 and s.ann.placements().keys() == [s.spare]
+    expect s.ann.call("DELETE", "/split").status() == 204 and s.propose().status() == 204
+    expect s.ann.placements().is_empty()
+  })
+}
+
+test "what's placed with one side never reaches the other, even as a comment on a copy" {
+  with_server(() => {
+    s = story()
+    (ours, theirs) = (s.ann.comment(s.deck, "Our secret"), s.bo.comment(s.deck, "Their secret"))
+    expect s.propose().status() == 204
+    expect s.ann.place([ours, s.logo], "collective").status() == 204
+    expect s.bo.place([theirs, s.catalog], "studio").status() == 204
+    expect s.ann.place([s.deck], "both").status() == 204
+    s.approve_for_studio()
+    studio = s.bo.in_studio(s.ann.approve())
+
+    expect s.ann.ids() == Set.of([s.zenith, s.spare, s.deck, ours, s.logo, s.remark])
+    expect studio.ids() == Set.of([s.acme, s.rebrand, s.deck, theirs, s.catalog, s.font, s.photo])
+    expect s.ann.records().has(Shown { id: s.logo, assets: [] })
+    expect studio.records().has(Shown { id: s.catalog, assets: [s.deck, s.font] })
+    expect test_db.rows("select record_id from placement").is_empty()
+  })
+}
+
 // ## Reports
 
 test "both sides keep the same report of where everything went, whatever changes later" {
@@ -1577,6 +1684,7 @@ fn set_up_customer(name: Str) -> Customer {
   _ = s.ann.patch(s.spare, named("Spare of {name}"))
   expect s.ann.patch(s.photo, `{"is_copyable":true}`).status() == 200
   expect s.ann.propose([s.acme, s.zenith], [s.bo, s.cy]).status() == 204
+  expect s.ann.place([s.deck], "both").status() == 204
   s.approve_for_studio()
 
   eve = s.ann.add_member("eve of {name}", "admin").person.client
@@ -1595,6 +1703,7 @@ fn set_up_customer(name: Str) -> Customer {
       (dee, "/workspaces/:workspace/invitations/*"),
       (eve, "/workspaces/:workspace/split/approval"),
       (eve, "/workspaces/:workspace/split/licenses/:id"),
+      (eve, "/workspaces/:workspace/split/placements"),
       (eve, "/workspaces/:workspace/owner"),
     ],
     never_changes: [

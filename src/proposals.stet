@@ -4,7 +4,7 @@ import uuid { Uuid }
 import server/db { Tx }
 import ./access { Workspace }
 import ./catalog { Catalog, Item }
-import ./division { Side }
+import ./division { Placement, Side }
 import ./plans { Plan, Proposal, Terms }
 import ./roster
 
@@ -17,15 +17,17 @@ pub fn current_plan(edit tx: Tx, workspace: Workspace) -> Plan? {
 
 data Stored is Row { id: Uuid, terms: Terms }
 data Assignment is Row { license: Int, side: Side }
+data Placed is Row { record_id: Int, goes_to: Placement }
 
 fn load(edit tx: Tx, workspace: Workspace) -> Proposal? {
   stored = try tx.one<Stored>("select * from {workspace.proposal()}")
   assigned = tx.all<Assignment>("select license, side from {workspace.assignments()}")
+  placed = tx.all<Placed>("select record_id, goes_to from {workspace.placements()}")
   Proposal {
     id: stored.id,
     terms: stored.terms,
     assignments: Map.of(assigned, each => (each.license, each.side)),
-    placements: Map(),
+    placements: Map.of(placed, each => (each.record_id, each.goes_to)),
   }
 }
 

@@ -2,13 +2,15 @@
 import error
 import format
 import json { Json }
+import sql { Row }
 import uuid { Uuid }
 import server/db { Tx }
 import server/http
 import server/verbs { Verbs }
 import ./access { Admin, Member, Workspace }
 import ./approvals { Approval }
-import ./division { Side }
+import ./division { Placement, Side }
+import ./kinds { Kind }
 import ./plans { Outline, Plan, Terms }
 import ./proposals
 import ./separation
@@ -18,6 +20,7 @@ pub fn add_routes(edit router: http.Router<Text>) {
   router.query("GET /workspaces/:workspace/split", show_plan)
   router.change("DELETE /workspaces/:workspace/split", call_off)
   router.change("PUT /workspaces/:workspace/split/licenses/:id", assign)
+  router.change("POST /workspaces/:workspace/split/placements", place)
   router.change("DELETE /workspaces/:workspace/split/approval", withdraw)
 
   // The last approval may have to copy hundreds of megabytes.
@@ -91,6 +94,59 @@ fn assign(member: Member, edit tx: Tx, id: Int, assignment: Assignment) {
     on conflict (workspace_id, license) do update set side = excluded.side
     """)
   approvals.drop_stale(edit tx, member.workspace)
+}
+
+table Destination | placement: Placement? {
+  collective      | :collective
+  studio          | :studio
+  both            | :both
+  default         | none
+}
+
+type RecordIds = List<Int> where 1 <= it.size <= 1000
+data Placing is Json { records: RecordIds, goes_to: Destination }
+data Placeable is Row { id: Int, kind: Kind, is_copyable: Bool? }
+
+// Either side may place a record anywhere, since both have to approve the result.
+fn place(member: Member, edit tx: Tx, body: http.Later<Placing>) {
+  claim if succeeds { approvals.ends_by_dropping_stale(member.workspace) }
+
+  workspace = member.workspace
+  _ = side_of(member, open_plan(edit tx, workspace))
+  placing = body.read()
+  check_placing(edit tx, workspace, placing)
+
+  if placing.goes_to.placement is some(placement) {
+    tx.execute("""
+      insert into {workspace.editable_placements()} (record_id, goes_to)
+      select id, {placement} from unnest({placing.records}::bigint[]) as id
+      on conflict (workspace_id, record_id) do update set goes_to = excluded.goes_to
+      """)
+  } else {
+    tx.execute(
+      "delete from {workspace.editable_placements()} where record_id = any({placing.records})"
+    )
+  }
+
+  approvals.drop_stale(edit tx, workspace)
+}
+
+// Another workspace's record gets the same answer as one that doesn't exist.
+fn check_placing(edit tx: Tx, workspace: Workspace, placing: Placing) {
+  found = tx.all<Placeable>(
+    "select id, kind, is_copyable from {workspace.records()} where id = any({placing.records})"
+  )
+  error.check(
+    found.size == placing.records.size,
+    "a record isn't in this workspace, or is listed twice",
+  )
+  for record in found {
+    error.check(record.kind != :client, "{record.id} is a client, so the terms say where it goes")
+    error.check(
+      placing.goes_to != :both or record.is_copyable != some(false),
+      "license {record.id} can't be copied, so it can't go to both",
+    )
+  }
 }
 
 // The fingerprint says which plan the caller read, so nobody approves an edit that they haven't
