@@ -12,7 +12,7 @@ import server/two_worlds
 import ./access { Role }
 import ./division { Place, Placement, Placements, Side }
 import ./kinds { Kind }
-import ./plans { Contest, Entry, Seat }
+import ./plans { Blocker, Contest, Entry, OfRecord, Seat }
 import ./shares { Cut }
 import ./roster
 
@@ -1185,6 +1185,220 @@ test "what's placed with one side never reaches the other, even as a comment on 
     expect s.ann.records().has(Shown { id: s.logo, assets: [] })
     expect studio.records().has(Shown { id: s.catalog, assets: [s.deck, s.font] })
     expect test_db.rows("select record_id from placement").is_empty()
+  })
+}
+
+// Ann owns the workspace, and Dee administers it with her. Bo is to leave with Acme.
+data Agency {
+  ann: Desk,
+  bo: Desk,
+  dee: Desk,
+  font: Int,
+  photo: Int,
+  serif: Int,
+  icons: Int,  // This is the only license that can be copied.
+  deck: Int,
+  quote: Int,
+  contract: Int,
+  invoice: Int,
+  zenith: Int,
+  launch: Int,
+  research: Int,
+  budget: Int,
+  acme: Int,
+  rebrand: Int,
+  moodboard: Int,
+  portfolio: Int,
+  sketch: Int,
+}
+
+fn agency() -> Agency {
+  ann = found_workspace("ann")
+  (bo, dee) = (ann.add_member("bo"), ann.add_member("dee", "admin"))
+  (font, photo) = (ann.add_license("Font", false), ann.add_license("Photo", false))
+  (serif, icons) = (ann.add_license("Serif", false), ann.add_license("Icons", true))
+  deck = ann.add(:template, "Deck", assets: [font, icons])
+  quote = ann.comment(deck, "Quote")
+  contract = ann.add(:template, "Contract", assets: [serif])
+  invoice = ann.add(:template, "Invoice")
+  zenith = ann.add(:client, "Zenith")
+  launch = ann.add(:project, "Launch", zenith, [deck])
+  research = ann.add(:file, "Research", launch, [photo])
+  budget = ann.comment(research, "Budget")
+  acme = ann.add(:client, "Acme", assets: [invoice])
+  rebrand = ann.add(:project, "Rebrand", acme, [deck])
+  moodboard = ann.add(:file, "Moodboard", rebrand, [research])
+  portfolio = ann.add(:project, "Portfolio")
+  sketch = ann.add(:file, "Sketch", portfolio)
+  expect ann.propose([acme], [bo]).status() == 204
+  Agency {
+    ann,
+    bo,
+    dee,
+    font,
+    photo,
+    serif,
+    icons,
+    deck,
+    quote,
+    contract,
+    invoice,
+    zenith,
+    launch,
+    research,
+    budget,
+    acme,
+    rebrand,
+    moodboard,
+    portfolio,
+    sketch,
+  }
+}
+
+fn Desk.entry(self, id: Int) -> Entry {
+  entries = list_at<Entry>(@get("/split"), "records")
+  entries.first_where(entry => entry.id == id) else panic("it isn't in the plan")
+}
+
+fn Desk.goes_to(self, ids: [Int], place: Place) -> Bool {
+  sent_to(@get("/split"), place).has_all(Set.of(ids))
+}
+
+fn Desk.contested(self) -> List<Int> {
+  list_at<Contest>(@get("/split"), "contested").map(contest => contest.id)
+}
+
+fn Desk.blockers(self) -> List<Blocker> { list_at<Blocker>(@get("/split"), "blockers") }
+fn unassigned(id: Int) -> Blocker { :unassigned_license(OfRecord { id }) }
+fn unfit(id: Int) -> Blocker { :unfit_placement(OfRecord { id }) }
+
+fn asset_cut(side: Side, record: Int, target: Int) -> Cut {
+  Cut { side, record, relation: :asset, target }
+}
+
+fn Agency.refusals_change_nothing(self) {
+  expect @ann.goes_to([@research, @budget, @quote], :both) and @ann.goes_to([@invoice], :studio)
+  expect @ann.contested() == [@font, @photo]
+  before = @ann.fingerprint()
+  stranger = Desk { ..found_workspace("zed"), workspace: @ann.workspace }
+  expect @dee.place([@research], "collective").status() == 403
+  expect stranger.place([@research], "collective").status() == 404
+  expect @ann.place([@research, @zenith], "collective").status() == 400
+  expect @ann.place([@icons, @font], "both").status() == 400
+  expect @ann.place([], "collective").status() == 400
+  expect @ann.fingerprint() == before and not @ann.get("/split").contains("placed")
+}
+
+fn Agency.the_collective_keeps_its_secrets(self) {
+  expect @ann.place([@research, @quote], "collective").status() == 204
+  expect @ann.goes_to([@research, @quote, @budget, @photo], :collective)
+  expect @ann.goes_to([@deck], :both) and @ann.contested() == [@font]
+  expect list_at<Cut>(@ann.get("/split"), "cuts") == [asset_cut(:studio, @moodboard, @research)]
+  for id in [@research, @quote] {
+    expect @ann.entry(id) is Entry { placed: some(:collective), is_affected: true, .. }
+  }
+
+  for id in [@budget, @photo] {
+    expect @ann.entry(id) is Entry { placed: none, is_affected: false, .. }
+  }
+}
+
+fn Agency.the_studio_takes_more(self) {
+  expect @bo.place([@portfolio], "studio").status() == 204
+  expect @bo.place([@invoice, @contract], "both").status() == 204
+  expect @ann.goes_to([@sketch], :studio) and @ann.contested() == [@font, @serif]
+  expect @ann.blockers() == [unassigned(@font), unassigned(@serif)]
+}
+
+fn Agency.a_placement_overrides_an_assignment(self) {
+  expect @bo.assign(@font, :studio).status() == 204
+  expect @ann.place([@font, @serif], "collective").status() == 204
+  expect @ann.goes_to([@font, @serif], :collective)
+  expect @ann.contested() == [] and @ann.blockers() == []
+  expect @ann.assign(@font, :collective).status() == 404
+  expect @ann.place([@font], "default").status() == 204
+  expect @ann.contested() == [@font] and @ann.goes_to([@font], :studio) and @ann.blockers() == []
+}
+
+fn Agency.unfit_placements_block(self) {
+  expect @ann.place([@icons], "both").status() == 204
+  expect @ann.patch(@icons, `{"is_copyable":false}`).status() == 200
+  expect @ann.goes_to([@icons], :undecided)
+  expect @ann.blockers() == [unfit(@icons), unassigned(@icons)]
+  expect @ann.patch(@icons, `{"is_copyable":true}`).status() == 200 and @ann.blockers() == []
+
+  expect @bo.place([@deck], "studio").status() == 204
+  expect @ann.entry(@quote) is Entry { goes_to: :studio, placed: some(:collective), .. }
+  expect @ann.get("/split").json_at("blockers")
+    == `[{"reason":"unfit_placement","id":` + "{@quote}}]"
+  expect @bo.approve().status() == 409
+  expect @bo.place([@deck], "default").status() == 204 and @ann.blockers() == []
+}
+
+fn Agency.placements_are_relevant(self) {
+  expect @bo.approve().status() == 200
+  expect @ann.place([@research], "collective").status() == 204
+  expect @ann.place([@sketch], "default").status() == 204
+  expect @ann.patch(@launch, `{"body":"In May"}`).status() == 200 and @ann.approval_count() == 1
+
+  expect @ann.goes_to([@launch], :collective)
+  expect @ann.place([@launch], "collective").status() == 204 and @ann.approval_count() == 0
+  expect @ann.place([@launch], "default").status() == 204 and @ann.approval_count() == 0
+  expect @bo.approve().status() == 200 and @ann.approval_count() == 1
+  expect @dee.patch(@research, `{"body":"Revised"}`).status() == 200 and @ann.approval_count() == 0
+}
+
+fn Agency.the_split_follows_them(self) {
+  expect @ann.approve().text_at("state") == "awaiting_other_side"
+  outcome = @bo.approve()
+  expect outcome.text_at("state") == "complete"
+  (studio, copied) = (@bo.in_studio(outcome), [@icons, @deck, @invoice, @contract])
+  expect studio.ids()
+    == Set.of(copied[..] + [@font, @acme, @rebrand, @moodboard, @portfolio, @sketch])
+  expect @ann.ids()
+    == Set.of(copied[..] + [@photo, @serif, @quote, @zenith, @launch, @research, @budget])
+
+  for desk in [@ann, studio] {
+    report = desk.get("/reports/{outcome.text_at("report")}")
+    expect list_at<Cut>(report, "cuts") == [
+      asset_cut(:collective, @deck, @font),
+      asset_cut(:studio, @contract, @serif),
+      asset_cut(:studio, @moodboard, @research),
+    ]
+    placed: List<(Int, Placement)> = [
+      (@research, :collective),
+      (@quote, :collective),
+      (@serif, :collective),
+      (@portfolio, :studio),
+      (@icons, :both),
+      (@invoice, :both),
+      (@contract, :both),
+    ]
+    expect placed_in(report) == Map.of_pairs(placed)
+  }
+}
+
+fn Agency.the_next_split_starts_afresh(self) {
+  expect @ann.place([@contract], "both").status() == 404
+  expect @ann.propose([@zenith], [@dee]).status() == 204 and @ann.placements().is_empty()
+  expect @ann.place([@contract], "both").status() == 204
+  expect @ann.propose([@zenith], [@dee], "Dee & Co").status() == 204
+  expect @ann.entry(@contract).placed == :both
+  expect @ann.call("DELETE", "/split").status() == 204
+  expect @ann.propose([@zenith], [@dee]).status() == 204 and @ann.placements().is_empty()
+}
+
+test "one workspace goes through every kind of placement, and is split by them" {
+  with_server(() => {
+    workspace = agency()
+    workspace.refusals_change_nothing()
+    workspace.the_collective_keeps_its_secrets()
+    workspace.the_studio_takes_more()
+    workspace.a_placement_overrides_an_assignment()
+    workspace.unfit_placements_block()
+    workspace.placements_are_relevant()
+    workspace.the_split_follows_them()
+    workspace.the_next_split_starts_afresh()
   })
 }
 
