@@ -1541,6 +1541,7 @@ type Change =
   | repeat_terms
   | reopen
   | assign(Slot, Side)
+  | place(Slot, Placement?)
 
 data Terms is Json { studio_name: Text, clients: Set<Int>, members: Set<Text>, lead: Text }
 
@@ -1604,9 +1605,24 @@ fn Story.try_change(self, change: Change) {
         side,
       )
     }
+    :place(slot, placement) => return owner.try_placing(at(owner.contents(), slot), placement)
   }
 
   expect reply.status() is 200 | 201 | 204 | 400 | 404
+}
+
+// Expects that record's placement to change, if it's allowed, and no other.
+fn Desk.try_placing(self, record: Whole, placement: Placement?) {
+  var expected = @placements()
+  reply = @place([record.id], if placement is some(place) { "{place}" } else { "default" })
+  is_refused = record.kind == :client or (placement == :both and record.is_copyable == some(false))
+  expect reply.status() == if is_refused { 400 } else { 204 }
+  if not is_refused {
+    _ = expected.swap_remove(record.id)
+    if placement is some(place) { expected[record.id] = place }
+  }
+
+  expect @placements() == expected
 }
 
 // All that NOTES.md calls relevant to an approval. It has whole records, and makes no use of the
@@ -1615,6 +1631,7 @@ data Stakes {
   split: Text,
   terms: Terms,
   members: Text,
+  placements: Placements,
   contested: List<Contest>,
   affected: List<Whole>,
   ours: Set<Int>,  // The affected records that the collective keeps.
@@ -1625,9 +1642,10 @@ fn Desk.stakes(self) -> Stakes {
   plan = @get("/split")
   (staying, copied) = (sent_to(plan, :collective), sent_to(plan, :both))
   contested = list_at<Contest>(plan, "contested")
-  kept = staying.union(copied)
+  (kept, placements) = (staying.union(copied), placed_in(plan))
   affected = @contents().filter(record => {
     not staying.has(record.id)
+      or placements.has(record.id)
       or not record.assets.all(id => kept.has(id))
       or (record.parent is some(parent) and not kept.has(parent))
       or contested.any(contest => contest.id == record.id or record.parent == some(contest.id))
@@ -1637,6 +1655,7 @@ fn Desk.stakes(self) -> Stakes {
     split: plan.text_at("id"),
     terms: @terms(),
     members: @get("/members").body,
+    placements,
     contested,
     ours: kept.intersection(Set.of(affected.map(record => record.id))),
     theirs: sent_to(plan, :studio).union(copied),
@@ -1652,13 +1671,19 @@ fn Story.speaker(self, side: Side) -> Desk {
   if @ann.terms().lead == @bo.person.id { @bo } else { @dee }
 }
 
-// Clears the blockers, giving unassigned licenses to `side`, and returns what `first` then
-// approves.
+// Clears the blockers, giving unassigned licenses to `side` and removing unfit placements, and
+// returns what `first` then approves.
 fn Story.settle_and_approve(self, side: Side, first: Side) -> Stakes {
   expect @ann.put_terms(@ann.terms()).status() == 204
   speaker = @speaker(first)
   for contest in list_at<Contest>(speaker.get("/split"), "contested") {
     if contest.assigned_to is none { expect speaker.assign(contest.id, side).status() == 204 }
+  }
+
+  for blocker in speaker.blockers() {
+    if blocker is :unfit_placement(record) {
+      expect speaker.place([record.id], "default").status() == 204
+    }
   }
 
   expect speaker.approve().text_at("state") == "awaiting_other_side"
@@ -1728,7 +1753,12 @@ fn expect_split_as_approved(early: [Edit], late: [Round], side: Side, first: Sid
       if record.is_copyable == some(false) { expect ours.has(record.id) != theirs.has(record.id) }
     }
 
+    for id, placement in approved.placements {
+      expect ours.has(id) == (placement != :studio) and theirs.has(id) == (placement != :collective)
+    }
+
     report = s.ann.get("/reports/{outcome.text_at("report")}")
+    expect placed_in(report) == approved.placements
     expect sent_to(report, :collective) == ours.difference(theirs)
     expect sent_to(report, :studio) == theirs.difference(ours)
     expect sent_to(report, :both) == ours.intersection(theirs)
@@ -1746,6 +1776,19 @@ test "whatever is edited, each side gets what it approved, and the report is tru
 ) {
   set_time_limit(10m)
   expect_split_as_approved(early, late, side, first)
+}
+
+type Placings = List<(Edit, Slot, Placement?)> where it.size <= 8
+
+// Few of the last test's changes are placements, so in this one they all are.
+test "whatever is placed, each side gets what it approved, and the report is true" (
+  placings: Placings,
+  side: Side,
+  first: Side,
+) {
+  set_time_limit(10m)
+  late = placings.map(((change, slot, placement)) => (change, some(Change.place(slot, placement))))
+  expect_split_as_approved([], late, side, first)
 }
 
 test "every kind of change is judged rightly, whichever side has approved" {
@@ -1768,6 +1811,13 @@ test "every kind of change is judged rightly, whichever side has approved" {
     :switch_lead,
     :switch_owner,
     :toggle_zenith,
+    :place(3, :collective),
+    :place(3, :collective),
+    :place(3, :both),
+    :place(9, :collective),
+    :place(2, :collective),
+    :place(3, none),
+    :place(3, none),
   ]
 
   // Each record is reworded in turn.
@@ -1808,6 +1858,41 @@ test "an edit that races the last approval either stops the split, or comes too 
 
     statuses = replies.map(reply => reply.status())
     expect (statuses, workspace_count()) is ([200, 400], 2) | ([409, 200], 1)
+  })
+}
+
+test "a placement that races the last approval either stops the split, or comes too late" {
+  with_server(() => {
+    s = story()
+    s.approve_for_studio()
+    (fingerprint, first) = (s.ann.fingerprint(), each(0, 1))
+    replies = simulate(only: [], () => tasks.map_index(2, i => {
+      if i != first { wait(1ms) }
+      if i == 0 { s.ann.approve_plan(fingerprint) } else { s.ann.place([s.logo], "collective") }
+    }))
+
+    statuses = replies.map(reply => reply.status())
+    expect (statuses, workspace_count()) is ([200, 404], 2) | ([409, 204], 1)
+    expect s.ann.ids().has(s.logo) == (statuses[1] == 204)
+  })
+}
+
+test "when both sides place the same records at once, one request wins whole" {
+  with_server(() => {
+    s = story()
+    _ = s.propose()
+    statuses = simulate(only: [], () => tasks.map_index(3, i => {
+      reply = match i {
+        0 => s.ann.place([s.deck, s.logo], "collective")
+        1 => s.bo.place([s.logo, s.deck], "studio")
+        else => s.dee.delete(s.remark)
+      }
+
+      reply.status()
+    }))
+
+    placements = s.ann.placements()
+    expect statuses == [204, 204, 204] and placements[s.deck] == placements[s.logo]
   })
 }
 
@@ -1855,8 +1940,11 @@ fn Desk.keep_busy(self, copied: Int, newcomer: Str) -> Reply {
   (client, colleague) = (@add(:client, "New client"), @add_member(newcomer))
   expect @patch(copied, named("Our own deck")).status() == 200
   expect @delete(@comment(copied, "Never mind")).status() == 204
+  expect @call("DELETE", "/members/{@add_member("visitor of {newcomer}").person.id}").status()
+    == 204
   expect @invite(add_person("guest")).status() == 201
   expect @propose([client], [colleague], "Next studio").status() == 204
+  expect @place([copied], "both").status() == 204
   expect colleague.approve().text_at("state") == "awaiting_other_side"
   @post_comment(copied, "It's ours now")
 }
