@@ -44,6 +44,13 @@ def approve(token, base):
     return call(token, "POST", f"{base}/split/approval", {"fingerprint": fingerprint})
 
 
+def place(token, base, records, goes_to):
+    """Sends as many at a time as a request may have."""
+    for start in range(0, len(records), 1000):
+        body = {"records": list(records[start : start + 1000]), "goes_to": goes_to}
+        call(token, "POST", f"{base}/split/placements", body, 204)
+
+
 def wait_until_ready(server):
     for _ in range(300):
         assert server.poll() is None, "the server stopped"

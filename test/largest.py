@@ -5,7 +5,7 @@ The bulk of the rows go in by psql, since a request for each would take minutes.
 """
 import uuid
 
-from harness import add_person, approve, call, running_server, sql
+from harness import add_person, approve, call, place, running_server, sql
 
 NAME = "\N{ARTIST PALETTE}" * 200
 BODY = "x" * 20_000
@@ -20,6 +20,7 @@ def expect_quota(token, method, path, body=None):
 PROJECTS = range(3, 83)
 LICENSES = range(83, 1083)
 FILES = range(1083, 20_001)
+MOVED, COPIED, KEPT = FILES[:-6000], FILES[-6000:-3000], FILES[-3000:]  # Every file is placed.
 
 
 def fill(workspace):
@@ -92,6 +93,21 @@ def propose(ann, lead, workspace):
     return leavers
 
 
+def try_placements(ann, bo, base):
+    too_many = {"records": list(FILES[:1001]), "goes_to": "studio"}
+    call(bo, "POST", f"{base}/split/placements", too_many, 400)
+    place(bo, base, MOVED, "studio")
+    place(bo, base, COPIED, "both")
+    approve(bo, base)
+    place(ann, base, KEPT, "collective")
+
+    place(ann, base, LICENSES, "collective")
+    assert call(ann, "GET", f"{base}/split")["contested"] == []
+    approve(bo, base)
+    place(ann, base, LICENSES, "default")
+    assert len(call(ann, "GET", f"{base}/split")["contested"]) == len(LICENSES)
+
+
 def try_edits(ann, bo, base, leaver):
     """An edit costs the most while there's an approval, since the split is planned again."""
     largest = {"kind": "project", "name": NAME, "body": BODY, "parent": 2, "assets": list(LICENSES)}
@@ -135,6 +151,7 @@ def main():
     try_people(ann, bo_id, bo, workspace)
     leavers = propose(ann, bo_id, workspace)
     gone = next(leaver for leaver in leavers if leaver != bo_id)
+    try_placements(ann, bo, base)
     try_owner(ann_id, ann, bo_id, bo, base)
     try_edits(ann, bo, base, gone)
 
@@ -150,9 +167,12 @@ def main():
 
     report = call(bo, "GET", f"{studio}/reports/{outcome['report']}")
     assert len(report["records"]) == 20_000
-    assert len(report["cuts"]) == len(PROJECTS) * 500 + 1083
+    # The collective's files lose their project, and the studio's last loses the next.
+    lost_by_placing = len(COPIED) + len(KEPT) + 1
+    assert len(report["cuts"]) == len(PROJECTS) * 500 + 1083 + lost_by_placing
+    assert sum("placed" in record for record in report["records"]) == len(FILES)
     counts = sql("select count(*) from record group by workspace_id order by 1")
-    assert counts == [str(1 + 40 + 500), str(1 + 40 + 500 + len(FILES))], counts
+    assert counts == [str(1 + 40 + 500 + len(COPIED) + len(own)) for own in (KEPT, MOVED)], counts
 
     # The studio can be used at once, though Postgres has yet to learn that it's there.
     assert len(call(bo, "GET", f"{studio}/records?limit=100")["items"]) == 100

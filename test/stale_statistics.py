@@ -8,7 +8,7 @@ how fast the machine is.
 """
 import time
 
-from harness import add_person, approve, call, running_server, sql
+from harness import add_person, approve, call, place, running_server, sql
 
 RECORDS = 20_000
 ROWS = 6 * RECORDS  # With the uses of assets.
@@ -76,6 +76,10 @@ def use_and_split(admin, workspace, leavers):
     assert call(admin, "GET", f"{base}/records/{added}")["assets"] == [300]
 
     approve(lead, base)
+    place(admin, base, range(102, 5102), "studio")
+    place(admin, base, range(102, 1102), "default")
+
+    approve(lead, base)
     return approve(admin, base)["studio"]
 
 
@@ -99,6 +103,7 @@ def pages_to_split_twice(others, size):
     with running_server():
         sql("alter table record set (autovacuum_enabled = off)")
         sql("alter table usage set (autovacuum_enabled = off)")
+        sql("alter table placement set (autovacuum_enabled = off); analyze placement")
         if others:
             add_others(others, size)
             sql("analyze record, usage")
