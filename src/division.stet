@@ -233,9 +233,26 @@ pub fn divide(
     if item.parent is some(parent) { items.has(parent) and subject_of(items, parent) == parent }
   }
 
+  prove every id, item in items {
+    if item.kind == :comment {
+      every side: Side { not is_barred(items, placements, id, side) }
+    }
+  }
+
   prove every id, _ in items {
     items.has(subject_of(items, id))
       and (demand.collective.has(id) or not demand.collective.has(subject_of(items, id)))
+  }
+
+  // What the sides need puts a record where it's placed, unless it's a comment or that's unfit.
+  prove every id, placement in placements {
+    if items[id].kind != :comment {
+      if placement == :both and items[id].is_exclusive() {
+        place_of(items, demand, assignments, id) != :both
+      } else {
+        place_of(items, demand, assignments, id) == placement
+      }
+    }
   }
 
   var places = Map<Int, Place>()
@@ -254,9 +271,44 @@ pub fn divide(
       narrowed(place_of(items, demand, assignments, subject_of(items, id)), placements.get(id))
   }
 
+  prove every id, item in items {
+    if item.kind != :comment { places[id] == place_of(items, demand, assignments, id) }
+  }
+
+  prove every id, item in items {
+    if item.kind == :comment and item.parent is some(parent) {
+      items[parent].kind != :comment and places[id] == narrowed(places[parent], placements.get(id))
+    }
+  }
+
+  prove every id, item in items {
+    if item.kind != :comment {
+      (if places[id].includes(:studio) { demand.studio.has(id) })
+        and (if places[id].includes(:collective) { demand.collective.has(id) })
+        and (if demand.studio.has(id) {
+          places[id].includes(:studio) or is_contested(items, demand, id)
+        })
+        and (if demand.collective.has(id) {
+          places[id].includes(:collective) or is_contested(items, demand, id)
+        })
+    }
+  }
+
+  prove every side: Side {
+    every id, item in items {
+      if item.parent is some(parent) and places[parent].includes(side) {
+        places[id].includes(side) or is_withheld(placements, id, side)
+      }
+    }
+  }
+
   contested = items.keys().filter(id => is_contested(items, demand, id))
   unfit =
     items.keys().filter(id => placements.get(id) is some(placement) and places[id] != placement)
+  prove every id, placement in placements {
+    items.has(id) and unfit.has(id) == (places[id] != placement)
+  }
+
   Division { places, contested, unfit }
 }
 
@@ -358,6 +410,22 @@ fn work_of(
   placed = placements.keys().filter(id => changes_needs(items[id], placements[id]))
   given = placed.filter(id => placements[id].includes(side))
   barred = Set.of(placed.filter(id => not placements[id].includes(side)))
+  prove every id: Int {
+    placed.has(id) == (placements.has(id) and changes_needs(items[id], placements[id]))
+  }
+
+  prove every id: Int { given.has(id) == is_given(items, placements, id, side) }
+  prove every id: Int { barred.has(id) == is_barred(items, placements, id, side) }
+  prove every id: Int {
+    (given + starts).has(id) == (given.has(id) or starts.has(id))
+  }
+
+  prove every work: Set<Int> {
+    if is_self_sufficient(items, placements, side, work) {
+      is_closed(needs, barred, work) and given.all(id => work.has(id))
+    }
+  }
+
   follow(needs, given + starts, barred)
 }
 

@@ -34,7 +34,6 @@ pub proof fn fingerprint_is_exact(a: Outline, b: Outline) {
 
 // Whatever one plan gives the studio or takes from the collective, another that's the same split
 // treats alike, at the same version. So no record moves or is copied except as it was approved.
-// The two have the same placements too.
 // Nothing calls this, since it's only here to be proved.
 pub fn approval_binds(
   proposals: [Proposal; 2],
@@ -72,9 +71,34 @@ pub fn approval_binds(
     }
   }
 
-  spec is_placed_alike = every id: Int {
-    proposals[0].placements.get(id) == proposals[1].placements.get(id)
-  }
+  proof_only(not is_same_split(a.outline, b.outline) or is_treated_alike)
+}
 
-  proof_only(not is_same_split(a.outline, b.outline) or (is_treated_alike and is_placed_alike))
+// Every placement of one plan is in another that's the same split, and so the two have the same
+// placements. This too is only here to be proved.
+pub fn approval_binds_placements(
+  proposals: [Proposal; 2],
+  items: [Catalog; 2],
+  people: [List<Person>; 2],
+  owners: [Uuid; 2],
+  id: Int,
+) -> ProofOnly<Bool> {
+  require catalog.is_well_formed(items[0]) and catalog.is_well_formed(items[1])
+  require division.can_place(items[0], proposals[0].placements)
+  require division.can_place(items[1], proposals[1].placements)
+  require proposals[0].placements.has(id)
+  claim result
+
+  a = make(proposals[0], items[0], people[0], owners[0]).outline
+  b = make(proposals[1], items[1], people[1], owners[1]).outline
+  prove items[0].has(id) and a.records.map(entry => entry.id).has(id)
+  prove any entry in a.records { entry.id == id }
+  entry = a.records.first_where(each => each.id == id) else panic("a plan lists every record")
+  prove entry.placed == proposals[0].placements.get(id) and entry.is_affected
+  prove a.records.filter(each => each.is_affected).has(entry)
+  prove if is_same_split(a, b) { b.records.has(entry) }
+
+  proof_only(
+    not is_same_split(a, b) or proposals[1].placements.get(id) == proposals[0].placements.get(id)
+  )
 }

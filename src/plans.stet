@@ -301,7 +301,7 @@ pub fn make(proposal: Proposal, items: Catalog, people: [Person], owner: Uuid) -
     contested: contests(items, divided, proposal.assignments),
     cuts,
     blockers: flaws(terms, items, people, owner)
-      + divided.unfit.map(id => Blocker.unfit_placement(OfRecord { id }))
+      + unfit(divided)
       + unassigned(divided, proposal.assignments),
   }
 
@@ -311,6 +311,14 @@ pub fn make(proposal: Proposal, items: Catalog, people: [Person], owner: Uuid) -
 
   prove every _, item in items {
     every asset in item.assets { items.has(asset) }
+  }
+
+  prove if outline.blockers.is_empty() {
+    every id, _ in items { divided.places[id] != :undecided }
+  }
+
+  prove every cut: Cut {
+    if shares.refers(items, cut.record, cut.relation, cut.target) { items.has(cut.target) }
   }
 
   // Without blockers, no cut was left out for being undecided.
@@ -326,7 +334,21 @@ pub fn make(proposal: Proposal, items: Catalog, people: [Person], owner: Uuid) -
   prove every id in divided.contested { outline.contested.any(contest => contest.id == id) }
   prove every contest in outline.contested { divided.contested.has(contest.id) }
 
-  Plan { fingerprint: fingerprint_of(outline), outline, collective, studio }
+  plan = Plan { fingerprint: fingerprint_of(outline), outline, collective, studio }
+  prove every id, placement in proposal.placements {
+    divided.unfit.has(id) == is_unfit(plan, items, id, placement)
+  }
+
+  prove every id in divided.unfit { proposal.placements.has(id) }
+  prove if divided.unfit.first() is some(id) {
+    divided.unfit.has(id)
+      and proposal.placements.has(id)
+      and is_unfit(plan, items, id, proposal.placements[id])
+  }
+
+  prove divided.unfit.is_empty()
+    == every id, placement in proposal.placements { not is_unfit(plan, items, id, placement) }
+  plan
 }
 
 fn seat_of(person: Person, terms: Terms) -> Seat {
@@ -388,6 +410,12 @@ fn contests(items: Catalog, divided: Division, assignments: Map<Int, Side>) -> L
 spec fn is_keyed_by_id(found: Map<Int, Contest>, ids: [Int]) -> Bool {
   (every id in ids { found.has(id) })
     and every id, contest in found { contest.id == id and ids.has(id) }
+}
+
+fn unfit(divided: Division) -> List<Blocker> {
+  claim result.is_empty() == divided.unfit.is_empty()
+
+  divided.unfit.map(id => Blocker.unfit_placement(OfRecord { id }))
 }
 
 fn unassigned(divided: Division, assignments: Map<Int, Side>) -> List<Blocker> {
