@@ -1,5 +1,5 @@
 # Spinning Off a Studio
-An HTTP service, on Postgres, that divides a design collective's workspace into two independent ones. An administrator selects the clients and members who leave. The service moves what only those clients use, copies what can be shared, and lists the licenses that the two sides have to settle. When both sides have approved, the studio gets its own workspace, and each gets a report of where everything went.
+An HTTP service, on Postgres, that divides a design collective's workspace into two independent ones. An administrator selects the clients and members who leave. The service moves what only those clients use, copies what can be shared, and lists the licenses that the two sides have to settle. Either side may overrule that for any record but a client, by placing it with one side or with both. When both sides have approved, the studio gets its own workspace, and each gets a report of where everything went.
 
 Each workspace has one owner, who is an administrator, and who alone speaks for the collective. That's its creator, or a studio's lead, until they hand it over. **The owner is trusted,** so one who means to leave chooses who speaks for the collective.
 
@@ -38,6 +38,8 @@ call $ann GET $w/reports/$report
 ```
 
 ## Upgrading
+If you're upgrading from a build without placements, stop it before anyone places a record, since it would plan a split without them. It won't start again once this one has migrated. An open split keeps its fingerprint and its approvals, and old reports stay as they are.
+
 If you're upgrading from a build without owners, stop it first. Once this one has migrated, that one can't add a workspace, carry out a split or start again. One whose workspaces shared a sequence of record ids can't add records either.
 
 Nothing records who created an existing workspace. Its owner becomes the administrator whose account id sorts first, passing over those named as leaving unless all are. Approvals that stand then are ended. Old reports stay as they are, with no `owner`.
@@ -58,38 +60,42 @@ Each takes a bearer token. `…` stands for `/workspaces/:workspace`.
 | `POST`, `GET …/records` | Member | `kind`, `name`, `body`, `parent`, `assets`, `is_copyable`. The list can be filtered by `kind` and `parent` |
 | `GET`, `PATCH`, `DELETE …/records/:id` | Member | Any of those but `kind`. Only the owner may change `is_copyable` |
 | `PUT`, `DELETE …/split` | Administrator | `studio_name`, `clients`, `members`, `lead` |
-| `GET …/split` | Member | The plan: its `owner`, where each record `goes_to`, the `contested` licenses, the references that it `cuts`, its `blockers`, its `fingerprint` and its `approvals` |
+| `GET …/split` | Member | The plan: its `owner`, where each record `goes_to` and any that's `placed`, the `contested` licenses, the references that it `cuts`, its `blockers`, its `fingerprint` and its `approvals` |
 | `PUT …/split/licenses/:id` | The lead or the owner | `side`: `collective` or `studio` |
+| `POST …/split/placements` | The same | `records`: 1 to 1000 ids. `goes_to`: `collective`, `studio`, `both`, or `default`, which removes their placements |
 | `POST`, `DELETE …/split/approval` | The same | The `fingerprint` of the plan that they read. The second side's approval carries it out |
 | `GET …/reports`, `…/reports/:id` | Member | |
 
 A record is a `client`, `project`, `file`, `template`, `license` or `comment`. A project's `parent` may be a client, a file's a client or a project, and a comment's anything but a comment. Clients, projects, files and templates list the files, templates and licenses that they use as `assets`. A license has to say whether it `is_copyable`.
 
+A placed record goes exactly where it's placed, and a side that doesn't get it loses its references to it. A comment follows its record unless it's placed itself. The split is blocked with `unfit_placement` while a comment is placed with a side that doesn't get its record, or a license that's placed with `both` can no longer be copied. Both sides' reports still name every record, wherever it's placed.
+
 Lists other than the members come in pages of up to 100: pass one's `next` as `after`. A write with an `Idempotency-Key` header can safely be sent again, except a request for a token, which ends the last one each time. A repeat gets the first reply, so read the plan to see whether an approval still stands.
 
 ## What's proved
-The leavers *need* their clients, and all that those contain or use, however indirectly. The collective needs every other record, and all that those contain or use.
+The leavers *need* their clients, what's placed with the studio or with `both`, and all that those contain or use, however indirectly. The collective needs every other record, what's placed with it or with `both`, and all that those contain or use. Neither needs what's placed with the other alone, or follows it any further. A comment's placement changes nobody's needs, and nor does an unfit one.
 
 These hold for every plan that's made:
 - Neither side's records refer to anything that it doesn't get.
 - The studio gets the selected clients and no others, and nothing that the leavers don't need.
 - What only the leavers need is moved, and not copied.
-- A side that gets a record gets all that's in it.
+- A side that gets a record gets all that's in it, apart from what's placed with the other alone. No side gets a comment without the record that it's on.
 - The contested licenses are just those that both sides need and that can't be copied.
-- The plan lists every record, at its current version, and says truly which side gets it. It lists every member, and sends just the named ones to the studio.
+- The plan lists every record, at its current version, and says truly which side gets it and where it's placed. It lists every member, and sends just the named ones to the studio.
 - Each of its `cuts` is a reference that that side loses.
-- It's blocked just when a contested license is unassigned, a named client or member has gone, or the owner is named as leaving.
+- It's blocked just when a contested license is unassigned, a placement is unfit, a named client or member has gone, or the owner is named as leaving.
 
 These hold for a plan with no blockers, which is the only kind that can be carried out:
 - No record is lost, and a license that can't be copied is on exactly one side.
-- A side gets all that its records use, apart from such a license that was assigned to the other.
+- Each placed record is on just the side or sides that it was placed with.
+- A side gets all that its records use, apart from such a license that was assigned to the other, and what was placed with the other alone.
 - Every reference that a side loses is in its `cuts`.
 
 These are about approvals:
 - A plan is only carried out with two approvals of its fingerprint: one from the lead that it names, and one from the owner that it names, who is another person and isn't sent to the studio.
-- A record is affected just if it doesn't simply stay, loses a reference, or is a contested license or a comment on one.
-- Unless SHA-256 collides, two plans have the same fingerprint just if they agree on the proposal's id, the studio's name, the owner, the lead, the members, the contests, the cuts, the blockers, and each affected record's id, kind, name, version and destination. Two such plans move and copy the same records, at the same versions.
-- If a route for records, roles, joining, removing a member, a handover, the terms or an assignment saves anything, it then calls the function that ends that workspace's stale approvals, and writes nothing afterward.
+- A record is affected just if it doesn't simply stay, is placed, loses a reference, or is a contested license or a comment on one.
+- Unless SHA-256 collides, two plans have the same fingerprint just if they agree on the proposal's id, the studio's name, the owner, the lead, the members, the contests, the cuts, the blockers, and each affected record's id, kind, name, version, destination and placement. Two such plans have the same placements, and move and copy the same records, at the same versions.
+- If a route for records, roles, joining, removing a member, a handover, the terms, an assignment or a placement saves anything, it then calls the function that ends that workspace's stale approvals, and writes nothing afterward.
 - Every route that's added with `router.change`, including any new one, calls that function before it commits, unless src/main.stet names it as exempt. This rule doesn't say that the call comes after the route's writes, which is left to the route's own claim.
 
 These are about the owner:
@@ -103,17 +109,19 @@ The proofs start from the rows that were loaded, and stop at the plan. They don'
 ## What's checked at run time
 - The database refuses a reference from one workspace's record to another's, and a workspace whose one owner isn't among its administrators.
 - While a split is open, it refuses an update of a record that doesn't raise its version. That doesn't cover the record's `assets`, which are rows of their own.
-- Each time a plan is made, its records' references are checked to be of the kinds above.
+- Each time a plan is made, its records' references are checked to be of the kinds above, and each placed record to be there and not a client.
 
 ## What's only tested
-- That the SQL loads the workspace faithfully and saves just what was planned, including the members and the owner, and that the report repeats the plan.
-- That a change to a record's `assets` raises its version, that a stale approval is really deleted, and that any other is kept. Generated changes to the records, members, owner, terms and assignments try this, with either side approving first.
+- That the SQL loads the workspace faithfully and saves just what was planned, including the members, the owner and the placements, and that the report repeats the plan.
+- That a change to a record's `assets` raises its version, that a stale approval is really deleted, and that any other is kept. Generated changes to the records, members, owner, terms, assignments and placements try this, with either side approving first.
 - That no cut is listed twice, what a contest says about who uses the license and whom it's assigned to, and which reasons a blocked plan gives.
+- Which requests to place are refused, that a refused one changes nothing, and when a placement ends.
+- That a record with an unfit placement goes where it would if unplaced. The whole division is compared with a slow model.
 - That roles are enforced, and that nobody sees or changes a workspace that they don't belong to. Three access tests between them try every route but the operator's two, which have a plain test. The main one can't fully try `PUT …/split`, since its first terms only work once, so that route has its own. None tries someone who has left one workspace for another, which only plain tests do.
-- That no other route lets anyone but the owner change the owner or a license's `is_copyable`, and that only the lead and the owner assign or withdraw. Generated moves by four members also try to unseat the owner, or to split without them.
-- Who becomes the owner in an upgrade, and that it ends approvals and keeps reports.
+- That no other route lets anyone but the owner change the owner or a license's `is_copyable`, and that only the lead and the owner place, assign or withdraw. Generated moves by four members also try to unseat the owner, or to split without them.
+- Who becomes the owner in the upgrade to owners, and that it ends approvals and keeps reports. That the upgrade to placements keeps a fingerprint and its approval.
 - That after a split, no reply tells one side what the other does, even by a record's id. How long a reply takes isn't compared.
 - That a workspace never gives a record's id twice, even across the upgrade from the shared sequence.
 - That a split happens once, and whole or not at all, despite races and crashes.
-- The quotas, and that the largest workspace can be split.
+- The quotas, and that the largest workspace can be split, with nearly 19,000 placements.
 - That a large workspace, or a studio just split from one, stays quick when Postgres's statistics are out of date. Four such cases are tried.
