@@ -1,7 +1,7 @@
 # Notes
 
 ## Open questions
-None.
+- **Should a report quote a comment that only the other side got?** The ticket on excerpts asks for one on each comment. But an excerpt is a comment's contents, and all of a short one's, and a report is shown to anyone who joins later. Quoting one that's placed with the other side would break rule 11, and quoting any that's now only in the other workspace would break rule 7. So each side's report has the excerpts of just the comments that it got, and lists the rest without one. If rule 7 isn't meant to cover what was once shared, later reports could quote the unplaced ones too.
 
 ## Rules that must always hold
 1. After the split, none of my records refers to anything in the other workspace.
@@ -16,6 +16,8 @@ None.
 10. Only the owner changes whether a license can be copied.
 11. A split puts every placed record exactly where it was placed. What's placed with one side never reaches the other.
 12. Both sides have approved the very placements that are carried out.
+13. An excerpt is always the very start of that comment's own text.
+14. Excerpts change neither where a record goes nor which edits end an approval.
 
 Rules 1, 2 and 4 hold whatever is placed.
 
@@ -53,7 +55,12 @@ Rules 1, 2 and 4 hold whatever is placed.
 - Placing a comment moves nothing else.
 - A placement is unfit if it sends a comment to a side that doesn't get the record that it's on, or if it's `both` for a license that has since become uncopyable. An `undecided` record is on neither side. An unfit placement is kept, and blocks the split with `unfit_placement`. Meanwhile its record goes where it would if unplaced.
 - Adding, changing or removing a placement is a relevant edit, even if nothing goes elsewhere. A placed record is always affected, so editing or deleting it is relevant too.
-- Placing a record keeps its contents from the other side, but not its name, which is in the report that both get.
+- Placing a record keeps its contents from the other side, but not its name, which is in both sides' reports.
+
+### Excerpts
+- A comment's `excerpt` is the first 80 Unicode code points of its text, or all of it if that's no longer, just as it was written. No other kind of record has one, and the routes for records show none.
+- The plan has every comment's excerpt, wherever it's placed, since any member can still read them all.
+- A side's report has the excerpts of the comments that went to that side or to `both`, and no others. They're fixed when the split is completed. A report from before excerpts has none.
 
 ### Decided
 These were open questions, and stand as built.
@@ -62,7 +69,7 @@ These were open questions, and stand as built.
 - Only a license that's marked as not copyable can't be duplicated. Files and templates are shareable unless they're placed with one side, even a file in the project of a client on the other side.
 - The side that loses a license keeps its work, and loses the reference to the license. The plan and the report list each such reference.
 - The relevant edits are those to the proposal, to an assignment or a placement, to the workspace's members, their roles or its owner, and to any record that's placed, or that the split would move, copy, alter or have to settle. Other work on the collective's own records isn't relevant.
-- Both sides get the whole report. So each keeps the names (but not the contents) of what the other got, including its clients, and shows them to anyone who joins later.
+- Both sides get the whole report, apart from the excerpts of comments that they didn't get. So each keeps the names (but not the contents) of what the other got, including its clients, and shows them to anyone who joins later.
 - A plain member can't leave by themselves, since only an administrator removes anyone. A workspace can't be deleted.
 - No caller's rate is limited. While an approval stands, each edit plans the split again, so a burst of hundreds in the largest workspace gets 503s and delays other workspaces by a second or two.
 - A member may swap a license for a copyable look-alike, since anyone can add a license, change what a record uses and delete what's unused. That ends a contest without changing any license's `is_copyable`. The new license is in the plan, which the owner still has to approve.
