@@ -1446,6 +1446,49 @@ test "a studio can split in its turn" {
   })
 }
 
+// ## Excerpts
+
+// What the last build without excerpts gave as the fingerprint of the plan below.
+const fingerprint_before_excerpts: Str =
+  "48df09f9aa8886ab427f887b5bcd4299ab7e50ae084504484485c5458cd9b915"
+
+// Bo has approved leaving with Acme, and a copy of Deck and its comment. An earlier split left a
+// report, whose id is the workspace's.
+const rows_before_excerpts: Sql = """
+  insert into account (id, name) values
+    ('10000000-0000-4000-8000-000000000000', 'ann'), ('20000000-0000-4000-8000-000000000000', 'bo');
+  with added as (
+    insert into workspace (name, last_record_id, owner)
+    select 'Old', 4, id from account where name = 'ann' returning id)
+  insert into membership select added.id, account.id, 'admin' from added, account;
+  insert into record (workspace_id, id, kind, name, body, parent, author)
+  select workspace.id, n, kind, title, body, parent, 'ann' from workspace, (values
+    (1, 'client', 'Acme', '', null), (2, 'client', 'Zenith', '', null),
+    (3, 'template', 'Deck', 'Twelve slides', null),
+    (4, 'comment', null, 'Check the margins', 3)) as old (n, kind, title, body, parent);
+  insert into usage select id, record_id, 3 from workspace, generate_series(1, 2) as record_id;
+  insert into proposal (workspace_id, id, studio_name, clients, members, lead)
+  select workspace.id, '30000000-0000-4000-8000-000000000000', 'Studio', array[1], array[account.id], account.id
+  from workspace, account where account.name = 'bo';
+  insert into approval (workspace_id, side, approver, fingerprint)
+  select workspace_id, 'studio', lead, '48df09f9aa8886ab427f887b5bcd4299ab7e50ae084504484485c5458cd9b915' from proposal;
+  insert into report (workspace_id, id, side, studio_name, document)
+  select id, id, 'collective', 'Gone', '\{"records":[\{"id":4,"kind":"comment","goes_to":"both"}]}' from workspace
+  """
+
+test "a split from before excerpts keeps its fingerprint and its approval, and a report its text" {
+  test_db.run(main, database.Migrations.steps[..23], inserts: [rows_before_excerpts], () => {
+    [some(id), some(workspace)] =
+      test_db.rows("select owner, id from workspace")[0] else panic("Ann has no workspace")
+    ann = sign_in_again(id, workspace)
+    expect ann.fingerprint() == fingerprint_before_excerpts
+    expect ann.patch(2, named("Zenith Ltd")).status() == 200 and ann.approval_count() == 1
+    expect ann.approve().text_at("state") == "complete"
+    expect ann.get("/reports/{workspace}").body
+      == `{"records":[{"id":4,"kind":"comment","goes_to":"both"}]}`
+  })
+}
+
 // ## Any edits
 
 // One of the workspace's records, by its position.
