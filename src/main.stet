@@ -13,6 +13,7 @@ import ./access
 import ./accounts
 import ./approvals
 import ./database
+import ./excerpts
 import ./invitations
 import ./records
 import ./reports
@@ -87,6 +88,9 @@ claim never uses access.Workspace.editable_usages except [
   records.edit_record,
   separation.carry_out,
 ]
+
+// Excerpts are only read to be shown, and never to make a plan or to judge an approval.
+claim never uses excerpts.load except [splits.show_plan]
 
 fn add_routes(edit router: http.Router<Text>) {
   accounts.add_routes(edit router)

@@ -25,7 +25,8 @@ pub data Entry is Json {
   id: Int,
   kind: Kind,
   name: Text?,
-  version: Int,  // It goes up with each edit.
+  excerpt: Text? = none,  // How a comment begins. It's only added to show a plan or to report it.
+  version: Int,           // It goes up with each edit.
   goes_to: Place,
   placed: Placement? = none,  // A none is left out, so it's no part of the fingerprint.
   // Whether it's placed, or the split moves, copies, alters or has to settle it.
@@ -258,6 +259,9 @@ pub fn make(proposal: Proposal, items: Catalog, people: [Person], owner: Uuid) -
       and entry.is_affected == is_affected_by(result.outline, entry, item)
   }
 
+  // It has no excerpts, so nor does what its fingerprint covers.
+  claim every entry in result.outline.records { entry.excerpt is none }
+
   // It's for this proposal and this owner, so that no other's approvals fit it.
   claim result.outline.id == proposal.id
     and result.outline.owner == owner
@@ -361,6 +365,7 @@ fn entries(items: Catalog, divided: Division, cuts: [Cut], placements: Placement
     items.get(entry.id) is some(item)
       and is_entry_for(entry, item)
       and entry.placed == placements.get(entry.id)
+      and entry.excerpt is none
   }
 
   claim every entry in result {

@@ -10,6 +10,7 @@ import server/verbs { Verbs }
 import ./access { Admin, Member, Workspace }
 import ./approvals { Approval }
 import ./division { Placement, Side }
+import ./excerpts
 import ./kinds { Kind }
 import ./plans { Outline, Plan, Terms }
 import ./proposals
@@ -63,10 +64,12 @@ data Status is Json { fingerprint: Text, approvals: List<Approval>, outline: for
 
 fn show_plan(member: Member, edit tx: Tx) -> Status {
   plan = open_plan(edit tx, member.workspace)
+  found = excerpts.load(edit tx, member.workspace)
+  records = plan.outline.records.map(entry => excerpts.added_to(entry, found))
   Status {
     fingerprint: plan.fingerprint,
     approvals: approvals.load(edit tx, member.workspace),
-    outline: format.Flat { value: plan.outline },
+    outline: format.Flat { value: Outline { ..plan.outline, records } },
   }
 }
 
