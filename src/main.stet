@@ -90,7 +90,7 @@ claim never uses access.Workspace.editable_usages except [
 ]
 
 // Excerpts are only read to be shown, and never to make a plan or to judge an approval.
-claim never uses excerpts.load except [splits.show_plan]
+claim never uses excerpts.load except [splits.show_plan, separation.carry_out]
 
 fn add_routes(edit router: http.Router<Text>) {
   accounts.add_routes(edit router)

@@ -1424,7 +1424,10 @@ test "both sides keep the same report of where everything went, whatever changes
     expect not report.contains("all about")
 
     _ = studio.patch(s.acme, named("Acme Inc"))
-    expect studio.get(path).body == report.body
+
+    // Only the studio got the remark, so only its report quotes that.
+    expect excerpts_in(studio.get(path)) == Map.of_pairs([(s.remark, "Bolder?")])
+    expect studio.get(path).body.replace(`"excerpt":"Bolder?",`, "") == report.body
     expect studio.get("/reports").text_at("items.0.side") == "studio"
     expect s.dee.get("/reports").text_at("items.0.side") == "collective"
   })
@@ -1511,6 +1514,20 @@ fn Review.the_same_edits_end_an_approval(edit self) {
   expect @ann.approval_count() == 0
 }
 
+fn Review.both_reports_keep_them(self) {
+  expect @bo.approve().text_at("state") == "awaiting_other_side"
+  outcome = @ann.approve()
+  expect outcome.text_at("state") == "complete" and @expected.size == 8
+  path = "/reports/{outcome.text_at("report")}"
+  report = @ann.get(path)
+  expect excerpts_in(report) == @expected
+    and sent_to(report, :both).has_all(Set.of(@expected.keys()))
+  expect @bo.in_studio(outcome).get(path).body == report.body
+
+  expect @ann.delete(@expected.keys()[0]).status() == 204
+  expect @ann.get(path).body == report.body and report.contains("Use the wide logo.")
+}
+
 test "one workspace's comments each show how they begin" {
   with_server(() => {
     var workspace = review()
@@ -1518,6 +1535,43 @@ test "one workspace's comments each show how they begin" {
     workspace.a_long_comment_is_cut()
     workspace.code_points_are_kept_as_written()
     workspace.the_same_edits_end_an_approval()
+    workspace.both_reports_keep_them()
+  })
+}
+
+test "a report quotes no comment that only the other side got, whether or not it was placed" {
+  with_server(() => {
+    s = story()
+    shared = s.ann.comment(s.deck, "For everyone")
+    (ours, theirs) = (s.ann.comment(s.deck, "Kept: placed"), s.bo.comment(s.deck, "Moved: placed"))
+    our_comments = [
+      ours,
+      s.ann.comment(s.logo, "Kept: on a placed file"),
+      s.ann.comment(s.zenith, "Kept: on our client"),
+    ]
+    their_comments = [
+      theirs,
+      s.bo.comment(s.catalog, "Moved: on a placed project"),
+      s.bo.comment(s.acme, "Moved: on their client"),
+    ]
+    expect s.propose().status() == 204 and s.ann.delete(s.remark).status() == 204
+    expect s.ann.place([ours, s.logo], "collective").status() == 204
+    expect s.bo.place([theirs, s.catalog], "studio").status() == 204
+    expect s.ann.place([s.deck], "both").status() == 204
+    expect excerpts_in(s.cy.get("/split")).size == 7
+    s.approve_for_studio()
+    outcome = s.ann.approve()
+
+    for (desk, got, secret) in [
+      (s.ann, our_comments, "Moved"),
+      (s.bo.in_studio(outcome), their_comments, "Kept"),
+    ] {
+      report =
+        desk.add_member("new to {desk.workspace}").get("/reports/{outcome.text_at("report")}")
+      expect not report.contains(secret)
+      expect Set.of(excerpts_in(report).keys()) == Set.of(got).union(Set.of([shared]))
+      expect list_at<Entry>(report, "records").count(entry => entry.kind == :comment) == 7
+    }
   })
 }
 
@@ -1586,7 +1640,8 @@ test "a split from before excerpts keeps its fingerprint and its approval, and a
     expect ann.fingerprint() == fingerprint_before_excerpts
     expect ann.entry(4).excerpt == "Check the margins"
     expect ann.patch(2, named("Zenith Ltd")).status() == 200 and ann.approval_count() == 1
-    expect ann.approve().text_at("state") == "complete"
+    report = ann.get("/reports/{ann.approve().text_at("report")}")
+    expect excerpts_in(report) == Map.of_pairs([(4, "Check the margins")])
     expect ann.get("/reports/{workspace}").body
       == `{"records":[{"id":4,"kind":"comment","goes_to":"both"}]}`
   })
@@ -1631,7 +1686,7 @@ fn Story.try_edit(self, change: Edit) {
       body = json.object()
         .put("kind", kind)
         .put("name", if kind == :comment { none } else { some("New") })
-        .put("body", "new")
+        .put("body", "new, after record {records[records.size - 1].id}. ".repeat(slot + 1))
         .put("is_copyable", if kind == :license { some(false) } else { none })
         .put(
           "parent",
@@ -1864,6 +1919,11 @@ fn lost_references(before: [Whole], kept: [Whole], side: Side) -> List<Cut> {
   lost
 }
 
+fn openings(records: [Whole]) -> Map<Int, Text> {
+  comments = records.filter(record => record.kind == :comment)
+  Map.of(comments, comment => (comment.id, copy comment.body.first_chars(80)))
+}
+
 type Round = (Edit, Change?)
 type Rounds = List<Round> where it.size <= 8
 
@@ -1884,6 +1944,7 @@ fn expect_split_as_approved(early: [Edit], late: [Round], side: Side, first: Sid
     }
 
     (before, everyone) = (s.ann.contents(), s.ann.member_ids())
+    expect excerpts_in(s.ann.get("/split")) == openings(before)
     outcome = s.speaker(if first == :studio { :collective } else { :studio }).approve()
     studio = s.bo.in_studio(outcome)
     expect studio.member_ids() == approved.terms.members
@@ -1903,7 +1964,12 @@ fn expect_split_as_approved(early: [Edit], late: [Round], side: Side, first: Sid
       expect ours.has(id) == (placement != :studio) and theirs.has(id) == (placement != :collective)
     }
 
-    report = s.ann.get("/reports/{outcome.text_at("report")}")
+    path = "/reports/{outcome.text_at("report")}"
+    for desk in [s.ann, studio] {
+      expect excerpts_in(desk.get(path)) == openings(desk.contents())
+    }
+
+    report = s.ann.get(path)
     expect placed_in(report) == approved.placements
     expect sent_to(report, :collective) == ours.difference(theirs)
     expect sent_to(report, :studio) == theirs.difference(ours)

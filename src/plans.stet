@@ -74,6 +74,8 @@ pub type Plan {
   pub readonly collective: Catalog,
   pub readonly studio: Catalog,
 }
+  // It has no excerpts, so its fingerprint covers none.
+  claim every entry in @outline.records { entry.excerpt is none }
   // Unless it's blocked, the collective keeps its owner.
   claim if @outline.blockers.is_empty() {
     every seat in @outline.members { seat.id != @outline.owner or seat.goes_to == :collective }
@@ -258,9 +260,6 @@ pub fn make(proposal: Proposal, items: Catalog, people: [Person], owner: Uuid) -
       and is_entry_for(entry, item)
       and entry.is_affected == is_affected_by(result.outline, entry, item)
   }
-
-  // It has no excerpts, so nor does what its fingerprint covers.
-  claim every entry in result.outline.records { entry.excerpt is none }
 
   // It's for this proposal and this owner, so that no other's approvals fit it.
   claim result.outline.id == proposal.id

@@ -1,4 +1,5 @@
-// The report of where everything went. Each side keeps its own copy, which never changes.
+// The report of where everything went. Each side keeps its own copy, which never changes. The two
+// differ only in which comments have an excerpt.
 import error
 import json { Json }
 import sql { Row }
@@ -10,7 +11,8 @@ import server/verbs { Verbs }
 import ./access { Member, Workspace }
 import ./approvals { Approval }
 import ./division { Side }
-import ./plans { Contest, Entry, Outline, Seat }
+import ./excerpts { Excerpts }
+import ./plans { Contest, Entry, Plan, Seat }
 import ./shares { Cut }
 
 pub fn add_routes(edit router: http.Router<Text>) {
@@ -32,31 +34,54 @@ data Report is Json {
 // It's kept as the text that's sent, so later versions of the program needn't be able to read it.
 pub fn file(
   edit tx: Tx,
-  collective: Workspace,
-  studio: Workspace,
-  outline: Outline,
+  workspace: Workspace,
+  side: Side,
+  plan: Plan,
   given: [Approval],
+  found: Excerpts,
 ) {
+  outline = plan.outline
   document = json.encode(Report {
     id: outline.id,
     studio_name: outline.studio_name,
     owner: outline.owner,
     approvals: given,
     members: outline.members,
-    records: outline.records,
+    records: records_for(side, outline.records, found),
     contested: outline.contested,
     cuts: outline.cuts,
   })
 
-  save(edit tx, collective, :collective, outline, document)
-  save(edit tx, studio, :studio, outline, document)
-}
-
-fn save(edit tx: Tx, workspace: Workspace, side: Side, outline: Outline, document: Str) {
   tx.execute("""
     insert into {workspace.editable_reports()} (id, side, studio_name, document)
     values ({outline.id}, {side}, {outline.studio_name}, {document})
     """)
+}
+
+// An excerpt is a comment's contents, so a side's report only has those of the comments that it
+// got.
+fn records_for(side: Side, entries: [Entry], found: Excerpts) -> List<Entry> {
+  proved require every entry in entries { entry.excerpt is none }
+
+  // It lists every record as the plan does, and each comment that the side got has its own excerpt.
+  claim result.size == entries.size and every at, entry in result {
+    entry == Entry { ..entries[at], excerpt: entry.excerpt }
+      and (entry.excerpt is not none) == (entry.kind == :comment and entry.goes_to.includes(side))
+      and (entry.excerpt is none or entry.excerpt == found.get(entry.id))
+  }
+
+  // Neither side gets a word of what went to the other alone.
+  claim every entry in result {
+    if (side, entry.goes_to) is (:studio, :collective) | (:collective, :studio) {
+      entry.excerpt is none
+    }
+  }
+
+  entries.map(entry => if entry.goes_to.includes(side) {
+    excerpts.added_to(entry, found)
+  } else {
+    entry
+  })
 }
 
 // `side` is the one that this workspace was, in that split.

@@ -4,6 +4,7 @@ import sql { Row }
 import server/db { Tx }
 import ./access { Workspace }
 import ./approvals { Approval }
+import ./excerpts
 import ./plans { Plan }
 import ./reports
 
@@ -30,8 +31,10 @@ pub fn carry_out(edit tx: Tx, collective: Workspace, plan: Plan, given: [Approva
   studio =
     access.found_workspace(edit tx, plan.outline.studio_name, plan.outline.lead, last_record_id)
   copy_studio_share(edit tx, collective, studio, plan)
+  found = excerpts.load(edit tx, collective)  // It still has every comment.
   remove_moved(edit tx, collective, plan)
-  reports.file(edit tx, collective, studio, plan.outline, given)
+  reports.file(edit tx, collective, :collective, plan, given, found)
+  reports.file(edit tx, studio, :studio, plan, given, found)
 
   leavers = plan.outline.members.filter(seat => seat.goes_to == :studio).map(seat => seat.id)
   access.finish_split(edit tx, collective, studio, leavers)
