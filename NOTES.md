@@ -1,7 +1,7 @@
 # Notes
 
 ## Open questions
-- **Should a report quote a comment that only the other side got?** The ticket on excerpts asks for one on each comment. But an excerpt is a comment's contents, and all of a short one's, and a report is shown to anyone who joins later. Quoting one that's placed with the other side would break rule 11, and quoting any that's now only in the other workspace would break rule 7. So each side's report has the excerpts of just the comments that it got, and lists the rest without one. If rule 7 isn't meant to cover what was once shared, later reports could quote the unplaced ones too.
+- **Should a report quote a comment that only the other side got?** The ticket on excerpts asks for one on each comment. But an excerpt is a comment's contents, and all of a short one's, and a report is shown to anyone who joins later. Quoting one that's placed with the other side would break rule 11, and quoting any that's now only in the other workspace would break rule 7. So each side's report has the excerpts of just the comments that it got, and lists the rest without one. If rule 7 isn't meant to cover what was once shared, later reports could also quote those that no placement keeps from that side.
 
 ## Rules that must always hold
 1. After the split, none of my records refers to anything in the other workspace.

@@ -9,7 +9,7 @@ stet build
 export OPERATOR_TOKEN=$(od -An -N16 -tx1 /dev/urandom | tr -d ' ')
 kit/bin/with-database tmp/main &
 ```
-That uses a development database, unless DATABASE_URL names another. The server creates its tables, and listens on HOST and PORT, which default to 127.0.0.1 and 8080.
+That uses a development database, unless DATABASE_URL names another, whose encoding has to be UTF8. The server creates its tables, and listens on HOST and PORT, which default to 127.0.0.1 and 8080.
 
 Here Bo leaves with the client Acme, and gets the font that both clients use.
 ```sh
@@ -38,6 +38,8 @@ call $ann GET $w/reports/$report
 ```
 
 ## Upgrading
+Excerpts need no migration. An open split shows them at once, and keeps its fingerprint and its approvals. Old reports stay as they are, and a split that an older build completes has none.
+
 If you're upgrading from a build without placements, stop it before anyone places a record, since it would plan a split without them. It won't start again once this one has migrated. An open split keeps its fingerprint and its approvals, and old reports stay as they are.
 
 If you're upgrading from a build without owners, stop it first. Once this one has migrated, that one can't add a workspace, carry out a split or start again. One whose workspaces shared a sequence of record ids can't add records either.
@@ -60,7 +62,7 @@ Each takes a bearer token. `…` stands for `/workspaces/:workspace`.
 | `POST`, `GET …/records` | Member | `kind`, `name`, `body`, `parent`, `assets`, `is_copyable`. The list can be filtered by `kind` and `parent` |
 | `GET`, `PATCH`, `DELETE …/records/:id` | Member | Any of those but `kind`. Only the owner may change `is_copyable` |
 | `PUT`, `DELETE …/split` | Administrator | `studio_name`, `clients`, `members`, `lead` |
-| `GET …/split` | Member | The plan: its `owner`, where each record `goes_to` and any that's `placed`, the `contested` licenses, the references that it `cuts`, its `blockers`, its `fingerprint` and its `approvals` |
+| `GET …/split` | Member | The plan: its `owner`, where each record `goes_to` and any that's `placed`, each comment's `excerpt`, the `contested` licenses, the references that it `cuts`, its `blockers`, its `fingerprint` and its `approvals` |
 | `PUT …/split/licenses/:id` | The lead or the owner | `side`: `collective` or `studio` |
 | `POST …/split/placements` | The same | `records`: 1 to 1000 ids. `goes_to`: `collective`, `studio`, `both`, or `default`, which removes their placements |
 | `POST`, `DELETE …/split/approval` | The same | The `fingerprint` of the plan that they read. The second side's approval carries it out |
@@ -69,6 +71,8 @@ Each takes a bearer token. `…` stands for `/workspaces/:workspace`.
 A record is a `client`, `project`, `file`, `template`, `license` or `comment`. A project's `parent` may be a client, a file's a client or a project, and a comment's anything but a comment. Clients, projects, files and templates list the files, templates and licenses that they use as `assets`. A license has to say whether it `is_copyable`.
 
 A placed record goes exactly where it's placed, and a side that doesn't get it loses its references to it. A comment follows its record unless it's placed itself. The split is blocked with `unfit_placement` while a comment is placed with a side that doesn't get its record, or a license that's placed with `both` can no longer be copied. Both sides' reports still name every record, wherever it's placed.
+
+A comment has no name, so the plan gives its `excerpt`: the first 80 Unicode code points of its text, just as written. **A side's report only has the excerpts of the comments that it got,** whether moved, kept or copied. It lists the other side's comments without one, since their contents aren't its to keep.
 
 Lists other than the members come in pages of up to 100: pass one's `next` as `after`. A write with an `Idempotency-Key` header can safely be sent again, except a request for a token, which ends the last one each time. A repeat gets the first reply, so read the plan to see whether an approval still stands.
 
@@ -98,6 +102,11 @@ These are about approvals:
 - If a route for records, roles, joining, removing a member, a handover, the terms, an assignment or a placement saves anything, it then calls the function that ends that workspace's stale approvals, and writes nothing afterward.
 - Every route that's added with `router.change`, including any new one, calls that function before it commits, unless src/main.stet names it as exempt. This rule doesn't say that the call comes after the route's writes, which is left to the route's own claim.
 
+These are about excerpts:
+- A plan is made and fingerprinted without them. Only showing a plan and carrying one out call the function that reads them.
+- Adding its excerpt changes nothing else in a record's entry. A comment gets the one that was loaded for its id, and no other kind gets any.
+- The records that are listed for a side's report are the plan's, with an excerpt for just the comments that go to that side or to `both`.
+
 These are about the owner:
 - The right to hand a workspace over is only given to a caller who was just read as its owner.
 - An edit that asks to change a license's `is_copyable` writes nothing unless its caller was just read as the owner.
@@ -113,15 +122,16 @@ The proofs start from the rows that were loaded, and stop at the plan. They don'
 
 ## What's only tested
 - That the SQL loads the workspace faithfully and saves just what was planned, including the members, the owner and the placements, and that the report repeats the plan.
+- That a loaded excerpt is the first 80 code points of that comment's text, since SQL cuts it. That the plan's reply has the excerpts, and that each workspace gets the report for its own side. Generated texts and edits try these.
 - That a change to a record's `assets` raises its version, that a stale approval is really deleted, and that any other is kept. Generated changes to the records, members, owner, terms, assignments and placements try this, with either side approving first.
 - That no cut is listed twice, what a contest says about who uses the license and whom it's assigned to, and which reasons a blocked plan gives.
 - Which requests to place are refused, that a refused one changes nothing, and when a placement ends.
 - That a record with an unfit placement goes where it would if unplaced. The whole division is compared with a slow model.
 - That roles are enforced, and that nobody sees or changes a workspace that they don't belong to. Three access tests between them try every route but the operator's two, which have a plain test. The main one can't fully try `PUT …/split`, since its first terms only work once, so that route has its own. None tries someone who has left one workspace for another, which only plain tests do.
 - That no other route lets anyone but the owner change the owner or a license's `is_copyable`, and that only the lead and the owner place, assign or withdraw. Generated moves by four members also try to unseat the owner, or to split without them.
-- Who becomes the owner in the upgrade to owners, and that it ends approvals and keeps reports. That the upgrade to placements keeps a fingerprint and its approval.
+- Who becomes the owner in the upgrade to owners, and that it ends approvals and keeps reports. That the upgrades to placements and to excerpts keep a fingerprint and its approval.
 - That after a split, no reply tells one side what the other does, even by a record's id. How long a reply takes isn't compared.
 - That a workspace never gives a record's id twice, even across the upgrade from the shared sequence.
 - That a split happens once, and whole or not at all, despite races and crashes.
-- The quotas, and that the largest workspace can be split, with nearly 19,000 placements.
+- The quotas, and that the largest workspace can be split, with nearly 19,000 placements, or with 19,997 comments of the greatest length.
 - That a large workspace, or a studio just split from one, stays quick when Postgres's statistics are out of date. Four such cases are tried.
