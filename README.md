@@ -77,7 +77,13 @@ A comment has no name, so the plan gives its `excerpt`: the first 80 Unicode cod
 Lists other than the members come in pages of up to 100: pass one's `next` as `after`. A write with an `Idempotency-Key` header can safely be sent again, except a request for a token, which ends the last one each time. A repeat gets the first reply, so read the plan to see whether an approval still stands.
 
 ## What's proved
-The leavers *need* their clients, what's placed with the studio or with `both`, and all that those contain or use, however indirectly. The collective needs every other record, what's placed with it or with `both`, and all that those contain or use. Neither needs what's placed with the other alone, or follows it any further. A comment's placement changes nobody's needs, and nor does an unfit one.
+The proofs start from the rows that were loaded, and stop at the plan. They don't see what a SQL statement does, so loading a workspace and saving its split are only tested.
+
+The rules speak of what each side *needs*:
+- The leavers need their clients, and what's placed with the studio or with `both`.
+- The collective needs each record that the leavers don't, and what's placed with it or with `both`.
+- A side also needs all that those records contain or use, however indirectly. That stops at any record that's placed with the other side alone.
+- Placing a comment changes nobody's needs, and nor does an unfit placement.
 
 These hold for every plan that's made:
 - Neither side's records refer to anything that it doesn't get.
@@ -92,28 +98,27 @@ These hold for every plan that's made:
 These hold for a plan with no blockers, which is the only kind that can be carried out:
 - No record is lost, and a license that can't be copied is on exactly one side.
 - Each placed record is on just the side or sides that it was placed with.
-- A side gets all that its records use, apart from such a license that was assigned to the other, and what was placed with the other alone.
+- A side gets all that its records use, apart from a license that can't be copied and was assigned to the other, and what was placed with the other alone.
 - Every reference that a side loses is in its `cuts`.
 
 These are about approvals:
-- A plan is only carried out with two approvals of its fingerprint: one from the lead that it names, and one from the owner that it names, who is another person and isn't sent to the studio.
-- A record is affected just if it doesn't simply stay, is placed, loses a reference, or is a contested license or a comment on one.
+- A plan is only carried out with two approvals of its fingerprint: one from the lead that it names, and one from the owner that it names, who is another person and isn't sent to the studio. That each stored approval is from the person who sent it, and for the plan that they read, is only tested.
+- A record is *affected* just if it goes anywhere but to the collective alone, is placed, loses a reference, or is a contested license or a comment on one. The fingerprint leaves all other records out, so any member, even a leaver, can change one without ending an approval, as long as the rest of the plan stays the same.
 - Unless SHA-256 collides, two plans have the same fingerprint just if they agree on the proposal's id, the studio's name, the owner, the lead, the members, the contests, the cuts, the blockers, and each affected record's id, kind, name, version, destination and placement. Two such plans have the same placements, and move and copy the same records, at the same versions.
-- If a route for records, roles, joining, removing a member, a handover, the terms, an assignment or a placement saves anything, it then calls the function that ends that workspace's stale approvals, and writes nothing afterward.
-- Every route that's added with `router.change`, including any new one, calls that function before it commits, unless src/main.stet names it as exempt. This rule doesn't say that the call comes after the route's writes, which is left to the route's own claim.
+- Each change to a workspace's records, members, roles, owner, terms, assignments or placements ends with the step that removes its outdated approvals, unless it completes the split or calls it off. That the step removes the right ones is only tested.
 
 These are about excerpts:
 - A plan is made and fingerprinted without them. Only showing a plan and carrying one out call the function that reads them.
-- Adding its excerpt changes nothing else in a record's entry. A comment gets the one that was loaded for its id, and no other kind gets any.
-- The records that are listed for a side's report are the plan's, with an excerpt for just the comments that go to that side or to `both`.
+- Adding an excerpt changes nothing else that the plan says about a record. A comment gets the one that was loaded for it, and no other kind of record gets any.
+- The list of records that's made for a side's report is the plan's, with excerpts for just the comments that go to that side or to `both`.
 
-These are about the owner:
-- The right to hand a workspace over is only given to a caller who was just read as its owner.
-- An edit that asks to change a license's `is_copyable` writes nothing unless its caller was just read as the owner.
+These are about the owner, meaning whoever the database names as the owner during the request:
+- Only the owner is given the right to hand the workspace over.
+- An edit that asks to change a license's `is_copyable` writes nothing unless it's the owner's.
 
-The compiler refuses a new route that writes until it's listed in src/main.stet, and listed again for each kind of row that it writes and that plans are made from.
-
-The proofs start from the rows that were loaded, and stop at the plan. They don't see what a SQL statement does.
+These guard a route that's added later:
+- If it writes, the compiler refuses it until it's listed in src/main.stet. It has to be listed again to write records, members, the owner, the terms, assignments or placements. There's no such list for accounts, though a plan has their names.
+- If it's added with `router.change`, it has to run the step that removes outdated approvals, unless src/main.stet exempts it. That it does so last, and for the right workspace, takes a claim of its own.
 
 ## What's checked at run time
 - The database refuses a reference from one workspace's record to another's, and a workspace whose one owner isn't among its administrators.
@@ -128,7 +133,7 @@ The proofs start from the rows that were loaded, and stop at the plan. They don'
 - Which requests to place are refused, that a refused one changes nothing, and when a placement ends.
 - That a record with an unfit placement goes where it would if unplaced. The whole division is compared with a slow model.
 - That roles are enforced, and that nobody sees or changes a workspace that they don't belong to. Three access tests between them try every route but the operator's two, which have a plain test. The main one can't fully try `PUT …/split`, since its first terms only work once, so that route has its own. None tries someone who has left one workspace for another, which only plain tests do.
-- That no other route lets anyone but the owner change the owner or a license's `is_copyable`, and that only the lead and the owner place, assign or withdraw. Generated moves by four members also try to unseat the owner, or to split without them.
+- That no other route lets anyone but the owner change the owner or a license's `is_copyable`, and that only the lead and the owner place, assign, approve or withdraw. Generated moves by four members also try to unseat the owner, or to split without them.
 - Who becomes the owner in the upgrade to owners, and that it ends approvals and keeps reports. That the upgrades to placements and to excerpts keep a fingerprint and its approval.
 - That after a split, no reply tells one side what the other does, even by a record's id. How long a reply takes isn't compared.
 - That a workspace never gives a record's id twice, even across the upgrade from the shared sequence.
