@@ -31,3 +31,23 @@ NOTES.md allows each of these, and I saw each happen.
 - 20,000 records as clients, files, comments or licenses, statistics taken from nearly empty tables, and 300 edits at once under an approval. No split took over 3 s.
 
 I didn't try the upgrades, or a database that isn't UTF8, since the development database's user can't create one.
+
+## 2027-01-09, of 1014d71
+No new bug. I looked where the review above didn't. The code hasn't changed since, so its bug and its questions are still open.
+
+### For the owner to decide
+I saw each of these happen.
+- **The upgrade to owners can cost a founder their workspace,** as README.md allows. Ann created one under c31656f, and made Bo an administrator. No split was open, and his id sorted first, so he became the owner and removed her. Should the operator be able to name the owners?
+- **The operator can act as anyone.** They issued a new token for Ann, and completed a split with it. Ann's own token then got 401. NOTES.md says that the operator gets 404 for all of a workspace, but that's only with their own token. Should README.md say that the operator is trusted, as it does of the owner?
+- **A large split can stall every other workspace until it ends.** One moved 19,998 files of 20,000 bytes, in 7 to 11 s. With 14 or 16 edits to that workspace waiting for it, a stranger's read of their own members took 6 to 9 s. With 10, it was instant. Nothing failed. NOTES.md only allows for "a second or two", after a burst of hundreds.
+- **Some of the collective's own work ends an approval, though NOTES.md says that it isn't relevant.** Acme and Zenith both used a font that was assigned to the collective, and Bo approved. Ann added a file to Zenith that uses the font. The file isn't affected, but it joined the contest's `used_by`, and his approval ended. That errs on the safe side, and the tests' model agrees, so NOTES.md may just need to say so.
+- **A build from before placements ignores them if it's left running,** as README.md warns. A comment was placed with the collective through the new build. Both sides then read and approved the plan through 296cb4d, and the studio got the comment.
+
+### What else I tried, and found right
+- Upgrades from five real builds (04a4c7a, 2fb7af1, c31656f, 296cb4d and 88878b6), with three new servers starting at once. Each had open splits, approvals, reports, an invitation and a used idempotency key. Only 88878b6 starts again afterward, as README.md says. Also an upgrade of 20,000 workspaces, and a dump and restore under an approval.
+- Two servers on one database, with 16 callers making 380,000 random requests, including joins, removals, handovers and 474 splits. There was no 500, deadlock or stale approval, and each studio's report had the members, cuts and affected records that were approved.
+- Losing the database connection, or hanging up, partway through a large split, and then retrying on the other server.
+- Twelve large splits at once, and one among 40 readers of its plan. A large split on connections that had done up to 50 small ones, and beside 30 other full workspaces. Deleting a template with nearly 20,000 placed comments.
+- Unknown and repeated JSON fields, odd patches and queries, another list's `after`, reordered terms, one idempotency key in two workspaces, a stalled request body, a leaver's open invitation, paging through 105 reports, and README.md's example.
+
+I didn't try a connection pooler, or a database that isn't UTF8, which README.md rules out.
