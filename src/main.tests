@@ -1647,6 +1647,122 @@ test "a split from before excerpts keeps its fingerprint and its approval, and a
   })
 }
 
+// ## A leaver's edits
+
+// Ann owns the workspace, and Dee stays with her. Bo and Cy are to leave with Acme, and Bo leads.
+data Parting {
+  ann: Desk,
+  bo: Desk,
+  cy: Desk,
+  dee: Desk,
+  zenith: Int,
+  brief: Int,  // A file of Zenith's.
+  deck: Int,   // A template that nobody uses.
+}
+
+fn parting() -> Parting {
+  ann = found_workspace("ann")
+  (bo, cy, dee) = (ann.add_member("bo"), ann.add_member("cy"), ann.add_member("dee"))
+  (acme, zenith) = (ann.add(:client, "Acme"), ann.add(:client, "Zenith"))
+  brief = ann.add(:file, "Brief", zenith)
+  deck = ann.post_record(`{"kind":"template","name":"Deck","body":"Twelve slides"}`).int_at("id")
+  expect ann.propose([acme], [bo, cy]).status() == 204
+  Parting { ann, bo, cy, dee, zenith, brief, deck }
+}
+
+fn Parting.a_deletion_ends_the_owners_approval(self) {
+  approved = @ann.fingerprint()
+  expect @ann.approve().text_at("state") == "awaiting_other_side"
+  expect @bo.delete(@brief).status() == 204
+  expect @ann.approval_count() == 0 and @ann.fingerprint() != approved
+  @bo.expect_outdated(approved)
+  expect @bo.approve().text_at("state") == "awaiting_other_side"
+}
+
+fn Desk.expect_outdated(self, fingerprint: Str) {
+  reply = @approve_plan(fingerprint)
+  expect reply.status() == 409 and reply.text_at("code") == "plan_changed"
+}
+
+fn Parting.undoing_brings_nothing_back(self) {
+  first = @ann.fingerprint()
+  expect @cy.patch(@deck, `{"body":"gone"}`).status() == 200
+  expect @cy.patch(@deck, `{"body":"Twelve slides"}`).status() == 200
+  expect @ann.approval_count() == 0
+  expect @ann.entry(@deck) is Entry { goes_to: :collective, is_affected: false, .. }
+  @ann.expect_outdated(first)
+
+  // No approval stands now, and the plan shows nothing of this but its fingerprint.
+  (second, plan) = (@ann.fingerprint(), @ann.get("/split").body)
+  expect @cy.delete(@cy.comment(@zenith, "Never mind")).status() == 204
+  @ann.expect_outdated(second)
+  expect @ann.get("/split").body == plan.replace(second, @ann.fingerprint())
+}
+
+fn Parting.only_a_leavers_real_change_counts(self) {
+  client = @cy.person.client.with_header("idempotency-key", "memo")
+  retrying = Desk { ..@cy, person: Person { ..@cy.person, client } }
+  memo = retrying.add(:file, "Memo", @zenith)
+  approved = @ann.fingerprint()
+  expect @ann.approve().text_at("state") == "awaiting_other_side"
+
+  expect retrying.add(:file, "Memo", @zenith) == memo
+  expect @cy.patch(@deck, `{"body":"Twelve slides"}`).status() == 200
+  expect @cy.delete(@zenith).status() == 409 and @cy.delete(@brief).status() == 404
+  expect @dee.patch(@deck, `{"body":"Ten slides"}`).status() == 200
+  _ = @ann.add(:file, "Notes", @zenith)
+  expect @ann.fingerprint() == approved and @ann.approval_count() == 1
+  expect @bo.approve().text_at("state") == "complete"
+}
+
+test "a leaver can't change what stays, and then finish the split on an old approval" {
+  with_server(() => {
+    workspace = parting()
+    workspace.a_deletion_ends_the_owners_approval()
+    workspace.undoing_brings_nothing_back()
+    workspace.only_a_leavers_real_change_counts()
+  })
+}
+
+test "the terms at the time say who's a leaver, even if that's the owner" {
+  with_server(() => {
+    s = story()
+    expect s.ann.set_role(s.cy.person, "admin").status() == 204
+    s.approve_for_studio()
+    approved = s.ann.fingerprint()
+
+    // Cy edits while he's to stay.
+    expect s.ann.propose([s.acme], [s.bo]).status() == 204
+    expect s.cy.patch(s.spare, named("Cy's")).status() == 200
+    expect s.propose().status() == 204 and s.ann.fingerprint() == approved
+
+    // He edits as an owner who's to leave, and new terms don't undo that.
+    expect s.ann.hand_over(s.cy.person).status() == 204
+    expect s.cy.patch(s.spare, named("Spare")).status() == 200
+    expect s.cy.hand_over(s.ann.person).status() == 204
+    expect s.ann.propose([s.acme], [s.bo]).status() == 204 and s.propose().status() == 204
+    s.ann.expect_outdated(approved)
+  })
+}
+
+// Bo has edited Zenith while the split was open, and then Ann has approved.
+const leavers_old_edit: Sql = """
+  update record set body = 'by Bo', version = 2 where id = 2;
+  update approval set side = 'collective', approver = (select owner from workspace)
+  """
+
+test "a leaver's edit from before the upgrade doesn't count, but the next one does" {
+  inserts = [rows_before_excerpts, leavers_old_edit]
+  test_db.run(main, database.Migrations.steps[..23], inserts: inserts, () => {
+    [some(id), some(workspace)] =
+      test_db.rows("select lead, workspace_id from proposal")[0] else panic("no split is open")
+    bo = sign_in_again(id, workspace)
+    expect bo.fingerprint() == fingerprint_before_excerpts
+    expect bo.get("/split").text_at("approvals.0.side") == "collective"
+    expect bo.patch(2, `{"body":"by Bo again"}`).status() == 200 and bo.approval_count() == 0
+  })
+}
+
 // ## Any edits
 
 // One of the workspace's records, by its position.
