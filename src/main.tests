@@ -1795,8 +1795,8 @@ fn Desk.contents(self) -> List<Whole> { list_at<Whole>(@get("/records"), "items"
 fn at(records: [Whole], slot: Slot) -> Whole { records[slot % records.size] }
 
 // The server may refuse an edit. Acme is never deleted, so that there's a split to make.
-fn Story.try_edit(self, change: Edit) {
-  records = @dee.contents()
+fn Story.try_edit(self, editor: Desk, change: Edit) {
+  records = editor.contents()
   reply = match change {
     :add(kind, slot) => {
       body = json.object()
@@ -1812,27 +1812,30 @@ fn Story.try_edit(self, change: Edit) {
             none
           },
         )
-      @dee.post_record(body.finish())
+      editor.post_record(body.finish())
     }
-    :reword(slot) => @dee.patch(
+    :reword(slot) => editor.patch(
       at(records, slot).id,
       json.object().put("body", "{at(records, slot).body}!").finish(),
     )
     :move(slot, to) =>
-      @dee.patch(at(records, slot).id, json.object().put("parent", at(records, to).id).finish())
+      editor.patch(at(records, slot).id, json.object().put("parent", at(records, to).id).finish())
     :use(slot, used) =>
-      @dee.set_assets(at(records, slot).id, at(records, slot).assets + [at(records, used).id])
-    :drop_uses(slot) => @dee.set_assets(at(records, slot).id, [])
-    :set_copyable(slot, to) => @speaker(:collective)
-      .patch(at(records, slot).id, json.object().put("is_copyable", to).finish())
+      editor.set_assets(at(records, slot).id, at(records, slot).assets + [at(records, used).id])
+    :drop_uses(slot) => editor.set_assets(at(records, slot).id, [])
+    :set_copyable(slot, to) =>
+      editor.patch(at(records, slot).id, json.object().put("is_copyable", to).finish())
     :delete(slot) => if at(records, slot).id == @acme {
       return
     } else {
-      @dee.delete(at(records, slot).id)
+      editor.delete(at(records, slot).id)
     }
   }
 
   expect reply.status() is 200 | 201 | 204 | 400 | 409
+    or (reply.status() == 403
+      and change is :set_copyable(_, _)
+      and editor.owner() != editor.person.id)
 }
 
 // The records that `ids` names, with only their references to each other.
@@ -1942,8 +1945,8 @@ fn Desk.try_placing(self, record: Whole, placement: Placement?) {
   expect @placements() == expected
 }
 
-// All that NOTES.md calls relevant to an approval. It has whole records, and makes no use of the
-// server's versions, its `is_affected` or its fingerprint.
+// All that NOTES.md calls relevant to an approval, but for a leaver's edits. It has whole records,
+// and makes no use of the server's versions, its `is_affected` or its fingerprint.
 data Stakes {
   split: Text,
   terms: Terms,
@@ -2008,10 +2011,22 @@ fn Story.settle_and_approve(self, side: Side, first: Side) -> Stakes {
 }
 
 // Expects the approval to stand just if nothing relevant has changed, and renews it otherwise.
-fn Story.check_approval(self, edit approved: Stakes, side: Side, first: Side) {
-  is_unchanged = @ann.stakes() == approved
+fn Story.check_approval(
+  self,
+  edit approved: Stakes,
+  side: Side,
+  first: Side,
+  by_leaver: Bool = false,
+) {
+  is_unchanged = not by_leaver and @ann.stakes() == approved
   expect @ann.approval_count() == if is_unchanged { 1 } else { 0 }
   if not is_unchanged { approved = @settle_and_approve(side, first) }
+}
+
+fn Story.check_fingerprint(self, edit seen: Set<Text>, outdated: Set<Text>) {
+  fingerprint = @ann.fingerprint()
+  expect not outdated.has(fingerprint)
+  seen.add(fingerprint)
 }
 
 fn Desk.member_ids(self) -> Set<Text> {
@@ -2040,22 +2055,50 @@ fn openings(records: [Whole]) -> Map<Int, Text> {
   Map.of(comments, comment => (comment.id, copy comment.body.first_chars(80)))
 }
 
-type Round = (Edit, Change?)
+// Who makes an edit. The owner always stays and Bo always leaves, but the terms decide for the
+// rest.
+type Editor = owner | bo | cy | dee
+
+// Ann stands in for Cy once he's been removed.
+fn Story.desk_of(self, editor: Editor) -> Desk {
+  match editor {
+    :owner => @speaker(:collective)
+    :bo => @bo
+    :cy => if @ann.member_ids().has(@cy.person.id) { @cy } else { @ann }
+    :dee => @dee
+  }
+}
+
+// Makes the edit, and returns whether that was a leaver changing any record.
+fn Story.is_changed_by_leaver(self, editor: Desk, change: Edit) -> Bool {
+  before = @ann.contents()
+  @try_edit(editor, change)
+  @ann.contents() != before and @ann.terms().members.has(editor.person.id)
+}
+
+type Round = (Editor, Edit, Change?)
 type Rounds = List<Round> where it.size <= 8
+type OwnersRounds = List<(Edit, Change?)> where it.size <= 8
 
 // `early` comes before the proposal, and `late` after the side that's `first` has approved.
 fn expect_split_as_approved(early: [Edit], late: [Round], side: Side, first: Side) {
   with_server(() => {
     s = story()
-    for change in early { s.try_edit(change) }
+    for change in early { s.try_edit(s.ann, change) }
     expect s.propose().status() == 204
     var approved = s.settle_and_approve(side, first)
-    for (to_record, to_other) in late {
-      s.try_edit(to_record)
-      s.check_approval(edit approved, side, first)
+
+    // Once a leaver has changed a record, no fingerprint that anyone has seen ever comes back.
+    var seen = Set.of([s.ann.fingerprint()]), outdated = Set<Text>()
+    for (editor, to_record, to_other) in late {
+      by_leaver = s.is_changed_by_leaver(s.desk_of(editor), to_record)
+      if by_leaver { outdated.add_all(seen) }
+      s.check_approval(edit approved, side, first, by_leaver)
+      s.check_fingerprint(edit seen, outdated)
       if to_other is some(change) {
         s.try_change(change)
         s.check_approval(edit approved, side, first)
+        s.check_fingerprint(edit seen, outdated)
       }
     }
 
@@ -2098,24 +2141,36 @@ fn expect_split_as_approved(early: [Edit], late: [Round], side: Side, first: Sid
 
 test "whatever is edited, each side gets what it approved, and the report is true" (
   early: Edits,
+  late: OwnersRounds,
+  side: Side,
+  first: Side,
+) {
+  set_time_limit(10m)
+  rounds = late.map(((to_record, to_other)) => (Editor.owner, to_record, to_other))
+  expect_split_as_approved(early, rounds, side, first)
+}
+
+test "whoever edits, no approval of an earlier plan counts once a leaver has changed a record" (
   late: Rounds,
   side: Side,
   first: Side,
 ) {
   set_time_limit(10m)
-  expect_split_as_approved(early, late, side, first)
+  expect_split_as_approved([], late, side, first)
 }
 
 type Placings = List<(Edit, Slot, Placement?)> where it.size <= 8
 
-// Few of the last test's changes are placements, so in this one they all are.
+// Few of those tests' changes are placements, so in this one they all are.
 test "whatever is placed, each side gets what it approved, and the report is true" (
   placings: Placings,
   side: Side,
   first: Side,
 ) {
   set_time_limit(10m)
-  late = placings.map(((change, slot, placement)) => (change, some(Change.place(slot, placement))))
+  late = placings.map(
+    ((change, slot, placement)) => (Editor.owner, change, some(Change.place(slot, placement)))
+  )
   expect_split_as_approved([], late, side, first)
 }
 
@@ -2149,8 +2204,31 @@ test "every kind of change is judged rightly, whichever side has approved" {
   ]
 
   // Each record is reworded in turn.
-  late = List.filled_by(changes.size, nth => (Edit.reword(nth % 10), some(changes[nth])))
+  late =
+    List.filled_by(changes.size, nth => (Editor.owner, Edit.reword(nth % 10), some(changes[nth])))
   expect_split_as_approved([], late, :studio, each(Side.all))
+}
+
+// A plain run draws few edits, so this tries each kind. They're on records that only the collective
+// keeps, where it matters most who made them: Zenith is in slot 1, Spare in 3 and Catalog in 7.
+test "every kind of edit is judged by who made it, whichever side has approved" {
+  set_time_limit(5m)
+  edits: List<Edit> = [
+    :add(:file, 1),
+    :add(:license, 1),
+    :add(:comment, 3),
+    :reword(3),
+    :move(10, 7),
+    :move(10, 7),  // It's there already.
+    :use(10, 3),
+    :delete(3),  // It's in use.
+    :drop_uses(10),
+    :set_copyable(11, true),
+    :delete(3),
+  ]
+
+  editor = each(Editor.all)
+  expect_split_as_approved([], edits.map(change => (editor, change, none)), :studio, each(Side.all))
 }
 
 // ## Races and failures
