@@ -18,6 +18,7 @@
 12. Both sides have approved the very placements that are carried out.
 13. An excerpt is always the very start of that comment's own text.
 14. Excerpts change neither where a record goes nor which edits end an approval.
+15. Once a leaver changes any record, no approval of an earlier plan counts.
 
 Rules 1, 2 and 4 hold whatever is placed.
 
@@ -45,6 +46,12 @@ Rules 1, 2 and 4 hold whatever is placed.
 - A workspace holds at most 20,000 records, 100,000 uses of assets, 1000 members and 1000 open invitations. Someone who is in 100 workspaces can't create or join another.
 - A name has at most 200 characters, a record's text at most 20,000 bytes, and a record uses at most 1000 assets.
 
+### A leaver's edits
+- While a split is open, it's a relevant edit whenever someone whom the terms then name as leaving adds, changes or deletes any record. That includes an owner who's named.
+- It ends both sides' approvals, and changes the fingerprint even if no approval stands. Neither undoing it nor changing the terms brings back an approval or an earlier fingerprint.
+- It doesn't make the record affected, or change where anything goes.
+- A refused request, an edit that changes nothing and a repeat under the same `Idempotency-Key` don't count.
+
 ### Placements
 - Whoever speaks for either side may place any record but a client, with either side or with `both`. Sending `default` removes a placement.
 - A request to place gets 404 if no split is open, and otherwise 403 if it's anyone else's, whatever it holds. It gets 400, and changes nothing, if it names a client (even with `default`), an unknown or repeated id, or `both` for a license that can't be copied.
@@ -68,7 +75,7 @@ These were open questions, and stand as built.
 - An assignment outlasts a change of terms, even if quite different clients now leave, so the license isn't a blocker again. It only counts while the license is contested.
 - Only a license that's marked as not copyable can't be duplicated. Files and templates are shareable unless they're placed with one side, even a file in the project of a client on the other side.
 - The side that loses a license keeps its work, and loses the reference to the license. The plan and the report list each such reference.
-- The relevant edits are those to the proposal, to an assignment or a placement, to the workspace's members, their roles or its owner, and to any record that's placed, or that the split would move, copy, alter or have to settle. Other work on the collective's own records isn't relevant.
+- The relevant edits are those to the proposal, to an assignment or a placement, to the workspace's members, their roles or its owner, and to any record that's placed, or that the split would move, copy, alter or have to settle. So is a leaver's edit of any record. Other work on the collective's own records isn't relevant.
 - Both sides get the whole report, apart from the excerpts of comments that they didn't get. So each keeps the names (but not the contents) of what the other got, including its clients, and shows them to anyone who joins later.
 - A plain member can't leave by themselves, since only an administrator removes anyone. A workspace can't be deleted.
 - No caller's rate is limited. While an approval stands, each edit plans the split again, so a burst of hundreds in the largest workspace gets 503s and delays other workspaces by a second or two.

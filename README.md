@@ -3,6 +3,8 @@ An HTTP service, on Postgres, that divides a design collective's workspace into 
 
 Each workspace has one owner, who is an administrator, and who alone speaks for the collective. That's its creator, or a studio's lead, until they hand it over. **The owner is trusted,** so one who means to leave chooses who speaks for the collective.
 
+Any change that a leaver makes to a record while the split is open ends both sides' approvals. That only makes the owner approve afresh: **nothing is restored, and the plan doesn't list what was deleted.** A leaver is whoever the terms name at the time of the change. **Those who stay are trusted with the collective's own records,** which they can change or delete without ending an approval.
+
 ## Running it
 ```sh
 stet build
@@ -38,6 +40,8 @@ call $ann GET $w/reports/$report
 ```
 
 ## Upgrading
+If you're upgrading from a build that doesn't count leavers' edits, stop it first, since a leaver's edit through it would leave an approval standing. It won't start again once this one has migrated. Earlier edits don't count, so an open split keeps its fingerprint and its approvals.
+
 Excerpts need no migration. An open split shows them at once, and keeps its fingerprint and its approvals. Old reports stay as they are, and a split that an older build completes has none.
 
 If you're upgrading from a build without placements, stop it before anyone places a record, since it would plan a split without them. It won't start again once this one has migrated. An open split keeps its fingerprint and its approvals, and old reports stay as they are.
@@ -103,8 +107,9 @@ These hold for a plan with no blockers, which is the only kind that can be carri
 
 These are about approvals:
 - A plan is only carried out with two approvals of its fingerprint: one from the lead that it names, and one from the owner that it names, who is another person and isn't sent to the studio. That each stored approval is from the person who sent it, and for the plan that they read, is only tested.
-- A record is *affected* just if it goes anywhere but to the collective alone, is placed, loses a reference, or is a contested license or a comment on one. The fingerprint leaves all other records out, so any member, even a leaver, can change one without ending an approval, as long as the rest of the plan stays the same.
-- Unless SHA-256 collides, two plans have the same fingerprint just if they agree on the proposal's id, the studio's name, the owner, the lead, the members, the contests, the cuts, the blockers, and each affected record's id, kind, name, version, destination and placement. Two such plans have the same placements, and move and copy the same records, at the same versions.
+- A record is *affected* just if it goes anywhere but to the collective alone, is placed, loses a reference, or is a contested license or a comment on one. The fingerprint leaves all other records out, so a member who stays can change one without ending an approval, as long as the rest of the plan stays the same.
+- Unless SHA-256 collides, two plans have the same fingerprint just if they agree on the proposal's id, the studio's name, the owner, the lead, the members, the contests, the cuts, the blockers, the count of leavers' edits, and each affected record's id, kind, name, version, destination and placement. Two such plans have the same placements, and move and copy the same records, at the same versions.
+- Each change to a record, apart from the split itself, runs the step that counts it if it's a leaver's. That the step counts just the leavers' edits, and that the count never goes down, is only tested.
 - Each change to a workspace's records, members, roles, owner, terms, assignments or placements ends with the step that removes its outdated approvals, unless it completes the split or calls it off. That the step removes the right ones is only tested.
 
 These are about excerpts:
@@ -129,12 +134,13 @@ These guard a route that's added later:
 - That the SQL loads the workspace faithfully and saves just what was planned, including the members, the owner and the placements, and that the report repeats the plan.
 - That a loaded excerpt is the first 80 code points of that comment's text, since SQL cuts it. That the plan's reply has the excerpts, and that each workspace gets the report for its own side. Generated texts and edits try these.
 - That a change to a record's `assets` raises its version, that a stale approval is really deleted, and that any other is kept. Generated changes to the records, members, owner, terms, assignments and placements try this, with either side approving first.
+- That a leaver's edit ends an approval and that no earlier fingerprint comes back, while a refused, empty or repeated one changes neither. Generated edits by those who leave and those who stay try all but the repeat.
 - That no cut is listed twice, what a contest says about who uses the license and whom it's assigned to, and which reasons a blocked plan gives.
 - Which requests to place are refused, that a refused one changes nothing, and when a placement ends.
 - That a record with an unfit placement goes where it would if unplaced. The whole division is compared with a slow model.
 - That roles are enforced, and that nobody sees or changes a workspace that they don't belong to. Three access tests between them try every route but the operator's two, which have a plain test. The main one can't fully try `PUT …/split`, since its first terms only work once, so that route has its own. None tries someone who has left one workspace for another, which only plain tests do.
 - That no other route lets anyone but the owner change the owner or a license's `is_copyable`, and that only the lead and the owner place, assign, approve or withdraw. Generated moves by four members also try to unseat the owner, or to split without them.
-- Who becomes the owner in the upgrade to owners, and that it ends approvals and keeps reports. That the upgrades to placements and to excerpts keep a fingerprint and its approval.
+- Who becomes the owner in the upgrade to owners, and that it ends approvals and keeps reports. That the upgrades to placements, to excerpts and to counting leavers' edits keep a fingerprint and its approval.
 - That after a split, no reply tells one side what the other does, even by a record's id. How long a reply takes isn't compared.
 - That a workspace never gives a record's id twice, even across the upgrade from the shared sequence.
 - That a split happens once, and whole or not at all, despite races and crashes.

@@ -275,6 +275,15 @@ pub fn Admin.editable_proposal(self) -> sql.Writable<Proposals> {
   Proposals.writable(@workspace.tenant)
 }
 
+// Every change to a record calls this. If the open split names this member as leaving, its count
+// goes up. The fingerprint covers that, so no earlier one ever comes back.
+pub fn Member.count_edit_if_leaving(self, edit tx: Tx) {
+  tx.execute("""
+    update {Proposals.writable(@workspace.tenant)} set leaver_edits = coalesce(leaver_edits, 0) + 1
+    where {@id} = any(members)
+    """)
+}
+
 pub fn Workspace.editable_assignments(self) -> sql.Writable<Assignments> {
   Assignments.writable(@tenant)
 }

@@ -215,5 +215,7 @@ pub Migrations is db.Schema {
           foreign key (workspace_id, record_id) references record (workspace_id, id) on delete cascade)
         """,
     ).block_rollback(),
+    // An older build would ignore this, and take an approval from before a leaver's edit.
+    db.step("add_leaver_edits", "alter table proposal add leaver_edits bigint").block_rollback(),
   ]
 }

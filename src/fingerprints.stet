@@ -17,6 +17,7 @@ spec fn is_same_split(a: Outline, b: Outline) -> Bool {
     and a.contested == b.contested
     and a.cuts == b.cuts
     and a.blockers == b.blockers
+    and a.leaver_edits == b.leaver_edits
     and a.records.filter(entry => entry.is_affected) == b.records.filter(entry => entry.is_affected)
 }
 

@@ -61,9 +61,24 @@ claim before db.Tx.record inside db.change {
     or records.edit_record returned _  // It claims to end them whenever it writes.
 }
 
+// No change to a record is saved without being counted if it's a leaver's, unless it's the split.
+claim before db.Tx.record inside db.change {
+  access.Workspace.editable_records never called
+    or access.Member.count_edit_if_leaving returned _
+    or splits.approve returned _
+    or records.edit_record returned _  // It claims to count whenever it writes.
+}
+
 // These say which of them can write what a plan is made from, so that one which can change a plan
 // can't be put in the second group by mistake.
 claim never uses access.Admin.editable_proposal except [splits.propose, splits.call_off]
+
+claim never uses access.Member.count_edit_if_leaving except [
+  records.add_record,
+  records.delete_record,
+  records.edit_record,
+]
+
 claim never uses access.Workspace.editable_assignments except [splits.assign]
 claim never uses access.Workspace.editable_placements except [splits.place]
 claim never uses access.join except [invitations.accept]

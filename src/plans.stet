@@ -17,7 +17,14 @@ import ./shares { Cut }
 // The clients and members who leave. The lead is the member who speaks for the studio.
 pub data Terms is Json, Row { studio_name: Name, clients: Set<Int>, members: Set<Uuid>, lead: Uuid }
 
-pub data Proposal { id: Uuid, terms: Terms, assignments: Map<Int, Side>, placements: Placements }
+pub data Proposal {
+  id: Uuid,
+  terms: Terms,
+  assignments: Map<Int, Side>,
+  placements: Placements,
+  // How often someone who was then to leave has changed a record. It's none until one does.
+  leaver_edits: Int? = none,
+}
 
 pub data Seat is Json { id: Uuid, name: Text, role: Role, goes_to: Side }
 
@@ -60,6 +67,8 @@ pub data Outline is Json {
   contested: List<Contest>,
   cuts: List<Cut>,
   blockers: List<Blocker>,
+  // This is only for the fingerprint, and isn't shown. A none is left out of that too.
+  leaver_edits: Int? = none,
 }
 
 // The lead speaks for the studio, and the owner for the collective. If they're the same person, the
@@ -267,6 +276,9 @@ pub fn make(proposal: Proposal, items: Catalog, people: [Person], owner: Uuid) -
     and result.outline.lead == proposal.terms.lead
     and result.outline.studio_name == proposal.terms.studio_name
 
+  // It has the count of the leavers' edits, so that no approval from before one fits it either.
+  claim result.outline.leaver_edits == proposal.leaver_edits
+
   // It lists everyone, and sends just the named members to the studio.
   claim result.outline.members.size == people.size and every at, seat in result.outline.members {
     seat.id == people[at].id
@@ -306,6 +318,7 @@ pub fn make(proposal: Proposal, items: Catalog, people: [Person], owner: Uuid) -
     blockers: flaws(terms, items, people, owner)
       + unfit(divided)
       + unassigned(divided, proposal.assignments),
+    leaver_edits: proposal.leaver_edits,
   }
 
   prove if outline.blockers.is_empty() {

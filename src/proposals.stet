@@ -15,7 +15,7 @@ pub fn current_plan(edit tx: Tx, workspace: Workspace) -> Plan? {
   plans.make(proposal, items, roster.load(edit tx, workspace), workspace.owner(edit tx))
 }
 
-data Stored is Row { id: Uuid, terms: Terms }
+data Stored is Row { id: Uuid, terms: Terms, leaver_edits: Int? }
 data Assignment is Row { license: Int, side: Side }
 data Placed is Row { record_id: Int, goes_to: Placement }
 
@@ -28,6 +28,7 @@ fn load(edit tx: Tx, workspace: Workspace) -> Proposal? {
     terms: stored.terms,
     assignments: Map.of(assigned, each => (each.license, each.side)),
     placements: Map.of(placed, each => (each.record_id, each.goes_to)),
+    leaver_edits: stored.leaver_edits,
   }
 }
 

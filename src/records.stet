@@ -83,8 +83,15 @@ data Fields is Json {
 data NewRecord is Json { kind: Kind, fields: format.Flat<Fields> }
 data Saved is Json, Row { id: Int, version: Int }
 
+// For a handler's claim: it has counted the change if that member is leaving, and then dropped the
+// stale approvals.
+spec fn ends_as_an_edit(member: Member) -> Bool {
+  access.Member.count_edit_if_leaving(member) returned _
+    and approvals.ends_by_dropping_stale(member.workspace)
+}
+
 fn add_record(member: Member, edit tx: Tx, new: NewRecord) -> Created<Saved> {
-  claim if succeeds { approvals.ends_by_dropping_stale(member.workspace) }
+  claim if succeeds { ends_as_an_edit(member) }
 
   (workspace, fields) = (member.workspace, new.fields.value)
   check_fields(new.kind, fields)
@@ -105,6 +112,7 @@ fn add_record(member: Member, edit tx: Tx, new: NewRecord) -> Created<Saved> {
     """))
 
   add_uses(edit tx, workspace, saved.id, fields.assets)
+  member.count_edit_if_leaving(edit tx)
   approvals.drop_stale(edit tx, workspace)
   Created(saved)
 }
@@ -114,9 +122,7 @@ fn Record.fields(self) -> Fields {
 }
 
 fn edit_record(member: Member, edit tx: Tx, id: Int, patch: http.Patch<Fields>) -> Saved {
-  claim if succeeds {
-    db.Db.write never called or approvals.ends_by_dropping_stale(member.workspace)
-  }
+  claim if succeeds { db.Db.write never called or ends_as_an_edit(member) }
 
   // Nothing is written unless the caller is the owner, or leaves `is_copyable` as it's stored.
   claim before db.Db.write {
@@ -151,13 +157,14 @@ fn edit_record(member: Member, edit tx: Tx, id: Int, patch: http.Patch<Fields>) 
     where id = {id} returning id, version
     """))
 
+  member.count_edit_if_leaving(edit tx)
   approvals.drop_stale(edit tx, workspace)
   saved
 }
 
 // Its comments go with it. Anything else that refers to it has to be changed first.
 fn delete_record(member: Member, edit tx: Tx, id: Int) {
-  claim if succeeds { approvals.ends_by_dropping_stale(member.workspace) }
+  claim if succeeds { ends_as_an_edit(member) }
 
   workspace = member.workspace
   dependent = tx.one<Int>("""
@@ -171,6 +178,7 @@ fn delete_record(member: Member, edit tx: Tx, id: Int) {
 
   tx.execute("delete from {workspace.editable_usages()} where record_id = {id}")
   tx.must_change("delete from {workspace.editable_records()} where id = {id} or parent = {id}")
+  member.count_edit_if_leaving(edit tx)
   approvals.drop_stale(edit tx, workspace)
 }
 

@@ -69,7 +69,7 @@ fn show_plan(member: Member, edit tx: Tx) -> Status {
   Status {
     fingerprint: plan.fingerprint,
     approvals: approvals.load(edit tx, member.workspace),
-    outline: format.Flat { value: Outline { ..plan.outline, records } },
+    outline: format.Flat { value: Outline { ..plan.outline, records, leaver_edits: none } },
   }
 }
 
