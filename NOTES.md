@@ -19,6 +19,7 @@
 13. An excerpt is always the very start of that comment's own text.
 14. Excerpts change neither where a record goes nor which edits end an approval.
 15. Once a leaver changes any record, no approval of an earlier plan counts.
+16. Every workspace within the limits can be planned, can be split once both sides approve, and can have its reports read.
 
 Rules 1, 2 and 4 hold whatever is placed.
 

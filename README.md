@@ -11,7 +11,7 @@ stet build
 export OPERATOR_TOKEN=$(od -An -N16 -tx1 /dev/urandom | tr -d ' ')
 kit/bin/with-database tmp/main &
 ```
-That uses a development database, unless DATABASE_URL names another, whose encoding has to be UTF8. The server creates its tables, and listens on HOST and PORT, which default to 127.0.0.1 and 8080.
+That uses a development database, unless DATABASE_URL names another, whose encoding has to be UTF8. The server creates its tables, and listens on HOST and PORT, which default to 127.0.0.1 and 8080. A request may use 256 MiB of memory, and an approval 512 MiB.
 
 Here Bo leaves with the client Acme, and gets the font that both clients use.
 ```sh
@@ -144,5 +144,5 @@ These guard a route that's added later:
 - That after a split, no reply tells one side what the other does, even by a record's id. How long a reply takes isn't compared.
 - That a workspace never gives a record's id twice, even across the upgrade from the shared sequence.
 - That a split happens once, and whole or not at all, despite races and crashes.
-- The quotas, and that the largest workspace can be split, with nearly 19,000 placements, or with 19,997 comments of the greatest length.
+- The quotas, and that the largest workspace can be split, with nearly 19,000 placements, with 19,997 comments of the greatest length, or with 19,898 contested licenses of the longest names and nearly 100,000 cuts. That last has about the largest plan and reports that the limits allow.
 - That a large workspace, or a studio just split from one, stays quick when Postgres's statistics are out of date. Four such cases are tried.

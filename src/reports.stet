@@ -52,7 +52,8 @@ pub fn file(
     cuts: outline.cuts,
   })
 
-  tx.execute("""
+  // This is sent at once, and not queued, so that only one side's report is in memory at a time.
+  _ = tx.execute_and_count("""
     insert into {workspace.editable_reports()} (id, side, studio_name, document)
     values ({outline.id}, {side}, {outline.studio_name}, {document})
     """)

@@ -24,8 +24,10 @@ pub fn add_routes(edit router: http.Router<Text>) {
   router.change("POST /workspaces/:workspace/split/placements", place)
   router.change("DELETE /workspaces/:workspace/split/approval", withdraw)
 
-  // The last approval may have to copy hundreds of megabytes.
-  router.with(http.Options { time_limit: 5m }, slow => {
+  // The last approval may have to copy hundreds of megabytes. The largest report is about 65 MB,
+  // and filing it takes over 200 MB of memory (test/largest_contests.py), which is too near the
+  // default.
+  router.with(http.Options { time_limit: 5m, memory: 512 << 20 }, slow => {
     slow.change("POST /workspaces/:workspace/split/approval", approve)
   })
 }
