@@ -10,7 +10,8 @@ import urllib.request
 OPERATOR = "the-operator's-token-for-this-test"
 
 
-def call(token, method, path, body=None, status=200):
+def send(token, method, path, body=None):
+    """Returns the reply's status and its text."""
     request = urllib.request.Request(
         os.environ["URL"] + path,
         method=method,
@@ -24,7 +25,12 @@ def call(token, method, path, body=None, status=200):
         reply = refusal
     text = reply.read()
     print(f"{time.monotonic() - began:6.2f} s {len(text):9} bytes  {reply.status} {method} {path}")
-    assert reply.status == status, text[:500]
+    return reply.status, text
+
+
+def call(token, method, path, body=None, status=200):
+    found, text = send(token, method, path, body)
+    assert found == status, text[:500]
     return json.loads(text) if text else None
 
 
