@@ -20,6 +20,7 @@
 14. Excerpts change neither where a record goes nor which edits end an approval.
 15. Once a leaver changes any record, no approval of an earlier plan counts.
 16. Every workspace within the limits can be planned, can be split once both sides approve, and can have its reports read.
+17. Changes that wait for one workspace's split don't hold up another workspace.
 
 Rules 1, 2 and 4 hold whatever is placed.
 
@@ -79,6 +80,6 @@ These were open questions, and stand as built.
 - The relevant edits are those to the proposal, to an assignment or a placement, to the workspace's members, their roles or its owner, and to any record that's placed, or that the split would move, copy, alter or have to settle. So is a leaver's edit of any record. Other work on the collective's own records isn't relevant.
 - Both sides get the whole report, apart from the excerpts of comments that they didn't get. So each keeps the names (but not the contents) of what the other got, including its clients, and shows them to anyone who joins later.
 - A plain member can't leave by themselves, since only an administrator removes anyone. A workspace can't be deleted.
-- No caller's rate is limited. While an approval stands, each edit plans the split again, so a burst of hundreds in the largest workspace gets 503s and delays other workspaces by a second or two.
+- No caller's rate is limited. While an approval stands, each edit plans the split again, so a burst of hundreds in the largest workspace gets 503s.
 - A member may swap a license for a copyable look-alike, since anyone can add a license, change what a record uses and delete what's unused. That ends a contest without changing any license's `is_copyable`. The new license is in the plan, which the owner still has to approve.
 - A file holds no uploaded bytes. Like every record, it has a name and a text.

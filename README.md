@@ -78,6 +78,8 @@ A placed record goes exactly where it's placed, and a side that doesn't get it l
 
 A comment has no name, so the plan gives its `excerpt`: the first 80 Unicode code points of its text, just as written. **A side's report only has the excerpts of the comments that it got,** whether moved, kept or copied. It lists the other side's comments without one, since their contents aren't its to keep.
 
+A workspace's changes take turns, so **one that arrives while it's being split waits,** and is then judged against the workspace as the split left it. If its turn hasn't come in 30 seconds (5 minutes for an approval), it gets 503 and changes nothing. Reads don't wait, and nor do other workspaces, since each server lets only one of a workspace's changes at a time wait in the database.
+
 Lists other than the members come in pages of up to 100: pass one's `next` as `after`. A write with an `Idempotency-Key` header can safely be sent again, except a request for a token, which ends the last one each time. A repeat gets the first reply, so read the plan to see whether an approval still stands.
 
 ## What's proved
@@ -144,5 +146,6 @@ These guard a route that's added later:
 - That after a split, no reply tells one side what the other does, even by a record's id. How long a reply takes isn't compared.
 - That a workspace never gives a record's id twice, even across the upgrade from the shared sequence.
 - That a split happens once, and whole or not at all, despite races and crashes.
+- That changes which wait for a split, on the same server or another, hold up nobody else for a second, and change nothing if they time out. Twenty at once are tried for each kind of caller, and forty edits during a split of 400 MB.
 - The quotas, and that the largest workspace can be split, with nearly 19,000 placements, with 19,997 comments of the greatest length, or with 19,898 contested licenses of the longest names and nearly 100,000 cuts. That last has about the largest plan and reports that the limits allow.
 - That a large workspace, or a studio just split from one, stays quick when Postgres's statistics are out of date. Four such cases are tried.

@@ -122,6 +122,13 @@ pub fn Workspace.people(self) -> sql.Rows<AccountName> {
   Accounts.readable_of_members(Memberships.members_of(@tenant))
 }
 
+// This only says whose turn a request waits for (see turns.stet), and admits nobody.
+pub fn is_member(edit tx: Tx, account: Uuid, workspace: Uuid) -> Bool {
+  tenant = owned.owner_by_row_in(edit tx, Workspaces.whole(), "id", workspace) else return false
+  tx.one<Role>("select role from {Memberships.readable(tenant)} where account_id = {account}")
+    is not none
+}
+
 data InWorkspace { workspace: Uuid }
 
 // A caller who belongs to the workspace in the path. Anyone else gets 404. Admitting one for a
@@ -194,6 +201,14 @@ pub fn Admin.invitations(self) -> sql.Rows<Invitations> { Invitations.readable(@
 
 pub fn Admin.editable_invitations(self) -> sql.Writable<Invitations> {
   Invitations.writable(@workspace.tenant)
+}
+
+// Waits for the changes to the workspace that an invitation is to, if there is one, and returns its
+// id. In a snapshot, it doesn't wait.
+pub fn lock_inviting_workspace(edit tx: Tx, invitation: Uuid) -> Uuid? {
+  tenant = try owned.owner_by_row_in(edit tx, Invitations.whole(), "id", invitation)
+  tx.lock(tenant)
+  Workspace { tenant }.id()
 }
 
 // Uses up an invitation, and makes the caller a member. It's none unless the invitation is theirs.

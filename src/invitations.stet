@@ -59,6 +59,8 @@ fn accept(caller: SignedIn<Text>, edit tx: Tx, id: Uuid) -> Joined {
     any access.join returned some(joined) { approvals.ends_by_dropping_stale(joined) }
   }
 
+  // This comes before the caller is locked, or their joining another workspace would wait too.
+  _ = access.lock_inviting_workspace(edit tx, id)
   workspaces.check_can_join(caller, edit tx)
   workspace = error.found(access.join(edit tx, caller, id))
 

@@ -19,6 +19,7 @@ import ./records
 import ./reports
 import ./separation
 import ./splits
+import ./turns
 import ./workspaces
 
 // Only these handlers write to the database, so a new one has to be put in one of these groups.
@@ -130,7 +131,7 @@ fn main() {
 
   // Planning the largest split takes about as long as the default CPU limit, and any edit may do
   // it.
-  http_config = http.Config { max_body: 256 << 10, cpu: 5s, staff_role: access.operator_rank }
+  http_config = http.Config { max_body: turns.max_body, cpu: 5s, staff_role: access.operator_rank }
 
   // Check the settings first, since a migration can't be undone.
   http_config.validate(host)
@@ -148,6 +149,7 @@ fn main() {
         request => access.sign_in(request, operator_token),
         http.json_errors,
         add_routes,
+        order: turns.InTurn {},
       )
     }
   })

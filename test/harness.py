@@ -10,10 +10,14 @@ import urllib.request
 OPERATOR = "the-operator's-token-for-this-test"
 
 
-def send(token, method, path, body=None):
+def port_of(server):
+    return int(os.environ["PORT"]) + server
+
+
+def send(token, method, path, body=None, server=0):
     """Returns the reply's status and its text."""
     request = urllib.request.Request(
-        os.environ["URL"] + path,
+        f"http://127.0.0.1:{port_of(server)}{path}",
         method=method,
         data=None if body is None else json.dumps(body).encode(),
         headers={"authorization": f"Bearer {token}", "content-type": "application/json"},
@@ -57,22 +61,24 @@ def place(token, base, records, goes_to):
         call(token, "POST", f"{base}/split/placements", body, 204)
 
 
-def wait_until_ready(server):
+def wait_until_ready(process, server):
     for _ in range(300):
-        assert server.poll() is None, "the server stopped"
+        assert process.poll() is None, "the server stopped"
         try:
-            return urllib.request.urlopen(os.environ["URL"] + "/healthz")
+            return urllib.request.urlopen(f"http://127.0.0.1:{port_of(server)}/healthz")
         except OSError:
             time.sleep(0.1)
     raise TimeoutError("the server didn't start")
 
 
 @contextlib.contextmanager
-def running_server():
-    server = subprocess.Popen([os.environ["PROGRAM"]], env={**os.environ, "OPERATOR_TOKEN": OPERATOR})
+def running_server(server=0):
+    """Servers with different numbers share the database."""
+    settings = {"OPERATOR_TOKEN": OPERATOR, "PORT": str(port_of(server))}
+    process = subprocess.Popen([os.environ["PROGRAM"]], env={**os.environ, **settings})
     try:
-        wait_until_ready(server)
+        wait_until_ready(process, server)
         yield
     finally:
-        server.terminate()
-        server.wait()
+        process.terminate()
+        process.wait()

@@ -1,0 +1,54 @@
+// A workspace's changes take turns, by a lock in the database (see access.Member). One that waits
+// for that holds a connection, and a few waiting for a split would leave none for anyone else. So
+// they first wait here, where they hold nothing, and only one at a time goes on to the database.
+import error
+import uuid { Uuid }
+import server/db
+import server/http
+import server/slots
+import ./access
+
+pub const max_body = 256 << 10
+
+// Every request comes here, so this also covers a route that's added later.
+pub data InTurn {}
+
+pub InTurn is http.Order<Text> {
+  fn answer(self, edit arrived: http.Arrived<Text>, steps: http.OrderSteps<Text>) -> http.Response {
+    arrived.require_path()
+    route = arrived.require_route()
+    change = change_in(edit arrived, route) else return arrived.run(steps, route)
+
+    // The body is read first, so that a slow sender doesn't use up the workspace's turn. If that
+    // fails, `run` refuses the request, in its usual order.
+    arrived.read_body(steps, max_body) catch _ {}
+    key = "{change.workspace}"
+    if slots.run_when_free(key, () => 1, 0s, () => arrived.run(steps, route)) is some(reply) {
+      return reply
+    }
+
+    // A stranger is refused without waiting, which would tell them that the workspace is busy.
+    if change.is_from_stranger() { return arrived.run(steps, route) }
+    slots.run_when_free(key, () => 1, forever, () => arrived.run(steps, route))
+      else fail error.with_retry_after(error.unavailable("the workspace is busy"), 1s)
+  }
+}
+
+data Change { workspace: Uuid, caller: Uuid, is_by_invitation: Bool = false }
+
+// It's none unless someone who's signed in is writing to a workspace, or accepting an invitation.
+fn change_in(edit arrived: http.Arrived<Text>, route: http.Match) -> Change? {
+  if not route.writes { return none }
+  caller = try uuid.parse(try arrived.caller())
+  (name, value) = try arrived.values(route).first()
+  id = try uuid.parse(value)
+  if name == "workspace" { return Change { workspace: id, caller } }
+  if not arrived.pattern(route).starts_with("/invitations/") { return none }
+
+  workspace = try db.snapshot(tx => access.lock_inviting_workspace(edit tx, id))
+  Change { workspace, caller, is_by_invitation: true }
+}
+
+fn Change.is_from_stranger(self) -> Bool {
+  not @is_by_invitation and not db.snapshot(tx => access.is_member(edit tx, @caller, @workspace))
+}
