@@ -28,7 +28,8 @@ Rules 1, 2 and 4 hold whatever is placed.
 - An invitation works once, and only for the account that it names. It ends if its sender leaves or stops being an administrator.
 - A workspace's creator is its owner, who is always an administrator. Demoting or removing the owner gets 409, even if the owner asks.
 - The owner may hand over to any of the workspace's administrators, and stays one. Naming anyone else gets 400, and naming oneself changes nothing. Another member gets 403, whatever they send.
-- Someone who isn't in a workspace gets 404 for all of it, and so does the operator.
+- Someone who isn't in a workspace gets 404 for all of it, and so does the operator's own token.
+- The operator is trusted. Lost tokens need replacing, so they can issue a new one for anyone, and then act as that person, even to approve a split. The only sign is that the person's own token stops working. The rules above take whoever holds an account's token to be that person.
 - A record keeps its author as a name, and not as a reference to a member.
 - Any member may add, edit or delete any record. A comment can be deleted, but not edited.
 - An edit that changes a license's `is_copyable`, either way, gets 403 unless it's the owner's. A refused edit changes no field. Anyone may send the value that it has. A null gets 400, whoever sends it.

@@ -3,6 +3,8 @@ An HTTP service, on Postgres, that divides a design collective's workspace into 
 
 Each workspace has one owner, who is an administrator, and who alone speaks for the collective. That's its creator, or a studio's lead, until they hand it over. **The owner is trusted,** so one who means to leave chooses who speaks for the collective.
 
+**The operator is trusted too.** Their own token gets 404 for all of a workspace, but they can issue a new token for anyone, and then act as that person, even to complete a split. The only sign of this is that the person's own token stops working.
+
 Any change that a leaver makes to a record while the split is open ends both sides' approvals. That only makes the owner approve afresh: **nothing is restored, and the plan doesn't list what was deleted.** A leaver is whoever the terms name at the time of the change. **Those who stay are trusted with the collective's own records,** which they can change or delete without ending an approval.
 
 ## Running it

@@ -16,7 +16,8 @@ import server/verbs
 
 // ## Accounts
 
-// The operator is the library's staff. They hand out accounts, and have no rights in a workspace.
+// The operator is the library's staff. Their own token has no rights in a workspace, but they're
+// trusted, since they can issue anyone's.
 pub const operator_rank = 1
 
 data TokenOwner is Row { id: Uuid }

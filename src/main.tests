@@ -144,7 +144,7 @@ test "an invitation ends if it's withdrawn or replaced, or its sender stops admi
   })
 }
 
-test "the operator has no way into a workspace" {
+test "the operator's own token is no way into a workspace" {
   with_server(() => {
     expect operator().get("/workspaces/{found_workspace("ann").workspace}/members").status() == 404
     expect operator().post("/workspaces", named("mine")).status() == 403
@@ -901,6 +901,17 @@ test "a split from before placements keeps its fingerprint and its approval" {
     expect ann.fingerprint() == fingerprint_before_placements
     expect ann.patch(2, named("Zenith Ltd")).status() == 200 and ann.approval_count() == 1
     expect ann.approve().text_at("state") == "complete"
+  })
+}
+
+test "the operator can act as anyone by replacing their token, which ends their own" {
+  with_server(() => {
+    s = story()
+    s.approve_for_studio()
+    expect operator().get("/workspaces/{s.ann.workspace}/split").status() == 404
+    as_ann = sign_in_again(s.ann.person.id, s.ann.workspace)
+    expect s.ann.get("/split").status() == 401
+    expect as_ann.approve().text_at("state") == "complete"
   })
 }
 
