@@ -78,7 +78,7 @@ These were open questions, and stand as built.
 - An assignment outlasts a change of terms, even if quite different clients now leave, so the license isn't a blocker again. It only counts while the license is contested.
 - Only a license that's marked as not copyable can't be duplicated. Files and templates are shareable unless they're placed with one side, even a file in the project of a client on the other side.
 - The side that loses a license keeps its work, and loses the reference to the license. The plan and the report list each such reference.
-- The relevant edits are those to the proposal, to an assignment or a placement, to the workspace's members, their roles or its owner, and to any record that's placed, or that the split would move, copy, alter or have to settle. So is a leaver's edit of any record. Other work on the collective's own records isn't relevant.
+- The relevant edits are those to the proposal, to an assignment or a placement, to the workspace's members, their roles or its owner, and to any record that's placed, or that the split would move, copy, alter or have to settle. A leaver's edit of any record is relevant. So is a change to a contest's `used_by`, even by a record that stays and isn't affected, since who uses a license bears on who should get it. Other work on the collective's own records, by those who stay, isn't relevant.
 - Both sides get the whole report, apart from the excerpts of comments that they didn't get. So each keeps the names (but not the contents) of what the other got, including its clients, and shows them to anyone who joins later.
 - A plain member can't leave by themselves, since only an administrator removes anyone. A workspace can't be deleted.
 - No caller's rate is limited. While an approval stands, each edit plans the split again, so a burst of hundreds in the largest workspace gets 503s.

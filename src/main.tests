@@ -669,6 +669,17 @@ test "an edit to a record that the split affects requires fresh approval" {
   })
 }
 
+test "a new use of a contested license requires fresh approval, even by a record that isn't affected" {
+  with_server(() => {
+    s = story()
+    s.approve_for_studio(:collective)
+    poster = s.ann.add(:file, "Poster", s.zenith, [s.font])
+    expect s.ann.entry(poster) is Entry { goes_to: :collective, is_affected: false, .. }
+    expect s.ann.get("/split").json_at("contested.0.used_by") == "[{s.catalog},{s.logo},{poster}]"
+    expect s.ann.approval_count() == 0
+  })
+}
+
 test "a change to the terms, an assignment or the members requires fresh approval" {
   with_server(() => {
     s = story()
