@@ -1,8 +1,5 @@
 # Notes
 
-## Open questions
-- **Should a report quote a comment that only the other side got?** The ticket on excerpts asks for one on each comment. But an excerpt is a comment's contents, and all of a short one's, and a report is shown to anyone who joins later. Quoting one that's placed with the other side would break rule 11, and quoting any that's now only in the other workspace would break rule 7. So each side's report has the excerpts of just the comments that it got, and lists the rest without one. If rule 7 isn't meant to cover what was once shared, later reports could also quote those that no placement keeps from that side.
-
 ## Rules that must always hold
 1. After the split, none of my records refers to anything in the other workspace.
 2. A license that can't be copied ends up on exactly one side.
@@ -65,7 +62,6 @@ Rules 1, 2 and 4 hold whatever is placed.
 - Placing a comment moves nothing else.
 - A placement is unfit if it sends a comment to a side that doesn't get the record that it's on, or if it's `both` for a license that has since become uncopyable. An `undecided` record is on neither side. An unfit placement is kept, and blocks the split with `unfit_placement`. Meanwhile its record goes where it would if unplaced.
 - Adding, changing or removing a placement is a relevant edit, even if nothing goes elsewhere. A placed record is always affected, so editing or deleting it is relevant too.
-- Placing a record keeps its contents from the other side, but not its name, which is in both sides' reports.
 
 ### Excerpts
 - A comment's `excerpt` is the first 80 Unicode code points of its text, or all of it if that's no longer, just as it was written. No other kind of record has one, and the routes for records show none.
@@ -80,6 +76,10 @@ These were open questions, and stand as built.
 - The side that loses a license keeps its work, and loses the reference to the license. The plan and the report list each such reference.
 - The relevant edits are those to the proposal, to an assignment or a placement, to the workspace's members, their roles or its owner, and to any record that's placed, or that the split would move, copy, alter or have to settle. A leaver's edit of any record is relevant. So is a change to a contest's `used_by`, even by a record that stays and isn't affected, since who uses a license bears on who should get it. Other work on the collective's own records, by those who stay, isn't relevant.
 - Both sides get the whole report, apart from the excerpts of comments that they didn't get. So each keeps the names (but not the contents) of what the other got, including its clients, and shows them to anyone who joins later.
+- A side's report quotes only the comments that it got.
+- Placing a project doesn't place what's in it, so the other side still gets any of that which it needs.
+- Placing hides nothing before the split, and no name after it. It keeps a record's contents from the other side once that's done, but its name is in both sides' reports.
+- The upgrades to owners and to placements stay as README.md describes them.
 - A plain member can't leave by themselves, since only an administrator removes anyone. A workspace can't be deleted.
 - No caller's rate is limited. While an approval stands, each edit plans the split again, so a burst of hundreds in the largest workspace gets 503s.
 - A member may swap a license for a copyable look-alike, since anyone can add a license, change what a record uses and delete what's unused. That ends a contest without changing any license's `is_copyable`. The new license is in the plan, which the owner still has to approve.
