@@ -5,7 +5,7 @@ Each workspace has one owner, who is an administrator, and who alone speaks for 
 
 **The operator is trusted too.** Their own token gets 404 for all of a workspace, but they can issue a new token for anyone, and then act as that person, even to complete a split. The only sign of this is that the person's own token stops working.
 
-Any change that a leaver makes to a record while the split is open ends both sides' approvals. That only makes the owner approve afresh: **nothing is restored, and the plan doesn't list what was deleted.** A leaver is whoever the terms name at the time of the change. **Those who stay are trusted with the collective's own records,** which they can change or delete without ending an approval.
+Any change that a leaver makes to a record while the split is open ends both sides' approvals. That only makes the owner approve afresh: **nothing is restored, and the plan doesn't list what was deleted.** A leaver is whoever the terms name at the time of the change, so an administrator who takes themselves off the terms edits as one who stays. Changing the terms ends the approvals that stand, but changing them back restores the fingerprint. **Those who stay are trusted with the collective's own records,** which they can change or delete without ending an approval.
 
 ## Running it
 ```sh
@@ -127,7 +127,7 @@ These are about the owner, meaning whoever the database names as the owner durin
 
 These guard a route that's added later:
 - If it writes, the compiler refuses it until it's listed in src/main.stet. It has to be listed again to write records, members, the owner, the terms, assignments or placements. There's no such list for accounts, though a plan has their names.
-- If it's added with `router.change`, it has to run the step that removes outdated approvals, unless src/main.stet exempts it. That it does so last, and for the right workspace, takes a claim of its own.
+- If it's added with `router.change`, it has to run the step that removes outdated approvals, unless src/main.stet exempts it. If it changes a record, it has to run the step that counts a leaver's edit too. That it does so in the right order, and for the right caller and workspace, takes a claim of its own.
 
 ## What's checked at run time
 - The database refuses a reference from one workspace's record to another's, and a workspace whose one owner isn't among its administrators.
@@ -147,7 +147,7 @@ These guard a route that's added later:
 - Who becomes the owner in the upgrade to owners, and that it ends approvals and keeps reports. That the upgrades to placements, to excerpts and to counting leavers' edits keep a fingerprint and its approval.
 - That after a split, no reply tells one side what the other does, even by a record's id. How long a reply takes isn't compared.
 - That a workspace never gives a record's id twice, even across the upgrade from the shared sequence.
-- That a split happens once, and whole or not at all, despite races and crashes.
+- That a split happens once, and whole or not at all, despite crashes, and races on one server or across two.
 - That changes which wait for a split, on the same server or another, hold up nobody else for a second, and change nothing if they time out. Twenty at once are tried for each kind of caller, and forty edits during a split of 400 MB.
 - The quotas, and that the largest workspace can be split, with nearly 19,000 placements, with 19,997 comments of the greatest length, or with 19,898 contested licenses of the longest names and nearly 100,000 cuts. That last has about the largest plan and reports that the limits allow.
 - That a large workspace, or a studio just split from one, stays quick when Postgres's statistics are out of date. Four such cases are tried.
