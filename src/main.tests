@@ -15,11 +15,14 @@ import ./division { Place, Placement, Placements, Side }
 import ./kinds { Kind }
 import ./plans { Blocker, Contest, Entry, OfRecord, Seat }
 import ./shares { Cut }
-import ./roster
+import ./scenes/helpers/desks {
+  Desk, Listed, Person, Shown, add_person, excerpts_in, found_workspace, list_at, named, operator,
+  placed_in, sent_to, sign_in_again, workspace_count,
+}
 
 with scenarios
 
-const operator_token: Str = "the operator's token for tests"
+pub const operator_token: Str = "the operator's token for tests"
 
 // The test database accepts any client, so its password is empty.
 with Keys, KeyChecks =
@@ -28,21 +31,6 @@ with Keys, KeyChecks =
 fn with_server(scene: fn()) { test_db.run(main, database.Migrations.steps, scene) }
 
 // ## Accounts
-
-data Person { id: Text, client: TestClient }
-
-fn with_token(name: Str, token: Str) -> TestClient {
-  as_user(name).with_header("authorization", "Bearer {token}")
-}
-
-fn operator() -> TestClient { with_token("operator", operator_token) }
-fn named(name: Str) -> Text { json.object().put("name", name).finish() }
-
-fn add_person(name: Str) -> Person {
-  id = operator().post("/accounts", named(name)).text_at("id")
-  token = operator().post("/accounts/{id}/token", "").text_at("token")
-  Person { id, client: with_token(name, token) }
-}
 
 test "only the operator hands out accounts and tokens, and a new token ends the last one" {
   with_server(() => {
@@ -57,39 +45,6 @@ test "only the operator hands out accounts and tokens, and a new token ends the 
 }
 
 // ## Workspaces
-
-// One person's view of one workspace. Paths are relative to it.
-data Desk { person: Person, workspace: Text }
-
-fn Desk.call(self, method: Str, path: Str, body: Str = "") -> Reply {
-  @person.client.call(method, "/workspaces/{@workspace}{path}", body)
-}
-
-fn Desk.get(self, path: Str) -> Reply { @call("GET", path) }
-
-fn Desk.set_role(self, person: Person, role: Str) -> Reply {
-  @call("PUT", "/members/{person.id}", json.object().put("role", role).finish())
-}
-
-fn Desk.invite(self, person: Person, role: Str = "member") -> Reply {
-  @call("POST", "/invitations", json.object().put("account", person.id).put("role", role).finish())
-}
-
-fn Person.accept(self, invitation: Reply) -> Reply {
-  @client.post("/invitations/{invitation.text_at("id")}/acceptance", "")
-}
-
-fn Desk.add_member(self, name: Str, role: Str = "member") -> Desk {
-  person = add_person(name)
-  expect person.accept(@invite(person, role)).text_at("workspace") == @workspace
-  Desk { person, workspace: @workspace }
-}
-
-fn found_workspace(founder: Str) -> Desk {
-  person = add_person(founder)
-  workspace = person.client.post("/workspaces", named("{founder}'s collective")).text_at("id")
-  Desk { person, workspace }
-}
 
 test "only an administrator changes who belongs to a workspace" {
   with_server(() => {
@@ -151,19 +106,6 @@ test "the operator's own token is no way into a workspace" {
   })
 }
 
-fn list_at<T: Json + Owned>(reply: Reply, path: Str) -> List<T> {
-  json.decode<List<T>>(reply.json_at(path)) catch _ { panic("not the list that was expected") }
-}
-
-data Listed is Json { id: Text, role: Role, is_owner: Bool }
-
-// Expects there to be exactly one, who is an administrator.
-fn Desk.owner(self) -> Text {
-  owners = list_at<Listed>(@get("/members"), "items").filter(member => member.is_owner)
-  expect owners.size == 1 and owners[0].role == :admin
-  owners[0].id
-}
-
 test "a workspace's creator owns it, and nobody can demote or remove them" {
   with_server(() => {
     ann = found_workspace("ann")
@@ -184,10 +126,6 @@ test "a workspace keeps an administrator, even if two step down at once" {
     statuses = tasks.map_index(2, i => admins[i].set_role(admins[i].person, "member").status())
     expect statuses == [409, 204]
   })
-}
-
-fn Desk.hand_over(self, person: Person) -> Reply {
-  @call("PUT", "/owner", json.object().put("account", person.id).finish())
 }
 
 test "only the owner hands a workspace over, and only to one of its administrators" {
@@ -286,34 +224,6 @@ test "an upgrade ends the approvals that stand, and leaves open splits and old r
 
 // ## Records
 
-fn Desk.post_record(self, body: Str) -> Reply { @call("POST", "/records", body) }
-
-fn Desk.add(self, kind: Kind, name: Str, parent: Int? = none, assets: [Int] = []) -> Int {
-  body = json.object().put("kind", kind).put("name", name).put("body", "all about {name}")
-  @post_record(body.put("parent", parent).put("assets", assets).finish()).int_at("id")
-}
-
-// Adds a record whose id is above `id`, so that a workspace which ends there has none with that id.
-fn Desk.add_above(self, id: Int, kind: Kind) -> Int {
-  loop {
-    added = @add(kind, "Theirs")
-    if added > id { return added }
-  }
-}
-
-fn Desk.add_license(self, name: Str, is_copyable: Bool) -> Int {
-  body = json.object().put("kind", "license").put("name", name).put("is_copyable", is_copyable)
-  @post_record(body.finish()).int_at("id")
-}
-
-fn Desk.post_comment(self, parent: Int, text: Str) -> Reply {
-  @post_record(
-    json.object().put("kind", "comment").put("parent", parent).put("body", text).finish()
-  )
-}
-
-fn Desk.comment(self, parent: Int, text: Str) -> Int { @post_comment(parent, text).int_at("id") }
-
 test "members add records that refer to each other, and find them again" {
   with_server(() => {
     ann = found_workspace("ann")
@@ -358,13 +268,6 @@ test "a record is refused if it's malformed, or refers to what it may not" {
     expect ann.get("/records").int_at("items.size") == 3
     expect ann.get("/records/{their_client}").status() == 404
   })
-}
-
-fn Desk.patch(self, id: Int, body: Str) -> Reply { @call("PATCH", "/records/{id}", body) }
-fn Desk.delete(self, id: Int) -> Reply { @call("DELETE", "/records/{id}") }
-
-fn Desk.set_assets(self, id: Int, assets: [Int]) -> Reply {
-  @patch(id, json.object().put("assets", assets).finish())
 }
 
 test "an edit changes only the fields that it names, under the same rules as a new record" {
@@ -421,11 +324,6 @@ const rows_before_counters: Sql = """
   select id, 'client', 'Acme', '', 'ann' from workspace, generate_series(1, 3);
   delete from record where id = 3
   """
-
-fn sign_in_again(id: Str, workspace: Str) -> Desk {
-  client = with_token("ann", operator().post("/accounts/{id}/token", "").text_at("token"))
-  Desk { person: Person { id, client }, workspace }
-}
 
 test "a workspace from before the counters numbers on from the shared sequence" {
   test_db.run(main, database.Migrations.steps[..10], inserts: [rows_before_counters], () => {
@@ -494,26 +392,7 @@ fn story(founder: Str = "ann") -> Story {
   Story { ann, bo, cy, dee, acme, rebrand, logo, remark, zenith, catalog, deck, spare, font, photo }
 }
 
-fn Desk.propose(self, clients: [Int], leavers: [Desk], name: Str = "Bo & Co") -> Reply {
-  body = json.object()
-    .put("studio_name", name)
-    .put("clients", clients)
-    .put("members", leavers.map(desk => desk.person.id))
-    .put("lead", leavers[0].person.id)
-  @call("PUT", "/split", body.finish())
-}
-
 fn Story.propose(self, name: Str = "Bo & Co") -> Reply { @ann.propose([@acme], [@bo, @cy], name) }
-
-fn Desk.assign(self, license: Int, side: Side) -> Reply {
-  @call("PUT", "/split/licenses/{license}", json.object().put("side", side).finish())
-}
-
-// The records that a plan or a report sends to `place`.
-fn sent_to(reply: Reply, place: Place) -> Set<Int> {
-  entries = list_at<Entry>(reply, "records")
-  Set.of(entries.filter(entry => entry.goes_to == place).map(entry => entry.id))
-}
 
 test "a proposal shows every member what would move, stay, be copied and need settling" {
   with_server(() => {
@@ -602,15 +481,6 @@ test "only the owner changes whether a license can be copied, so a leaver can't 
 }
 
 // ## Approving
-
-fn Desk.fingerprint(self) -> Text { @get("/split").text_at("fingerprint") }
-fn Desk.approval_count(self) -> Int { @get("/split").int_at("approvals.size") }
-
-fn Desk.approve_plan(self, fingerprint: Str) -> Reply {
-  @call("POST", "/split/approval", json.object().put("fingerprint", fingerprint).finish())
-}
-
-fn Desk.approve(self) -> Reply { @approve_plan(@fingerprint()) }
 
 // Proposes the split, gives the font to `side`, and has the studio approve.
 fn Story.approve_for_studio(self, side: Side = :studio) {
@@ -775,17 +645,6 @@ test "the collective's own work, or an edit that changes nothing, leaves an appr
 }
 
 // ## Splitting
-
-data Shown is Json { id: Int, parent: Int? = none, assets: List<Int> }
-
-fn Desk.records(self) -> List<Shown> { list_at<Shown>(@get("/records"), "items") }
-
-fn Desk.ids(self) -> Set<Int> { Set.of(@records().map(record => record.id)) }
-
-// The same person in the studio that `outcome` names.
-fn Desk.in_studio(self, outcome: Reply) -> Desk {
-  Desk { person: @person, workspace: outcome.text_at("studio") }
-}
 
 test "the second approval makes two workspaces, each with its own records and members" {
   with_server(() => {
@@ -1106,23 +965,6 @@ test "whatever anyone does, only the owner names an heir, or lets a plan be carr
 
 // ## Placing
 
-fn Desk.place(self, records: [Int], goes_to: Str) -> Reply {
-  body = json.object().put("records", records).put("goes_to", goes_to)
-  @call("POST", "/split/placements", body.finish())
-}
-
-// The records that a plan or a report gives as `placed`, and where.
-fn placed_in(reply: Reply) -> Placements {
-  var placements = Placements()
-  for entry in list_at<Entry>(reply, "records") {
-    if entry.placed is some(placement) { placements[entry.id] = placement }
-  }
-
-  placements
-}
-
-fn Desk.placements(self) -> Placements { placed_in(@get("/split")) }
-
 test "only the owner and the lead place records, and only while a split is open" {
   with_server(() => {
     s = story()
@@ -1278,20 +1120,6 @@ fn agency() -> Agency {
   }
 }
 
-fn Desk.entry(self, id: Int) -> Entry {
-  entries = list_at<Entry>(@get("/split"), "records")
-  entries.first_where(entry => entry.id == id) else panic("it isn't in the plan")
-}
-
-fn Desk.goes_to(self, ids: [Int], place: Place) -> Bool {
-  sent_to(@get("/split"), place).has_all(Set.of(ids))
-}
-
-fn Desk.contested(self) -> List<Int> {
-  list_at<Contest>(@get("/split"), "contested").map(contest => contest.id)
-}
-
-fn Desk.blockers(self) -> List<Blocker> { list_at<Blocker>(@get("/split"), "blockers") }
 fn unassigned(id: Int) -> Blocker { :unassigned_license(OfRecord { id }) }
 fn unfit(id: Int) -> Blocker { :unfit_placement(OfRecord { id }) }
 
@@ -1473,16 +1301,6 @@ test "a studio can split in its turn" {
 }
 
 // ## Excerpts
-
-// The excerpts in a plan or a report, by their records' ids.
-fn excerpts_in(reply: Reply) -> Map<Int, Text> {
-  var found = Map<Int, Text>()
-  for entry in list_at<Entry>(reply, "records") {
-    if entry.excerpt is some(excerpt) { found[entry.id] = excerpt }
-  }
-
-  found
-}
 
 // Acme and Zenith both use Deck, and Bo is to leave with Acme. `expected` has the excerpt of each
 // comment on Deck.
@@ -1700,11 +1518,6 @@ fn Parting.a_deletion_ends_the_owners_approval(self) {
   expect @ann.approval_count() == 0 and @ann.fingerprint() != approved
   @bo.expect_outdated(approved)
   expect @bo.approve().text_at("state") == "awaiting_other_side"
-}
-
-fn Desk.expect_outdated(self, fingerprint: Str) {
-  reply = @approve_plan(fingerprint)
-  expect reply.status() == 409 and reply.text_at("code") == "plan_changed"
 }
 
 fn Parting.undoing_brings_nothing_back(self) {
@@ -2052,10 +1865,6 @@ fn Story.check_fingerprint(self, edit seen: Set<Text>, outdated: Set<Text>) {
   seen.add(fingerprint)
 }
 
-fn Desk.member_ids(self) -> Set<Text> {
-  Set.of(list_at<roster.Person>(@get("/members"), "items").map(person => "{person.id}"))
-}
-
 // The references that `kept` has lost, of those in `before`.
 fn lost_references(before: [Whole], kept: [Whole], side: Side) -> List<Cut> {
   var lost = List<Cut>()
@@ -2255,8 +2064,6 @@ test "every kind of edit is judged by who made it, whichever side has approved" 
 }
 
 // ## Races and failures
-
-fn workspace_count() -> Int { test_db.rows("select id from workspace").size }
 
 test "when both sides approve at once, and twice, there's one split" {
   with_server(() => {
