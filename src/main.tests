@@ -19,6 +19,7 @@ import ./scenes/helpers/desks {
   Desk, Listed, Person, Shown, add_person, excerpts_in, found_workspace, list_at, named, operator,
   placed_in, sent_to, sign_in_again, workspace_count,
 }
+import ./scenes/helpers/stories { Collective, Story, collective, story }
 
 with scenarios
 
@@ -360,40 +361,6 @@ test "an upgrade drops the statistics that Postgres had on records' keys, and ke
 
 // ## Planning a split
 
-// Ann runs the collective, and Dee stays with her. Bo and Cy leave with Acme, and Bo leads.
-data Story {
-  ann: Desk,
-  bo: Desk,
-  cy: Desk,
-  dee: Desk,
-  acme: Int,
-  rebrand: Int,  // Acme's project. It uses the deck and the photo.
-  logo: Int,     // A file in it, which uses the font.
-  remark: Int,   // A comment on the logo.
-  zenith: Int,
-  catalog: Int,  // Zenith's project. It uses the deck and the font.
-  deck: Int,
-  spare: Int,  // A template that nobody uses.
-  font: Int,   // Neither license can be copied.
-  photo: Int,
-}
-
-fn story(founder: Str = "ann") -> Story {
-  ann = found_workspace(founder)
-  bo = ann.add_member("bo of {founder}")
-  (cy, dee) = (ann.add_member("cy of {founder}"), ann.add_member("dee of {founder}"))
-  (acme, zenith) = (ann.add(:client, "Acme of {founder}"), ann.add(:client, "Zenith"))
-  (deck, spare) = (ann.add(:template, "Deck"), ann.add(:template, "Spare"))
-  (font, photo) = (ann.add_license("Font", false), ann.add_license("Photo", false))
-  rebrand = bo.add(:project, "Rebrand", acme, [deck, photo])
-  catalog = ann.add(:project, "Catalog", zenith, [deck, font])
-  logo = bo.add(:file, "Logo", rebrand, [font])
-  remark = dee.comment(logo, "Bolder?")
-  Story { ann, bo, cy, dee, acme, rebrand, logo, remark, zenith, catalog, deck, spare, font, photo }
-}
-
-fn Story.propose(self, name: Str = "Bo & Co") -> Reply { @ann.propose([@acme], [@bo, @cy], name) }
-
 test "a proposal shows every member what would move, stay, be copied and need settling" {
   with_server(() => {
     s = story()
@@ -481,12 +448,6 @@ test "only the owner changes whether a license can be copied, so a leaver can't 
 }
 
 // ## Approving
-
-// Proposes the split, gives the font to `side`, and has the studio approve.
-fn Story.approve_for_studio(self, side: Side = :studio) {
-  expect @propose().status() == 204 and @ann.assign(@font, side).status() == 204
-  expect @bo.approve().text_at("state") == "awaiting_other_side" and @ann.approval_count() == 1
-}
 
 test "a side approves through whoever speaks for it, once nothing is contested" {
   with_server(() => {
@@ -1078,19 +1039,18 @@ data Agency {
 }
 
 fn agency() -> Agency {
-  ann = found_workspace("ann")
-  (bo, dee) = (ann.add_member("bo"), ann.add_member("dee", "admin"))
+  Collective { ann, bo, acme, zenith } = collective()
+  dee = ann.add_member("Dee", "admin")
   (font, photo) = (ann.add_license("Font", false), ann.add_license("Photo", false))
   (serif, icons) = (ann.add_license("Serif", false), ann.add_license("Icons", true))
   deck = ann.add(:template, "Deck", assets: [font, icons])
   quote = ann.comment(deck, "Quote")
   contract = ann.add(:template, "Contract", assets: [serif])
   invoice = ann.add(:template, "Invoice")
-  zenith = ann.add(:client, "Zenith")
   launch = ann.add(:project, "Launch", zenith, [deck])
   research = ann.add(:file, "Research", launch, [photo])
   budget = ann.comment(research, "Budget")
-  acme = ann.add(:client, "Acme", assets: [invoice])
+  expect ann.set_assets(acme, [invoice]).status() == 200
   rebrand = ann.add(:project, "Rebrand", acme, [deck])
   moodboard = ann.add(:file, "Moodboard", rebrand, [research])
   portfolio = ann.add(:project, "Portfolio")
@@ -1307,13 +1267,10 @@ test "a studio can split in its turn" {
 data Review { ann: Desk, bo: Desk, deck: Int, zenith: Int, expected: Map<Int, Text> = Map() }
 
 fn review() -> Review {
-  ann = found_workspace("ann")
-  bo = ann.add_member("bo")
-  deck = ann.post_record(`{"kind":"template","name":"Deck","body":"Twelve slides"}`).int_at("id")
-  acme = ann.add(:client, "Acme", assets: [deck])
-  zenith = ann.add(:client, "Zenith", assets: [deck])
-  expect ann.propose([acme], [bo]).status() == 204
-  Review { ann, bo, deck, zenith }
+  c = collective()
+  deck = c.share_deck()
+  c.open_split()
+  Review { ann: c.ann, bo: c.bo, deck, zenith: c.zenith }
 }
 
 // Comments on Deck, and expects the plan to have that excerpt, the earlier ones and no others.
@@ -1502,9 +1459,8 @@ data Parting {
 }
 
 fn parting() -> Parting {
-  ann = found_workspace("ann")
-  (bo, cy, dee) = (ann.add_member("bo"), ann.add_member("cy"), ann.add_member("dee"))
-  (acme, zenith) = (ann.add(:client, "Acme"), ann.add(:client, "Zenith"))
+  Collective { ann, bo, acme, zenith } = collective()
+  (cy, dee) = (ann.add_member("Cy"), ann.add_member("Dee"))
   brief = ann.add(:file, "Brief", zenith)
   deck = ann.post_record(`{"kind":"template","name":"Deck","body":"Twelve slides"}`).int_at("id")
   expect ann.propose([acme], [bo, cy]).status() == 204
@@ -2303,14 +2259,12 @@ test "after a split, neither side can tell what the other does" {
   set_time_limit(10m)
   busy_side = each(Side.all)
   two_worlds.run(with_server, worlds => {
-    ann = found_workspace("ann")
-    bo = ann.add_member("bo")
-    deck = ann.add(:template, "Deck")
-    _ = ann.add(:client, "Zenith", assets: [deck])
-    _ = ann.propose([ann.add(:client, "Acme", assets: [deck])], [bo])
-    _ = bo.approve()
-    studio = bo.in_studio(ann.approve())
-    (busy, outsider) = if busy_side == :studio { (studio, ann) } else { (ann, studio) }
+    c = collective()
+    deck = c.share_deck()
+    c.open_split()
+    _ = c.bo.approve()
+    studio = c.bo.in_studio(c.ann.approve())
+    (busy, outsider) = if busy_side == :studio { (studio, c.ann) } else { (c.ann, studio) }
 
     _ = worlds.secretly(
       owner: busy.person.client,
@@ -2325,7 +2279,7 @@ test "after a split, neither side can tell what the other does" {
 
 // Each workspace has a finished split behind it, and another that's open.
 fn set_up_customer(name: Str) -> Customer {
-  s = story(name)
+  s = story(" of {name}")
   gone = s.ann.add_member("ex of {name}")
   _ = s.ann.propose([s.ann.add(:client, "Former client of {name}")], [gone])
   _ = gone.approve()
@@ -2389,12 +2343,10 @@ test "each route keeps workspaces apart" {
 // The last test's first terms are carried out, so it can't send them again as someone else. These
 // stay open.
 fn set_up_proposer(name: Str) -> Customer {
-  ann = found_workspace(name)
-  (bo, dee) = (ann.add_member("bo of {name}"), ann.add_member("dee of {name}"))
-  spare = ann.add_member("spare of {name}", "admin")
-  clients = [ann.add(:client, "Acme of {name}"), ann.add(:client, "Zenith of {name}")]
-  expect ann.propose(clients, [bo], "Studio of {name}").status() == 204
-  expect ann.propose(clients[..1], [bo], "Atelier of {name}").status() == 204
+  Collective { ann, bo, acme, zenith } = collective(" of {name}")
+  (dee, spare) = (ann.add_member("dee of {name}"), ann.add_member("spare of {name}", "admin"))
+  expect ann.propose([acme, zenith], [bo], "Studio of {name}").status() == 204
+  expect ann.propose([acme], [bo], "Atelier of {name}").status() == 204
 
   removal = "/workspaces/{ann.workspace}/members/{spare.person.id}"
   Customer {
