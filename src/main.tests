@@ -16,7 +16,7 @@ import ./kinds { Kind }
 import ./plans { Blocker, Contest, Entry, OfRecord, Seat }
 import ./shares { Cut }
 import ./scenes/helpers/desks {
-  Desk, Listed, Person, Shown, add_person, excerpts_in, found_workspace, list_at, named, operator,
+  Desk, Listed, Person, Record, add_person, excerpts_in, found_workspace, list_at, named, operator,
   placed_in, sent_to, sign_in_again, workspace_count,
 }
 import ./scenes/helpers/stories { Collective, Story, collective, story }
@@ -143,12 +143,8 @@ test "only the owner hands a workspace over, and only to one of its administrato
     expect ann.call("PUT", "/owner", `{}`).status() == 400
     expect ann.hand_over(ann.person).status() == 204 and cy.owner() == ann.person.id
 
-    retrying = ann.person.client.with_header("idempotency-key", "hand over")
-    for _ in 0..2 {
-      expect Desk { ..ann, person: Person { ..ann.person, client: retrying } }.hand_over(bo.person)
-          .status()
-        == 204
-    }
+    retrying = ann.with_idempotency_key("hand over")
+    for _ in 0..2 { expect retrying.hand_over(bo.person).status() == 204 }
 
     expect cy.owner() == bo.person.id and zed.owner() == zed.person.id
     expect cy.get("/members").text_at("items.0.role") == "admin"
@@ -664,11 +660,11 @@ test "a file that the other side uses is copied out of its project" {
     s.approve_for_studio()
     studio = s.bo.in_studio(s.ann.approve())
 
-    expect s.ann.records().has(Shown { id: s.logo, assets: [] })
-    expect s.ann.records().has(Shown { id: s.remark, parent: s.logo, assets: [] })
-    expect s.ann.records().has(Shown { id: map, parent: s.catalog, assets: [] })
-    expect studio.records().has(Shown { id: s.logo, parent: s.rebrand, assets: [s.font] })
-    expect studio.records().has(Shown { id: map, assets: [] })
+    expect s.ann.has_record(s.logo, parent: none, assets: [])
+    expect s.ann.has_record(s.remark, parent: s.logo, assets: [])
+    expect s.ann.has_record(map, parent: s.catalog, assets: [])
+    expect studio.has_record(s.logo, parent: s.rebrand, assets: [s.font])
+    expect studio.has_record(map, parent: none, assets: [])
   })
 }
 
@@ -1008,8 +1004,8 @@ test "what's placed with one side never reaches the other, even as a comment on 
 
     expect s.ann.ids() == Set.of([s.zenith, s.spare, s.deck, ours, s.logo, s.remark])
     expect studio.ids() == Set.of([s.acme, s.rebrand, s.deck, theirs, s.catalog, s.font, s.photo])
-    expect s.ann.records().has(Shown { id: s.logo, assets: [] })
-    expect studio.records().has(Shown { id: s.catalog, assets: [s.deck, s.font] })
+    expect s.ann.has_record(s.logo, parent: none, assets: [])
+    expect studio.has_record(s.catalog, parent: none, assets: [s.deck, s.font])
     expect test_db.rows("select record_id from placement").is_empty()
   })
 }
@@ -1492,8 +1488,7 @@ fn Parting.undoing_brings_nothing_back(self) {
 }
 
 fn Parting.only_a_leavers_real_change_counts(self) {
-  client = @cy.person.client.with_header("idempotency-key", "memo")
-  retrying = Desk { ..@cy, person: Person { ..@cy.person, client } }
+  retrying = @cy.with_idempotency_key("memo")
   memo = retrying.add(:file, "Memo", @zenith)
   approved = @ann.fingerprint()
   expect @ann.approve().text_at("state") == "awaiting_other_side"
@@ -1571,24 +1566,11 @@ type Edit =
 
 type Edits = List<Edit> where it.size <= 8
 
-data Whole is Json {
-  id: Int,
-  kind: Kind,
-  name: Text? = none,
-  body: Text,
-  author: Text,
-  is_copyable: Bool? = none,
-  parent: Int? = none,
-  assets: List<Int>,
-}
-
-fn Desk.contents(self) -> List<Whole> { list_at<Whole>(@get("/records"), "items") }
-
-fn at(records: [Whole], slot: Slot) -> Whole { records[slot % records.size] }
+fn at(records: [Record], slot: Slot) -> Record { records[slot % records.size] }
 
 // The server may refuse an edit. Acme is never deleted, so that there's a split to make.
 fn Story.try_edit(self, editor: Desk, change: Edit) {
-  records = editor.contents()
+  records = editor.records()
   reply = match change {
     :add(kind, slot) => {
       body = json.object()
@@ -1631,8 +1613,8 @@ fn Story.try_edit(self, editor: Desk, change: Edit) {
 }
 
 // The records that `ids` names, with only their references to each other.
-fn narrowed(records: [Whole], ids: Set<Int>) -> List<Whole> {
-  records.filter(record => ids.has(record.id)).map(record => Whole {
+fn narrowed(records: [Record], ids: Set<Int>) -> List<Record> {
+  records.filter(record => ids.has(record.id)).map(record => Record {
     ..record,
     parent: if record.parent is some(id) and ids.has(id) { id } else { none },
     assets: record.assets.filter(id => ids.has(id)),
@@ -1717,14 +1699,14 @@ fn Story.try_change(self, change: Change) {
         side,
       )
     }
-    :place(slot, placement) => return owner.try_placing(at(owner.contents(), slot), placement)
+    :place(slot, placement) => return owner.try_placing(at(owner.records(), slot), placement)
   }
 
   expect reply.status() is 200 | 201 | 204 | 400 | 404
 }
 
 // Expects that record's placement to change, if it's allowed, and no other.
-fn Desk.try_placing(self, record: Whole, placement: Placement?) {
+fn Desk.try_placing(self, record: Record, placement: Placement?) {
   var expected = @placements()
   reply = @place([record.id], if placement is some(place) { "{place}" } else { "default" })
   is_refused = record.kind == :client or (placement == :both and record.is_copyable == some(false))
@@ -1745,7 +1727,7 @@ data Stakes {
   members: Text,
   placements: Placements,
   contested: List<Contest>,
-  affected: List<Whole>,
+  affected: List<Record>,
   ours: Set<Int>,  // The affected records that the collective keeps.
   theirs: Set<Int>,
 }
@@ -1755,7 +1737,7 @@ fn Desk.stakes(self) -> Stakes {
   (staying, copied) = (sent_to(plan, :collective), sent_to(plan, :both))
   contested = list_at<Contest>(plan, "contested")
   (kept, placements) = (staying.union(copied), placed_in(plan))
-  affected = @contents().filter(record => {
+  affected = @records().filter(record => {
     not staying.has(record.id)
       or placements.has(record.id)
       or not record.assets.all(id => kept.has(id))
@@ -1822,7 +1804,7 @@ fn Story.check_fingerprint(self, edit seen: Set<Text>, outdated: Set<Text>) {
 }
 
 // The references that `kept` has lost, of those in `before`.
-fn lost_references(before: [Whole], kept: [Whole], side: Side) -> List<Cut> {
+fn lost_references(before: [Record], kept: [Record], side: Side) -> List<Cut> {
   var lost = List<Cut>()
   for now in kept {
     was = before.first_where(record => record.id == now.id) else panic("a record was made up")
@@ -1838,7 +1820,7 @@ fn lost_references(before: [Whole], kept: [Whole], side: Side) -> List<Cut> {
   lost
 }
 
-fn openings(records: [Whole]) -> Map<Int, Text> {
+fn openings(records: [Record]) -> Map<Int, Text> {
   comments = records.filter(record => record.kind == :comment)
   Map.of(comments, comment => (comment.id, copy comment.body.first_chars(80)))
 }
@@ -1859,9 +1841,9 @@ fn Story.desk_of(self, editor: Editor) -> Desk {
 
 // Makes the edit, and returns whether that was a leaver changing any record.
 fn Story.is_changed_by_leaver(self, editor: Desk, change: Edit) -> Bool {
-  before = @ann.contents()
+  before = @ann.records()
   @try_edit(editor, change)
-  @ann.contents() != before and @ann.terms().members.has(editor.person.id)
+  @ann.records() != before and @ann.terms().members.has(editor.person.id)
 }
 
 type Round = (Editor, Edit, Change?)
@@ -1890,7 +1872,7 @@ fn expect_split_as_approved(early: [Edit], late: [Round], side: Side, first: Sid
       }
     }
 
-    (before, everyone) = (s.ann.contents(), s.ann.member_ids())
+    (before, everyone) = (s.ann.records(), s.ann.member_ids())
     expect excerpts_in(s.ann.get("/split")) == openings(before)
     outcome = s.speaker(if first == :studio { :collective } else { :studio }).approve()
     studio = s.bo.in_studio(outcome)
@@ -1898,10 +1880,10 @@ fn expect_split_as_approved(early: [Edit], late: [Round], side: Side, first: Sid
     expect s.ann.member_ids() == everyone.difference(approved.terms.members)
 
     (ours, theirs) = (s.ann.ids(), studio.ids())
-    expect studio.contents() == narrowed(approved.affected, approved.theirs)
+    expect studio.records() == narrowed(approved.affected, approved.theirs)
     expect ours.intersection(Set.of(approved.affected.map(record => record.id))) == approved.ours
-    expect studio.contents() == narrowed(before, theirs)
-    expect s.ann.contents() == narrowed(before, ours)
+    expect studio.records() == narrowed(before, theirs)
+    expect s.ann.records() == narrowed(before, ours)
     for record in before {
       expect ours.has(record.id) or theirs.has(record.id)
       if record.is_copyable == some(false) { expect ours.has(record.id) != theirs.has(record.id) }
@@ -1913,7 +1895,7 @@ fn expect_split_as_approved(early: [Edit], late: [Round], side: Side, first: Sid
 
     path = "/reports/{outcome.text_at("report")}"
     for desk in [s.ann, studio] {
-      expect excerpts_in(desk.get(path)) == openings(desk.contents())
+      expect excerpts_in(desk.get(path)) == openings(desk.records())
     }
 
     report = s.ann.get(path)
@@ -1922,8 +1904,8 @@ fn expect_split_as_approved(early: [Edit], late: [Round], side: Side, first: Sid
     expect sent_to(report, :studio) == theirs.difference(ours)
     expect sent_to(report, :both) == ours.intersection(theirs)
     expect list_at<Cut>(report, "cuts")
-      == lost_references(before, s.ann.contents(), :collective)
-        + lost_references(before, studio.contents(), :studio)
+      == lost_references(before, s.ann.records(), :collective)
+        + lost_references(before, studio.records(), :studio)
   })
 }
 
@@ -2094,8 +2076,7 @@ test "whatever fails during the split, it happens whole or not at all, and a ret
     s = story()
     s.approve_for_studio()
     (before, fingerprint) = (s.ann.get("/records").body, s.ann.fingerprint())
-    retrying = s.ann.person.client.with_header("idempotency-key", "approve")
-    ann = Desk { ..s.ann, person: Person { id: s.ann.person.id, client: retrying } }
+    ann = s.ann.with_idempotency_key("approve")
 
     _ = simulate(() => ann.approve_plan(fingerprint))
     if workspace_count() == 1 {

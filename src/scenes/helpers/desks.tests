@@ -54,6 +54,12 @@ pub fn Desk.in_studio(self, outcome: Reply) -> Desk {
   Desk { person: @person, workspace: outcome.text_at("studio") }
 }
 
+// The same person, sending that `Idempotency-Key` with each request.
+pub fn Desk.with_idempotency_key(self, key: Str) -> Desk {
+  client = @person.client.with_header("idempotency-key", key)
+  Desk { ..self, person: Person { ..@person, client } }
+}
+
 pub fn list_at<T: Json + Owned>(reply: Reply, path: Str) -> List<T> {
   json.decode<List<T>>(reply.json_at(path)) catch _ { panic("not the list that was expected") }
 }
@@ -137,9 +143,24 @@ pub fn Desk.set_assets(self, id: Int, assets: [Int]) -> Reply {
   @patch(id, json.object().put("assets", assets).finish())
 }
 
-pub data Shown is Json { id: Int, parent: Int? = none, assets: List<Int> }
+// All of a record but its version, so that two can be compared by what they hold.
+pub data Record is Json {
+  id: Int,
+  kind: Kind,
+  name: Text? = none,
+  body: Text,
+  author: Text,
+  is_copyable: Bool? = none,
+  parent: Int? = none,
+  assets: List<Int>,
+}
 
-pub fn Desk.records(self) -> List<Shown> { list_at<Shown>(@get("/records"), "items") }
+pub fn Desk.records(self) -> List<Record> { list_at<Record>(@get("/records"), "items") }
+
+// Whether the workspace lists that record, with just that parent and those assets.
+pub fn Desk.has_record(self, id: Int, parent: Int?, assets: [Int]) -> Bool {
+  @records().any(record => record.id == id and record.parent == parent and record.assets == assets)
+}
 
 pub fn Desk.ids(self) -> Set<Int> { Set.of(@records().map(record => record.id)) }
 
