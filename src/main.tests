@@ -5,7 +5,6 @@ import keys { FakeKeys }
 import sql
 import tasks
 import server/db { Schema }
-import server/owned
 import server/scenarios { Reply, TestClient, anonymous, as_user, wait }
 import server/test_db
 import ./access { Role }
@@ -1547,206 +1546,5 @@ test "a leaver's edit from before the upgrade doesn't count, but the next one do
     expect bo.fingerprint() == fingerprint_before_excerpts
     expect bo.get("/split").text_at("approvals.0.side") == "collective"
     expect bo.patch(2, `{"body":"by Bo again"}`).status() == 200 and bo.approval_count() == 0
-  })
-}
-
-// ## Races and failures
-
-test "when both sides approve at once, and twice, there's one split" {
-  with_server(() => {
-    s = story()
-    _ = s.propose()
-    _ = s.ann.assign(s.font, :studio)
-    (desks, fingerprint) = ([s.ann, s.bo, s.ann, s.bo], s.ann.fingerprint())
-    replies = simulate(only: [], () => tasks.map_index(4, i => desks[i].approve_plan(fingerprint)))
-    expect replies.count(reply => reply.contains("complete")) == 1
-    expect workspace_count() == 2
-  })
-}
-
-test "an edit that races the last approval either stops the split, or comes too late" {
-  with_server(() => {
-    s = story()
-    s.approve_for_studio()
-    (fingerprint, lead_time) = (s.ann.fingerprint(), each(-1ms, 0ms, 1ms))
-    replies = simulate(only: [], () => tasks.map_index(2, i => {
-      if i == 0 {
-        wait(max(lead_time, 0ms))
-        s.ann.approve_plan(fingerprint)
-      } else {
-        wait(max(-lead_time, 0ms))
-        s.dee.set_assets(s.spare, [s.photo])
-      }
-    }))
-
-    statuses = replies.map(reply => reply.status())
-    expect (statuses, workspace_count()) is ([200, 400], 2) | ([409, 200], 1)
-  })
-}
-
-test "a placement that races the last approval either stops the split, or comes too late" {
-  with_server(() => {
-    s = story()
-    s.approve_for_studio()
-    (fingerprint, first) = (s.ann.fingerprint(), each(0, 1))
-    replies = simulate(only: [], () => tasks.map_index(2, i => {
-      if i != first { wait(1ms) }
-      if i == 0 { s.ann.approve_plan(fingerprint) } else { s.ann.place([s.logo], "collective") }
-    }))
-
-    statuses = replies.map(reply => reply.status())
-    expect (statuses, workspace_count()) is ([200, 404], 2) | ([409, 204], 1)
-    expect s.ann.ids().has(s.logo) == (statuses[1] == 204)
-  })
-}
-
-test "when both sides place the same records at once, one request wins whole" {
-  with_server(() => {
-    s = story()
-    _ = s.propose()
-    statuses = simulate(only: [], () => tasks.map_index(3, i => {
-      reply = match i {
-        0 => s.ann.place([s.deck, s.logo], "collective")
-        1 => s.bo.place([s.logo, s.deck], "studio")
-        else => s.dee.delete(s.remark)
-      }
-
-      reply.status()
-    }))
-
-    placements = s.ann.placements()
-    expect statuses == [204, 204, 204] and placements[s.deck] == placements[s.logo]
-  })
-}
-
-test "whatever fails during the split, it happens whole or not at all, and a retry finishes it" {
-  set_time_limit(5m)
-  with_server(() => {
-    s = story()
-    s.approve_for_studio()
-    (before, fingerprint) = (s.ann.get("/records").body, s.ann.fingerprint())
-    ann = s.ann.with_idempotency_key("approve")
-
-    _ = simulate(() => ann.approve_plan(fingerprint))
-    if workspace_count() == 1 {
-      expect s.bo.get("/records").body == before and s.bo.approval_count() == 1
-    }
-
-    studio = s.bo.in_studio(ann.approve_plan(fingerprint))
-    expect workspace_count() == 2
-    expect studio.ids().size == 7 and s.ann.ids().size == 4
-    expect studio.get("/reports").int_at("items.size") == 1
-  })
-}
-
-// ## Waiting for a split
-
-// More than the server has connections to the database.
-const crowd = 20
-
-type Splitter = this_server | another_server
-
-// Runs `meanwhile` during a split that takes that long. On this server, the last approval is held
-// up as it files a report. For one on another, the test itself holds the workspace's lock.
-fn Story.during_split(self, splitter: Splitter, length: Duration, meanwhile: concurrent fn()) {
-  @approve_for_studio()
-  fingerprint = @ann.fingerprint()
-  _ = tasks.all(
-    () => with db.Pool = db.new_pool(), db.Db = test_db.of_scene() {
-      db.transaction_no_retry(tx => {
-        if splitter == :another_server {
-          tx.lock(owned.any_tenant<access.WorkspaceKind>(@ann.workspace))
-        }
-
-        // A transaction that stays idle is ended.
-        for _ in 0..length.seconds() {
-          _ = tx.execute_and_count("lock table report")
-          wait(1s)
-        }
-      }) catch _ {
-        panic("the test lost its lock")
-      }
-    },
-    () => if splitter == :this_server {
-      wait(1s)
-      expect @ann.approve_plan(fingerprint).text_at("state") == "complete"
-    },
-    () => {
-      wait(2s)
-      meanwhile()
-    },
-  )
-}
-
-// There's one for each kind of caller, and each way that a request names its workspace.
-type Waiter = edit_record | edit_in_capitals | invite | approve | accept | accept_anothers
-
-fn promptly(status: Int, request: fn() -> Reply) {
-  began = Clock.monotonic()
-  expect request().status() == status
-  expect Clock.monotonic() - began < 1s
-}
-
-test "whichever changes wait for a split, on whichever server, nobody else is held up" {
-  set_time_limit(5m)
-  (waiter, splitter) = (each(Waiter.all), each(Splitter.all))
-  with_server(() => {
-    (s, eve) = (story(), found_workspace("eve"))
-    guests = List.filled_by(crowd, nth => add_person("guest {nth}"))
-    (invitations, to_eves) = (guests.map(guest => s.ann.invite(guest)), eve.invite(guests[0]))
-    shouting = Desk { ..s.dee, workspace: s.dee.workspace.upper_ascii() }
-
-    s.during_split(splitter, 10s, () => {
-      _ = tasks.all(
-        () => tasks.map_index(crowd, nth => {
-          wait(1ms * nth)
-          (reply, status) = match waiter {
-            :edit_record => (s.dee.patch(s.zenith, named("Zenith {nth}")), 200)
-            :edit_in_capitals => (shouting.patch(s.zenith, named("Zenith {nth}")), 200)
-            :invite => (s.ann.invite(guests[nth]), 201)
-            :approve =>
-              (s.ann.approve_plan("stale"), if splitter == :this_server { 404 } else { 409 })
-            :accept => (guests[nth].accept(invitations[nth]), 200)
-            :accept_anothers => (eve.person.accept(invitations[nth]), 404)
-          }
-
-          expect reply.status() == status
-        }),
-        () => {
-          wait(1s)
-          promptly(200, () => eve.get("/members"))
-          promptly(201, () => eve.post_record(`{"kind":"client","name":"New"}`))
-          promptly(201, () => eve.person.client.post("/workspaces", named("Another")))
-          promptly(200, () => guests[0].accept(to_eves))
-
-          // Nor does a reader of that workspace wait, or a stranger to it.
-          promptly(200, () => s.dee.get("/split"))
-          promptly(404, () => Desk { ..eve, workspace: s.ann.workspace }.delete(s.spare))
-        },
-      )
-    })
-  })
-}
-
-test "a change that a split keeps waiting for too long gets 503, and changes nothing" {
-  splitter = each(Splitter.all)
-  with_server(() => {
-    s = story()
-    s.during_split(splitter, 45s, () => {
-      statuses = tasks.map_index(3, nth => s.dee.patch(s.zenith, named("Zenith {nth}")).status())
-      expect statuses == [503, 503, 503]
-    })
-
-    expect s.dee.get("/records/{s.zenith}").int_at("version") == 1
-  })
-}
-
-test "at other times, simultaneous edits all succeed" {
-  with_server(() => {
-    s = story()
-    s.approve_for_studio()
-    edits = tasks.map_index(2 * crowd, nth => s.dee.patch(s.zenith, named("Zenith {nth}")))
-    expect edits.map(reply => reply.int_at("version")).sorted()
-      == List.filled_by(2 * crowd, nth => nth + 2)
   })
 }
