@@ -28,7 +28,12 @@ pub fn fake_keys() -> FakeKeys {
 
 with Keys, KeyChecks = fake_keys()
 
-pub fn with_server(scene: fn()) { test_db.run(main, database.Migrations.steps, scene) }
+pub fn with_server(scene: fn()) { with_database(database.Migrations.steps, [], scene) }
+
+// The database has had just those migrations, and has those rows. The server runs the rest.
+pub fn with_database(migrations: [db.Step], rows: [Sql], scene: fn()) {
+  test_db.run(main, migrations, inserts: rows, scene)
+}
 
 // ## Accounts
 
@@ -174,50 +179,6 @@ test "a workspace has one owner, even if two handovers race with an heir's demot
   })
 }
 
-// Accounts 1 to 4 are in each workspace, and all but the first administer it. Their ids sort by
-// number, and their names the other way. Each workspace is named for those who are leaving it.
-const rows_before_owners: Sql = """
-  insert into account (id, name)
-  select (n || '0000000-0000-4000-8000-000000000000')::uuid, 'person ' || 5 - n
-  from generate_series(4, 1, -1) as n;
-  with added as (
-    insert into workspace (name, last_record_id)
-    values ('', 1), ('1', 1), ('2', 1), ('23', 1), ('234', 1), ('3', 1) returning id)
-  insert into membership
-  select added.id, account.id, case name when 'person 4' then 'member' else 'admin' end
-  from added, account;
-  insert into record (workspace_id, id, kind, name, body, author)
-  select id, 1, 'client', 'Acme', '', 'ann' from workspace;
-  insert into proposal (workspace_id, studio_name, clients, members, lead)
-  select workspace.id, 'Studio', array[1], array_agg(account.id), (array_agg(account.id))[1]
-  from workspace join account on strpos(workspace.name, left(account.id::text, 1)) > 0
-  group by workspace.id;
-  insert into approval (workspace_id, side, approver, fingerprint)
-  select workspace_id, 'studio', lead, 'approved' from proposal;
-  insert into report (workspace_id, id, side, studio_name, document)
-  select id, id, 'collective', 'Gone', json_build_object('studio_name', 'Gone') from workspace
-  """
-
-test "an upgrade gives each workspace to its first administrator by id, passing over leavers" {
-  test_db.run(main, database.Migrations.steps[..18], inserts: [rows_before_owners], () => {
-    owners = test_db.rows("select name || ':' || left(owner::text, 1) from workspace order by name")
-    expect owners.map(row => row[0] else "") == [":2", "1:2", "2:3", "23:4", "234:2", "3:2"]
-  })
-}
-
-test "an upgrade ends the approvals that stand, and leaves open splits and old reports" {
-  test_db.run(main, database.Migrations.steps[..18], inserts: [rows_before_owners], () => {
-    for (leavers, blockers) in [("2", "[]"), ("234", `[{"reason":"owner_leaves"}]`)] {
-      [some(id), some(workspace)] = test_db.rows(
-        "select owner, id from workspace where name = {leavers}"
-      )[0] else panic("there's no such workspace")
-      owner = sign_in_again(id, workspace)
-      expect owner.approval_count() == 0 and owner.get("/split").json_at("blockers") == blockers
-      expect owner.get("/reports/{workspace}").body == `{"studio_name" : "Gone"}`
-    }
-  })
-}
-
 // ## Records
 
 test "members add records that refer to each other, and find them again" {
@@ -308,49 +269,6 @@ test "each workspace numbers its own records, and never gives an id twice" {
     expect tasks.map_index(3, _ => ann.add(:client, "Acme")).sorted() == [1, 2, 3]
     expect zed.add(:client, "Zenith") == 1
     expect ann.delete(3).status() == 204 and ann.add(:client, "Acme") == 4
-  })
-}
-
-// Ann's workspace has had three records, and has deleted the last.
-const rows_before_counters: Sql = """
-  insert into account (name) values ('ann');
-  with added as (insert into workspace (name) values ('Old') returning id)
-  insert into membership select added.id, account.id, 'admin' from added, account;
-  insert into record (workspace_id, kind, name, body, author)
-  select id, 'client', 'Acme', '', 'ann' from workspace, generate_series(1, 3);
-  delete from record where id = 3
-  """
-
-test "a workspace from before the counters numbers on from the shared sequence" {
-  test_db.run(main, database.Migrations.steps[..10], inserts: [rows_before_counters], () => {
-    [some(id), some(workspace)] = test_db.rows("select account_id, workspace_id from membership")[0]
-      else panic("Ann has no workspace")
-    ann = sign_in_again(id, workspace)
-    _ = ann.add(:client, "Zenith")
-    expect ann.ids() == Set.of([1, 2, 4])
-  })
-}
-
-// A thousand records that use each other, which Postgres has analyzed.
-const analyzed_rows: Sql = """
-  insert into account (name) values ('ann');
-  with added as (insert into workspace (name, last_record_id) values ('Old', 1000) returning id)
-  insert into membership select added.id, account.id, 'admin' from added, account;
-  insert into record (workspace_id, id, kind, name, body, author)
-  select id, n, 'template', 'Deck', '', 'ann' from workspace, generate_series(1, 1000) as n;
-  insert into usage select workspace_id, id, id - 1 from record where id > 1;
-  analyze record, usage
-  """
-
-test "an upgrade drops the statistics that Postgres had on records' keys, and keeps the rows" {
-  test_db.run(main, database.Migrations.steps[..14], inserts: [analyzed_rows], () => {
-    expect test_db.rows("""
-      select attname from pg_stats where tablename in ('record', 'usage')
-        and attname in ('workspace_id', 'id', 'parent', 'record_id', 'asset')
-      """)
-      .is_empty()
-    expect test_db.rows("select attname from pg_stats where attname = 'is_copyable'").size == 1
-    expect test_db.rows("select asset from usage").size == 999
   })
 }
 
@@ -689,44 +607,6 @@ test "after a relevant edit, it takes both approvals again" {
     _ = s.ann.assign(s.font, :collective)
     expect s.ann.approve().text_at("state") == "awaiting_other_side"
     expect s.bo.approve().text_at("state") == "complete"
-  })
-}
-
-// What the last build without placements gave as the fingerprint of the plan below.
-const fingerprint_before_placements: Str =
-  "42dc63bd3669e2707ae4cf54787f56bc8aedcb960b7e79f2193b3f8c12d7e14d"
-
-// Ann is account 1, and Bo is 2. He has approved leaving with Acme and the font that both use.
-const rows_before_placements: Sql = """
-  insert into account (id, name) values
-    ('10000000-0000-4000-8000-000000000000', 'ann'), ('20000000-0000-4000-8000-000000000000', 'bo');
-  with added as (
-    insert into workspace (name, last_record_id, owner)
-    select 'Old', 5, id from account where name = 'ann' returning id)
-  insert into membership select added.id, account.id, 'admin' from added, account;
-  insert into record (workspace_id, id, kind, name, body, parent, is_copyable, author)
-  select workspace.id, n, kind, title, 'old', parent, is_copyable, 'ann' from workspace, (values
-    (1, 'client', 'Acme', null, null), (2, 'client', 'Zenith', null, null),
-    (3, 'template', 'Deck', null, null), (4, 'license', 'Font', null, false),
-    (5, 'comment', null, 3, null)) as old (n, kind, title, parent, is_copyable);
-  insert into usage select id, record_id, asset
-  from workspace, (values (1, 3), (2, 3), (3, 4)) as old (record_id, asset);
-  insert into proposal (workspace_id, id, studio_name, clients, members, lead)
-  select workspace.id, '30000000-0000-4000-8000-000000000000', 'Studio', array[1], array[account.id], account.id
-  from workspace, account where account.name = 'bo';
-  insert into assignment select id, 4, 'studio' from workspace;
-  insert into approval (workspace_id, side, approver, fingerprint)
-  select workspace_id, 'studio', lead, '42dc63bd3669e2707ae4cf54787f56bc8aedcb960b7e79f2193b3f8c12d7e14d' from proposal
-  """
-
-test "a split from before placements keeps its fingerprint and its approval" {
-  test_db.run(main, database.Migrations.steps[..22], inserts: [rows_before_placements], () => {
-    [some(id), some(workspace)] =
-      test_db.rows("select owner, id from workspace")[0] else panic("Ann has no workspace")
-    ann = sign_in_again(id, workspace)
-    expect ann.fingerprint() == fingerprint_before_placements
-    expect ann.patch(2, named("Zenith Ltd")).status() == 200 and ann.approval_count() == 1
-    expect ann.approve().text_at("state") == "complete"
   })
 }
 
@@ -1397,49 +1277,6 @@ test "an excerpt may end inside what looks like one character, and escapes count
   })
 }
 
-// What the last build without excerpts gave as the fingerprint of the plan below.
-const fingerprint_before_excerpts: Str =
-  "48df09f9aa8886ab427f887b5bcd4299ab7e50ae084504484485c5458cd9b915"
-
-// Bo has approved leaving with Acme, and a copy of Deck and its comment. An earlier split left a
-// report, whose id is the workspace's.
-const rows_before_excerpts: Sql = """
-  insert into account (id, name) values
-    ('10000000-0000-4000-8000-000000000000', 'ann'), ('20000000-0000-4000-8000-000000000000', 'bo');
-  with added as (
-    insert into workspace (name, last_record_id, owner)
-    select 'Old', 4, id from account where name = 'ann' returning id)
-  insert into membership select added.id, account.id, 'admin' from added, account;
-  insert into record (workspace_id, id, kind, name, body, parent, author)
-  select workspace.id, n, kind, title, body, parent, 'ann' from workspace, (values
-    (1, 'client', 'Acme', '', null), (2, 'client', 'Zenith', '', null),
-    (3, 'template', 'Deck', 'Twelve slides', null),
-    (4, 'comment', null, 'Check the margins', 3)) as old (n, kind, title, body, parent);
-  insert into usage select id, record_id, 3 from workspace, generate_series(1, 2) as record_id;
-  insert into proposal (workspace_id, id, studio_name, clients, members, lead)
-  select workspace.id, '30000000-0000-4000-8000-000000000000', 'Studio', array[1], array[account.id], account.id
-  from workspace, account where account.name = 'bo';
-  insert into approval (workspace_id, side, approver, fingerprint)
-  select workspace_id, 'studio', lead, '48df09f9aa8886ab427f887b5bcd4299ab7e50ae084504484485c5458cd9b915' from proposal;
-  insert into report (workspace_id, id, side, studio_name, document)
-  select id, id, 'collective', 'Gone', '\{"records":[\{"id":4,"kind":"comment","goes_to":"both"}]}' from workspace
-  """
-
-test "a split from before excerpts keeps its fingerprint and its approval, and a report its text" {
-  test_db.run(main, database.Migrations.steps[..23], inserts: [rows_before_excerpts], () => {
-    [some(id), some(workspace)] =
-      test_db.rows("select owner, id from workspace")[0] else panic("Ann has no workspace")
-    ann = sign_in_again(id, workspace)
-    expect ann.fingerprint() == fingerprint_before_excerpts
-    expect ann.entry(4).excerpt == "Check the margins"
-    expect ann.patch(2, named("Zenith Ltd")).status() == 200 and ann.approval_count() == 1
-    report = ann.get("/reports/{ann.approve().text_at("report")}")
-    expect excerpts_in(report) == Map.of_pairs([(4, "Check the margins")])
-    expect ann.get("/reports/{workspace}").body
-      == `{"records":[{"id":4,"kind":"comment","goes_to":"both"}]}`
-  })
-}
-
 // ## A leaver's edits
 
 // Ann owns the workspace, and Dee stays with her. Bo and Cy are to leave with Acme, and Bo leads.
@@ -1528,23 +1365,5 @@ test "the terms at the time say who's a leaver, even if that's the owner" {
     expect s.cy.hand_over(s.ann.person).status() == 204
     expect s.ann.propose([s.acme], [s.bo]).status() == 204 and s.propose().status() == 204
     s.ann.expect_outdated(approved)
-  })
-}
-
-// Bo has edited Zenith while the split was open, and then Ann has approved.
-const leavers_old_edit: Sql = """
-  update record set body = 'by Bo', version = 2 where id = 2;
-  update approval set side = 'collective', approver = (select owner from workspace)
-  """
-
-test "a leaver's edit from before the upgrade doesn't count, but the next one does" {
-  inserts = [rows_before_excerpts, leavers_old_edit]
-  test_db.run(main, database.Migrations.steps[..23], inserts: inserts, () => {
-    [some(id), some(workspace)] =
-      test_db.rows("select lead, workspace_id from proposal")[0] else panic("no split is open")
-    bo = sign_in_again(id, workspace)
-    expect bo.fingerprint() == fingerprint_before_excerpts
-    expect bo.get("/split").text_at("approvals.0.side") == "collective"
-    expect bo.patch(2, `{"body":"by Bo again"}`).status() == 200 and bo.approval_count() == 0
   })
 }
