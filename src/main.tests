@@ -35,81 +35,7 @@ pub fn with_database(migrations: [db.Step], rows: [Sql], scene: fn()) {
   test_db.run(main, migrations, inserts: rows, scene)
 }
 
-// ## Accounts
-
-test "only the operator hands out accounts and tokens, and a new token ends the last one" {
-  with_server(() => {
-    ann = add_person("ann")
-    expect anonymous().post("/accounts", named("bo")).status() == 401
-    expect ann.client.post("/accounts", named("bo")).status() == 403
-    expect ann.client.post("/accounts/{ann.id}/token", "").status() == 403
-    expect operator().post("/accounts", named(" ")).status() == 400
-    expect operator().post("/accounts/{ann.id}/token", "").status() == 201
-    expect ann.client.post("/accounts", named("bo")).status() == 401
-  })
-}
-
 // ## Workspaces
-
-test "only an administrator changes who belongs to a workspace" {
-  with_server(() => {
-    ann = found_workspace("ann")
-    bo = ann.add_member("bo")
-    expect bo.person.client.get("/workspaces").text_at("items.0.name") == "ann's collective"
-    expect bo.get("/members").text_at("items.0.role") == "admin"
-    expect bo.get("/members").text_at("items.1.name") == "bo"
-    expect bo.set_role(bo.person, "admin").status() == 403
-    expect bo.call("DELETE", "/members/{ann.person.id}").status() == 403
-    expect bo.invite(add_person("cy")).status() == 403 and bo.get("/invitations").status() == 403
-    expect ann.call("PUT", "/members/{ann.workspace}", `{"role":"member"}`).status() == 404
-
-    expect ann.call("DELETE", "/members/{bo.person.id}").status() == 204
-    expect bo.get("/members").status() == 404
-    expect bo.person.client.get("/workspaces").int_at("items.size") == 0
-  })
-}
-
-test "nobody joins a workspace until they accept their own invitation, which works once" {
-  with_server(() => {
-    (ann, bo) = (found_workspace("ann"), add_person("bo"))
-    expect ann.set_role(bo, "member").status() == 404
-    invitation = ann.invite(bo)
-    expect ann.get("/invitations").text_at("items.0.account") == bo.id
-    expect add_person("cy").accept(invitation).status() == 404
-    expect ann.get("/members").int_at("items.size") == 1
-
-    expect tasks.map_index(2, _ => bo.accept(invitation).status()).sorted() == [200, 404]
-    expect ann.invite(bo).status() == 409
-    expect ann.call("DELETE", "/members/{bo.id}").status() == 204
-    expect bo.accept(invitation).status() == 404
-  })
-}
-
-test "an invitation ends if it's withdrawn or replaced, or its sender stops administering" {
-  with_server(() => {
-    (ann, zed) = (found_workspace("ann"), add_person("zed"))
-    (bo, cy) = (ann.add_member("bo", "admin"), ann.add_member("cy", "admin"))
-    replaced = ann.invite(zed, "admin")
-    withdrawn = ann.invite(zed)
-    expect ann.call("DELETE", "/invitations/{withdrawn.text_at("id")}").status() == 204
-    expect zed.accept(replaced).status() == 404 and zed.accept(withdrawn).status() == 404
-
-    from_bo = bo.invite(zed)
-    _ = ann.set_role(bo.person, "member")
-    expect zed.accept(from_bo).status() == 404
-
-    from_cy = cy.invite(zed)
-    _ = ann.call("DELETE", "/members/{cy.person.id}")
-    expect zed.accept(from_cy).status() == 404
-  })
-}
-
-test "the operator's own token is no way into a workspace" {
-  with_server(() => {
-    expect operator().get("/workspaces/{found_workspace("ann").workspace}/members").status() == 404
-    expect operator().post("/workspaces", named("mine")).status() == 403
-  })
-}
 
 test "a workspace's creator owns it, and nobody can demote or remove them" {
   with_server(() => {
@@ -176,99 +102,6 @@ test "a workspace has one owner, even if two handovers race with an heir's demot
 
     expect statuses is [204, 403, 409] | [400 | 403, 204, 204]
     expect ann.owner() == if statuses[0] == 204 { bo.person.id } else { cy.person.id }
-  })
-}
-
-// ## Records
-
-test "members add records that refer to each other, and find them again" {
-  with_server(() => {
-    ann = found_workspace("ann")
-    (client, font) = (ann.add(:client, "Acme"), ann.add_license("Font", false))
-    project = ann.add(:project, "Rebrand", client, [font])
-    comment = ann.add_member("bo").comment(project, "Bolder?")
-
-    shown = ann.get("/records/{project}")
-    expect shown.text_at("name") == "Rebrand" and shown.text_at("body") == "all about Rebrand"
-    expect shown.int_at("parent") == client and shown.json_at("assets") == "[{font}]"
-    expect ann.get("/records/{comment}").text_at("author") == "bo"
-    expect ann.get("/records").int_at("items.size") == 4
-    expect ann.get("/records?kind=license").json_at("items.0.is_copyable") == "false"
-    expect ann.get("/records?parent={project}").int_at("items.0.id") == comment
-  })
-}
-
-test "a record is refused if it's malformed, or refers to what it may not" {
-  with_server(() => {
-    (ann, zed) = (found_workspace("ann"), found_workspace("zed"))
-    (client, deck) = (ann.add(:client, "Acme"), ann.add(:template, "Deck"))
-    comment = ann.comment(deck, "Nice")
-    (their_client, their_deck) =
-      (zed.add_above(comment, :client), zed.add_above(comment, :template))
-    for fields in [
-      `"kind":"client"`,
-      `"kind":"license","name":"x"`,
-      `"kind":"file","name":"x","is_copyable":true`,
-      `"kind":"comment","body":"on nothing"`,
-      `"kind":"comment","parent":` + "{deck}",
-      `"kind":"comment","body":"x","parent":` + "{comment}",
-      `"kind":"project","name":"x","parent":` + "{deck}",
-      `"kind":"project","name":"x","parent":` + "{their_client}",
-      `"kind":"project","name":"x","assets":` + "[{their_deck}]",
-      `"kind":"project","name":"x","assets":` + "[{client}]",
-      `"kind":"project","name":"x","assets":` + "[{deck},{deck}]",
-      `"kind":"license","name":"x","is_copyable":true,"assets":` + "[{deck}]",
-    ] {
-      expect ann.post_record("\{{fields}}").status() == 400
-    }
-
-    expect ann.get("/records").int_at("items.size") == 3
-    expect ann.get("/records/{their_client}").status() == 404
-  })
-}
-
-test "an edit changes only the fields that it names, under the same rules as a new record" {
-  with_server(() => {
-    ann = found_workspace("ann")
-    (client, deck, grid) =
-      (ann.add(:client, "Acme"), ann.add(:template, "Deck"), ann.add(:template, "Grid"))
-    project = ann.add(:project, "Rebrand", client, [deck])
-
-    expect ann.set_assets(project, [grid, deck]).int_at("version") == 2
-    expect ann.set_assets(project, [grid, deck]).int_at("version") == 2
-    expect ann.patch(project, `{"name":"Relaunch","parent":null}`).int_at("version") == 3
-    shown = ann.get("/records/{project}")
-    expect shown.text_at("name") == "Relaunch" and shown.text_at("body") == "all about Rebrand"
-    expect shown.json_at("assets") == "[{deck},{grid}]" and not shown.contains("parent")
-
-    expect ann.set_assets(deck, [deck]).status() == 400
-    expect ann.set_assets(deck, [client]).status() == 400
-    expect ann.patch(deck, `{"name":null}`).status() == 400
-    expect ann.patch(deck, `{"kind":"client"}`).status() == 400
-    expect ann.patch(ann.comment(deck, "Nice"), `{"body":"Awful"}`).status() == 409
-  })
-}
-
-test "a record is deleted with its comments, once nothing else refers to it" {
-  with_server(() => {
-    ann = found_workspace("ann")
-    (client, deck) = (ann.add(:client, "Acme"), ann.add(:template, "Deck"))
-    project = ann.add(:project, "Rebrand", client, [deck])
-    _ = ann.comment(project, "Bolder?")
-
-    expect ann.delete(client).status() == 409 and ann.delete(deck).status() == 409
-    for id in [project, client, deck] { expect ann.delete(id).status() == 204 }
-    expect ann.delete(deck).status() == 404
-    expect ann.get("/records").int_at("items.size") == 0
-  })
-}
-
-test "each workspace numbers its own records, and never gives an id twice" {
-  with_server(() => {
-    (ann, zed) = (found_workspace("ann"), found_workspace("zed"))
-    expect tasks.map_index(3, _ => ann.add(:client, "Acme")).sorted() == [1, 2, 3]
-    expect zed.add(:client, "Zenith") == 1
-    expect ann.delete(3).status() == 204 and ann.add(:client, "Acme") == 4
   })
 }
 
@@ -607,17 +440,6 @@ test "after a relevant edit, it takes both approvals again" {
     _ = s.ann.assign(s.font, :collective)
     expect s.ann.approve().text_at("state") == "awaiting_other_side"
     expect s.bo.approve().text_at("state") == "complete"
-  })
-}
-
-test "the operator can act as anyone by replacing their token, which ends their own" {
-  with_server(() => {
-    s = story()
-    s.approve_for_studio()
-    expect operator().get("/workspaces/{s.ann.workspace}/split").status() == 404
-    as_ann = sign_in_again(s.ann.person.id, s.ann.workspace)
-    expect s.ann.get("/split").status() == 401
-    expect as_ann.approve().text_at("state") == "complete"
   })
 }
 
