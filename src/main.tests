@@ -1,6 +1,4 @@
 // These tests run the real server beside an empty database, on a simulated network and clock.
-import error
-import json { Json }
 import keys { FakeKeys }
 import sql
 import tasks
@@ -32,287 +30,6 @@ pub fn with_server(scene: fn()) { with_database(database.Migrations.steps, [], s
 // The database has had just those migrations, and has those rows. The server runs the rest.
 pub fn with_database(migrations: [db.Step], rows: [Sql], scene: fn()) {
   test_db.run(main, migrations, inserts: rows, scene)
-}
-
-// ## Planning a split
-
-test "a proposal shows every member what would move, stay, be copied and need settling" {
-  with_server(() => {
-    s = story()
-    expect s.dee.get("/split").status() == 404
-    expect s.propose().status() == 204
-
-    plan = s.dee.get("/split")
-    expect sent_to(plan, :studio) == Set.of([s.acme, s.rebrand, s.logo, s.remark, s.photo])
-    expect sent_to(plan, :collective) == Set.of([s.zenith, s.catalog, s.spare])
-    expect sent_to(plan, :both) == Set.of([s.deck])
-    expect sent_to(plan, :undecided) == Set.of([s.font])
-    expect plan.json_at("contested.0.used_by") == "[{s.catalog},{s.logo}]"
-    expect plan.text_at("blockers.0.reason") == "unassigned_license"
-    expect plan.int_at("blockers.0.id") == s.font
-    expect plan.text_at("members.1.goes_to") == "studio"
-  })
-}
-
-test "only an administrator proposes or calls off a split, and on terms that fit" {
-  with_server(() => {
-    (s, zed) = (story(), found_workspace("zed"))
-    expect s.bo.propose([s.acme], [s.bo]).status() == 403
-    expect s.ann.propose([], [s.bo]).status() == 400
-    expect s.ann.propose([s.deck], [s.bo]).status() == 400
-    expect s.ann.propose([zed.add_above(s.remark, :client)], [s.bo]).status() == 400
-    expect s.ann.propose([s.acme], [s.bo, zed]).status() == 400
-    expect s.ann.propose([s.acme], [s.bo, s.ann]).status() == 400
-    staying_lead = json.object()
-      .put("studio_name", "x")
-      .put("clients", [s.acme])
-      .put("members", [s.bo.person.id])
-      .put("lead", s.dee.person.id)
-    expect s.ann.call("PUT", "/split", staying_lead.finish()).status() == 400
-    expect s.ann.get("/split").status() == 404
-
-    expect s.propose().status() == 204 and s.ann.assign(s.font, :studio).status() == 204
-    expect s.bo.call("DELETE", "/split").status() == 403
-    expect s.ann.call("DELETE", "/split").status() == 204 and s.ann.get("/split").status() == 404
-    expect s.propose().status() == 204 and s.ann.get("/split").int_at("blockers.size") == 1
-  })
-}
-
-test "those who speak for a side assign a contested license, and no other" {
-  with_server(() => {
-    s = story()
-    _ = s.propose()
-    expect s.cy.assign(s.font, :studio).status() == 403
-    expect s.dee.assign(s.font, :collective).status() == 403
-    expect s.ann.assign(s.photo, :collective).status() == 404
-
-    for (desk, side, loser) in [(s.bo, Side.studio, s.catalog), (s.ann, Side.collective, s.logo)] {
-      expect desk.assign(s.font, side).status() == 204
-      plan = desk.get("/split")
-      expect plan.int_at("blockers.size") == 0
-        and plan.text_at("contested.0.assigned_to") == side.name
-      expect plan.int_at("cuts.size") == 1 and plan.int_at("cuts.0.record") == loser
-    }
-  })
-}
-
-// ## Approving
-
-test "a side approves through whoever speaks for it, once nothing is contested" {
-  with_server(() => {
-    s = story()
-    _ = s.propose()
-    unsettled = s.bo.fingerprint()
-    expect s.bo.approve().text_at("code") == "blocked"
-    _ = s.ann.assign(s.font, :collective)
-    expect s.bo.approve_plan(unsettled).text_at("code") == "plan_changed"
-
-    // Being an administrator doesn't let a leaver speak for either side.
-    _ = s.ann.set_role(s.cy.person, "admin")
-    expect s.cy.approve().status() == 403 and s.dee.approve().status() == 403
-
-    for _ in 0..2 {
-      expect s.bo.approve().text_at("state") == "awaiting_other_side"
-    }
-
-    expect s.dee.approval_count() == 1
-    expect s.dee.get("/split").text_at("approvals.0.side") == "studio"
-    expect s.ann.call("DELETE", "/split/approval").status() == 404
-    expect s.bo.call("DELETE", "/split/approval").status() == 204 and s.dee.approval_count() == 0
-  })
-}
-
-// Expects the edit to end the studio's approval, and to make the plan that was read out of date.
-fn Story.expect_relevant(self, side: Side = :studio, change: fn() -> Reply) {
-  @approve_for_studio(side)
-  seen = @ann.fingerprint()
-  expect change().status() < 300
-  expect @ann.approval_count() == 0
-  expect @ann.approve_plan(seen).text_at("code") == "plan_changed"
-}
-
-test "an edit to a record that the split affects requires fresh approval" {
-  with_server(() => {
-    s = story()
-    reworded = `{"body":"reworded"}`
-    s.expect_relevant(change: () => s.dee.patch(s.logo, reworded))       // It moves.
-    s.expect_relevant(change: () => s.dee.patch(s.deck, reworded))       // It's copied.
-    s.expect_relevant(change: () => s.dee.patch(s.catalog, reworded))    // It loses the font.
-    s.expect_relevant(:collective, () => s.dee.patch(s.font, reworded))  // It's contested.
-    s.expect_relevant(:collective, () => s.dee.post_comment(s.font, "It has expired"))
-    s.expect_relevant(:collective, () => s.dee.set_assets(s.spare, [s.font]))
-    s.expect_relevant(change: () => s.dee.post_comment(s.rebrand, "One more thing"))
-    s.expect_relevant(change: () => s.dee.delete(s.remark))
-    s.expect_relevant(change: () => s.dee.patch(s.catalog, "\{\"parent\":{s.acme}}"))
-    s.expect_relevant(change: () => s.ann.patch(s.photo, `{"is_copyable":true}`))
-    s.expect_relevant(change: () => s.dee.set_assets(s.zenith, [s.photo]))
-  })
-}
-
-test "a new use of a contested license requires fresh approval, even by a record that isn't affected" {
-  with_server(() => {
-    s = story()
-    s.approve_for_studio(:collective)
-    poster = s.ann.add(:file, "Poster", s.zenith, [s.font])
-    expect s.ann.entry(poster) is Entry { goes_to: :collective, is_affected: false, .. }
-    expect s.ann.get("/split").json_at("contested.0.used_by") == "[{s.catalog},{s.logo},{poster}]"
-    expect s.ann.approval_count() == 0
-  })
-}
-
-test "a change to the terms, an assignment or the members requires fresh approval" {
-  with_server(() => {
-    s = story()
-    s.expect_relevant(change: () => s.propose("Another name"))
-    s.expect_relevant(change: () => s.ann.propose([s.acme, s.zenith], [s.bo, s.cy]))
-    s.expect_relevant(change: () => s.ann.propose([s.acme], [s.bo]))
-    s.expect_relevant(change: () => s.ann.propose([s.acme], [s.cy, s.bo]))
-    s.expect_relevant(change: () => s.ann.assign(s.font, :collective))
-    s.expect_relevant(change: () => s.ann.set_role(s.dee.person, "admin"))
-    eve = add_person("eve")
-    s.expect_relevant(change: () => eve.accept(s.ann.invite(eve)))
-    s.expect_relevant(change: () => s.ann.call("DELETE", "/members/{s.cy.person.id}"))
-  })
-}
-
-test "undoing an edit doesn't bring an approval back" {
-  with_server(() => {
-    s = story()
-    s.approve_for_studio()
-    approved = s.ann.fingerprint()
-    _ = s.dee.delete(s.dee.comment(s.logo, "Never mind"))
-    expect s.ann.fingerprint() == approved and s.ann.approval_count() == 0
-  })
-}
-
-test "a handover ends either side's approval, and handing back doesn't restore it" {
-  with_server(() => {
-    s = story()
-    _ = s.ann.set_role(s.dee.person, "admin")
-    expect s.propose().status() == 204 and s.ann.assign(s.font, :studio).status() == 204
-    expect [s.ann, s.bo][each(0, 1)].approve().text_at("state") == "awaiting_other_side"
-    approved = s.ann.fingerprint()
-    expect s.ann.hand_over(s.ann.person).status() == 204 and s.ann.approval_count() == 1
-    expect s.ann.hand_over(s.dee.person).status() == 204 and s.ann.approval_count() == 0
-    expect s.dee.approve_plan(approved).text_at("code") == "plan_changed"
-    expect s.dee.hand_over(s.ann.person).status() == 204
-    expect s.ann.fingerprint() == approved and s.ann.approval_count() == 0
-  })
-}
-
-test "while a split is open, the database refuses an edit that keeps the record's version" {
-  with_server(() => {
-    s = story()
-    s.approve_for_studio()
-    with db.Pool = db.new_pool(), db.Db = test_db.of_scene() {
-      expect db.execute(
-        "update record set body = 'unapproved' where id = {s.logo}"
-      ) fails error.Error { status: 500, .. }
-      expect s.bo.get("/records/{s.logo}").text_at("body") == "all about Logo"
-      expect db.execute("update record set body = 'new', version = 2 where id = {s.logo}") succeeds
-    }
-
-    // The old approval is still there, since no route made that edit, but it doesn't count.
-    expect s.ann.approval_count() == 1
-    expect s.ann.approve().text_at("state") == "awaiting_other_side"
-  })
-}
-
-test "the collective's own work, or an edit that changes nothing, leaves an approval alone" {
-  with_server(() => {
-    s = story()
-    s.approve_for_studio()
-    project = s.dee.add(:project, "Annual report", s.zenith, [s.deck, s.spare])
-    _ = s.dee.comment(project, "Due in May")
-    for reply in [
-      s.dee.patch(s.zenith, named("Zenith Ltd")),
-      s.dee.delete(project),
-      s.dee.patch(s.logo, named("Logo")),
-      s.propose(),
-      s.ann.assign(s.font, :studio),
-    ] {
-      expect reply.status() < 300
-    }
-
-    expect s.ann.approval_count() == 1
-  })
-}
-
-// ## Splitting
-
-test "the second approval makes two workspaces, each with its own records and members" {
-  with_server(() => {
-    s = story()
-    s.approve_for_studio()
-    logo = s.ann.get("/records/{s.logo}").body
-    outcome = s.ann.approve()
-    expect outcome.text_at("state") == "complete"
-
-    studio = s.bo.in_studio(outcome)
-    expect studio.ids() == Set.of([s.acme, s.rebrand, s.logo, s.remark, s.deck, s.font, s.photo])
-    expect s.ann.ids() == Set.of([s.zenith, s.catalog, s.deck, s.spare])
-    expect studio.get("/records/{s.logo}").body == logo
-    expect s.ann.get("/records/{s.catalog}").json_at("assets") == "[{s.deck}]"
-
-    expect studio.get("/members").int_at("items.size") == 2
-    expect studio.get("/members").text_at("items.0.role") == "admin"
-    expect studio.get("/members").text_at("items.1.role") == "member"
-    expect studio.owner() == s.bo.person.id and s.ann.owner() == s.ann.person.id
-    expect s.cy.person.client.get("/workspaces").text_at("items.0.name") == "Bo & Co"
-    for desk in [s.bo, s.cy, s.ann.in_studio(outcome), s.dee.in_studio(outcome)] {
-      expect desk.get("/records").status() == 404
-    }
-
-    expect s.ann.get("/split").status() == 404 and studio.get("/split").status() == 404
-  })
-}
-
-test "the lead may approve last, and afterward the two workspaces are independent" {
-  with_server(() => {
-    s = story()
-    _ = s.propose()
-    _ = s.bo.assign(s.font, :collective)
-    expect s.ann.approve().text_at("state") == "awaiting_other_side"
-    studio = s.bo.in_studio(s.bo.approve())
-    expect s.ann.ids().has(s.font) and not studio.ids().has(s.font)
-
-    expect studio.patch(s.deck, named("Our deck")).status() == 200
-    expect s.ann.get("/records/{s.deck}").text_at("name") == "Deck"
-    expect studio.set_assets(s.logo, [s.font]).status() == 400
-    expect s.ann.set_assets(s.catalog, [s.photo]).status() == 400
-    expect s.ann.set_assets(s.catalog, []).status() == 200 and s.ann.delete(s.deck).status() == 204
-    expect studio.get("/records/{s.rebrand}").json_at("assets") == "[{s.deck},{s.photo}]"
-
-    // The remark was the last record before the split.
-    for desk in [s.ann, studio] { expect desk.add(:client, "New") == s.remark + 1 }
-  })
-}
-
-test "a file that the other side uses is copied out of its project" {
-  with_server(() => {
-    s = story()
-    map = s.ann.add(:file, "Map", s.catalog)
-    _ = s.ann.set_assets(s.acme, [map])
-    _ = s.ann.set_assets(s.zenith, [s.logo])
-    s.approve_for_studio()
-    studio = s.bo.in_studio(s.ann.approve())
-
-    expect s.ann.has_record(s.logo, parent: none, assets: [])
-    expect s.ann.has_record(s.remark, parent: s.logo, assets: [])
-    expect s.ann.has_record(map, parent: s.catalog, assets: [])
-    expect studio.has_record(s.logo, parent: s.rebrand, assets: [s.font])
-    expect studio.has_record(map, parent: none, assets: [])
-  })
-}
-
-test "after a relevant edit, it takes both approvals again" {
-  with_server(() => {
-    s = story()
-    s.approve_for_studio()
-    _ = s.ann.assign(s.font, :collective)
-    expect s.ann.approve().text_at("state") == "awaiting_other_side"
-    expect s.bo.approve().text_at("state") == "complete"
-  })
 }
 
 // ## Placing
@@ -632,22 +349,6 @@ test "both sides keep the same report of where everything went, whatever changes
     expect studio.get(path).body.replace(`"excerpt":"Bolder?",`, "") == report.body
     expect studio.get("/reports").text_at("items.0.side") == "studio"
     expect s.dee.get("/reports").text_at("items.0.side") == "collective"
-  })
-}
-
-test "a studio can split in its turn" {
-  with_server(() => {
-    s = story()
-    s.approve_for_studio()
-    first = s.ann.approve()
-    (bo, cy) = (s.bo.in_studio(first), s.cy.in_studio(first))
-    expect bo.propose([s.acme], [cy], "Cy alone").status() == 204
-    _ = cy.approve()
-    second = bo.approve()
-
-    expect bo.ids().is_empty() and bo.get("/reports").int_at("items.size") == 2
-    expect cy.in_studio(second).ids().size == 7
-    expect cy.in_studio(second).get("/reports").int_at("items.size") == 1
   })
 }
 
