@@ -100,6 +100,21 @@ test "what's placed with one side never reaches the other, even as a comment on 
   })
 }
 
+test "placing a project doesn't place a file in it that the other side uses" {
+  with_server(() => {
+    c = collective()
+    project = c.ann.add(:project, "Private", c.zenith)
+    notes = c.ann.add(:file, "Notes", project)
+    expect c.ann.set_assets(c.acme, [notes]).status() == 200
+    c.open_split()
+    expect c.ann.place([project], "collective").status() == 204
+
+    expect c.ann.goes_to([project], :collective) and c.ann.goes_to([notes], :both)
+    expect c.ann.cuts()
+      == [Cut { side: :studio, record: notes, relation: :parent, target: project }]
+  })
+}
+
 // ## One workspace, from its first placement to its split
 
 // Ann owns the workspace, and Dee administers it with her. Bo is to leave with Acme.
@@ -192,7 +207,7 @@ fn Agency.the_collective_keeps_its_secrets(self) {
   expect @ann.place([@research, @quote], "collective").status() == 204
   expect @ann.goes_to([@research, @quote, @budget, @photo], :collective)
   expect @ann.goes_to([@deck], :both) and @ann.contested() == [@font]
-  expect list_at<Cut>(@ann.get("/split"), "cuts") == [asset_cut(:studio, @moodboard, @research)]
+  expect @ann.cuts() == [asset_cut(:studio, @moodboard, @research)]
   for id in [@research, @quote] {
     expect @ann.entry(id) is Entry { placed: some(:collective), is_affected: true, .. }
   }

@@ -4,8 +4,9 @@ import keys
 import server/scenarios
 import /src/division { Side }
 import /src/main { fake_keys, with_server }
+import /src/shares { Cut }
 import ./helpers/desks { found_workspace, sent_to }
-import ./helpers/stories { story }
+import ./helpers/stories { collective, story }
 
 with scenarios
 with Keys, keys.KeyChecks = fake_keys()
@@ -67,5 +68,36 @@ test "those who speak for a side assign a contested license, and no other" {
         and plan.text_at("contested.0.assigned_to") == side.name
       expect plan.int_at("cuts.size") == 1 and plan.int_at("cuts.0.record") == loser
     }
+  })
+}
+
+test "deleting a client who's to leave blocks the split until its terms are changed" {
+  with_server(() => {
+    c = collective()
+    c.open_split()
+    expect c.bo.approve().text_at("state") == "awaiting_other_side"
+    expect c.ann.delete(c.acme).status() == 204 and c.ann.approval_count() == 0
+    expect c.ann.get("/split").json_at("blockers") == `[{"reason":"missing_client","id":1}]`
+    refusal = c.ann.approve()
+    expect refusal.status() == 409 and refusal.text_at("code") == "blocked"
+
+    expect c.ann.propose([c.zenith], [c.bo]).status() == 204 and c.ann.blockers() == []
+  })
+}
+
+test "an assignment outlasts a change of terms, even if a different client now leaves" {
+  with_server(() => {
+    c = collective()
+    font = c.ann.add_license("Font", false)
+    for client in [c.acme, c.zenith] { expect c.ann.set_assets(client, [font]).status() == 200 }
+    c.open_split()
+    expect c.ann.assign(font, :studio).status() == 204
+    expect c.bo.approve().text_at("state") == "awaiting_other_side"
+
+    expect c.ann.propose([c.zenith], [c.bo]).status() == 204
+    expect c.ann.approval_count() == 0 and c.ann.blockers() == []
+    expect c.ann.goes_to([font], :studio)
+    expect c.ann.cuts()
+      == [Cut { side: :collective, record: c.acme, relation: :asset, target: font }]
   })
 }

@@ -1,9 +1,12 @@
 // Adding, reading, editing and deleting a workspace's records.
+import json
 import keys
 import tasks
+import server/scenarios { Reply }
 import server/scenarios
 import /src/main { fake_keys, with_server }
-import ./helpers/desks { found_workspace }
+import ./helpers/desks { Desk, Record, found_workspace, list_at }
+import ./helpers/stories { collective }
 
 with scenarios
 with Keys, keys.KeyChecks = fake_keys()
@@ -96,5 +99,46 @@ test "each workspace numbers its own records, and never gives an id twice" {
     expect tasks.map_index(3, _ => ann.add(:client, "Acme")).sorted() == [1, 2, 3]
     expect zed.add(:client, "Zenith") == 1
     expect ann.delete(3).status() == 204 and ann.add(:client, "Acme") == 4
+  })
+}
+
+test "a null for whether a license can be copied is refused, whoever sends it" {
+  with_server(() => {
+    c = collective()
+    font = c.ann.add_license("Font", false)
+    for desk in [c.ann, c.bo] {
+      expect desk.patch(font, `{"is_copyable":null}`).status() == 400
+    }
+
+    expect c.ann.get("/records/{font}").int_at("version") == 1
+  })
+}
+
+fn Desk.post_file(self, name: Str, text: Str) -> Reply {
+  @post_record(json.object().put("kind", "file").put("name", name).put("body", text).finish())
+}
+
+test "a name's limit counts characters, and a text's counts bytes" {
+  with_server(() => {
+    ann = collective().ann
+    expect ann.post_file("é".repeat(200), "").status() == 201
+    expect ann.post_file("é".repeat(201), "").status() == 400
+    expect ann.post_file("Essay", "é".repeat(10_000)).status() == 201
+    expect ann.post_file("Essay", "é".repeat(10_000) + "a").status() == 400
+  })
+}
+
+test "records are listed in pages, and the last has no next" {
+  with_server(() => {
+    ann = collective().ann
+    for nth in 0..148 { _ = ann.add(:template, "Template {nth}") }
+
+    first = ann.get("/records?limit=100")
+    last = ann.get("/records?limit=100&after={first.text_at("next").percent_encode()}")
+    expect list_at<Record>(first, "items").map(record => record.id)
+      == List.filled_by(100, nth => nth + 1)
+    expect list_at<Record>(last, "items").map(record => record.id)
+      == List.filled_by(50, nth => nth + 101)
+    expect not last.body.contains(`"next"`)
   })
 }

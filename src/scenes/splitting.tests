@@ -2,8 +2,8 @@
 import keys
 import server/scenarios
 import /src/main { fake_keys, with_server }
-import ./helpers/desks { named }
-import ./helpers/stories { story }
+import ./helpers/desks { add_person, named }
+import ./helpers/stories { collective, story }
 
 with scenarios
 with Keys, keys.KeyChecks = fake_keys()
@@ -86,5 +86,39 @@ test "a studio can split in its turn" {
     expect bo.ids().is_empty() and bo.get("/reports").int_at("items.size") == 2
     expect cy.in_studio(second).ids().size == 7
     expect cy.in_studio(second).get("/reports").int_at("items.size") == 1
+  })
+}
+
+test "a lead who repeats the last approval has left, and finds just the studio" {
+  with_server(() => {
+    c = collective()
+    c.open_split()
+    fingerprint = c.ann.fingerprint()
+    expect c.ann.approve().text_at("state") == "awaiting_other_side"
+    retrying = c.bo.with_idempotency_key("approve")
+    outcome = retrying.approve_plan(fingerprint)
+    expect outcome.text_at("state") == "complete"
+
+    repeated = retrying.approve_plan(fingerprint)
+    expect repeated.status() == 409 and repeated.text_at("code") == "already_done"
+    expect c.bo.approve_plan(fingerprint).status() == 404
+    listed = c.bo.person.client.get("/workspaces")
+    expect listed.int_at("items.size") == 1
+      and listed.text_at("items.0.id") == outcome.text_at("studio")
+  })
+}
+
+test "a leaver's open invitation ends with the split, but their name stays on what they wrote" {
+  with_server(() => {
+    (c, eve) = (collective(), add_person("Eve"))
+    expect c.ann.set_role(c.bo.person, "admin").status() == 204
+    invitation = c.bo.invite(eve)
+    memo = c.bo.add(:file, "Memo", c.zenith)
+    c.open_split()
+    expect c.bo.approve().text_at("state") == "awaiting_other_side"
+    expect c.ann.approve().text_at("state") == "complete"
+
+    expect eve.accept(invitation).status() == 404
+    expect c.ann.get("/records/{memo}").text_at("author") == "Bo"
   })
 }

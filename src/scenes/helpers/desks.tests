@@ -8,6 +8,7 @@ import /src/kinds { Kind }
 import /src/main { operator_token }
 import /src/plans { Blocker, Contest, Entry }
 import /src/roster
+import /src/shares { Cut }
 
 // ## Accounts
 
@@ -243,3 +244,5 @@ pub fn Desk.contested(self) -> List<Int> {
 }
 
 pub fn Desk.blockers(self) -> List<Blocker> { list_at<Blocker>(@get("/split"), "blockers") }
+
+pub fn Desk.cuts(self) -> List<Cut> { list_at<Cut>(@get("/split"), "cuts") }
