@@ -20,6 +20,7 @@ table OldBuild        | migrations: Size {
   before_placements   | 22  // create_placement
   before_excerpts     | 23  // add_leaver_edits, since excerpts needed none
   before_leaver_edits | 23  // add_leaver_edits
+  with_leaver_edits   | 24  // None, so far.
 }
 
 // Starts today's server on a database where that build has left those rows.
@@ -224,5 +225,22 @@ test "a leaver's edit from before the upgrade doesn't count, but the next one do
     expect bo.fingerprint() == fingerprint_before_excerpts
     expect bo.get("/split").text_at("approvals.0.side") == "collective"
     expect bo.patch(2, `{"body":"by Bo again"}`).status() == 200 and bo.approval_count() == 0
+  })
+}
+
+// The comment is placed with the collective, and Bo has changed records twice.
+const placement_and_leavers_edits: Sql = """
+  insert into placement select id, 5, 'collective' from workspace;
+  update proposal set leaver_edits = 2
+  """
+
+// What that build showed for this test's rows, with line breaks added.
+const plan_with_leaver_edits: [u8] = embed "plan_with_leaver_edits.json"
+
+test "a split with a placement and a leaver's edits keeps its fingerprint, and is shown as it was" {
+  rows = [open_split, assigned_font, comment_on_deck(5), placement_and_leavers_edits]
+  upgrade_from(:with_leaver_edits, rows, () => {
+    ann = sign_in_as("select owner, id from workspace")
+    expect ann.get("/split").body == plan_with_leaver_edits.utf8_lossy().replace("\n", "")
   })
 }
