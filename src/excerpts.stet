@@ -3,7 +3,6 @@
 import sql { Row }
 import server/db { Tx }
 import ./access { Workspace }
-import ./plans { Entry }
 
 const max_chars = 80
 
@@ -18,13 +17,4 @@ pub fn load(edit tx: Tx, workspace: Workspace) -> Excerpts {
     select id, left(body, {max_chars}::int) as excerpt from {workspace.records()} where kind = 'comment'
     """)
   Map.of(rows, row => (row.id, row.excerpt))
-}
-
-// Gives a comment's entry its excerpt.
-pub fn added_to(entry: Entry, found: Excerpts) -> Entry {
-  claim result == Entry { ..entry, excerpt: result.excerpt }
-  claim (result.excerpt is not none) == (entry.kind == :comment)
-  claim if entry.kind == :comment { result.excerpt == found.get(entry.id) }
-
-  Entry { ..entry, excerpt: if entry.kind == :comment { found[entry.id] } else { none } }
 }

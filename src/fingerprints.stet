@@ -1,7 +1,8 @@
 // An approval is for a plan's fingerprint. This has what that covers, and the proofs of it.
 part of plans
 
-// This decides which edits are relevant. It covers all of the outline but the unaffected records.
+// This decides which edits are relevant. It covers all of the outline but the unaffected records,
+// so that those who stay can go on with the collective's own work.
 fn relevant_text(outline: Outline) -> Text {
   json.encode(Outline { ..outline, records: outline.records.filter(entry => entry.is_affected) })
 }

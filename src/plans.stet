@@ -22,20 +22,21 @@ pub data Proposal {
   terms: Terms,
   assignments: Map<Int, Side>,
   placements: Placements,
-  // How often someone who was then to leave has changed a record. It's none until one does.
+  // How often someone who was then to leave has changed a record. It's none until one does, and
+  // never 0 (see `Outline`).
   leaver_edits: Int? = none,
 }
 
 pub data Seat is Json { id: Uuid, name: Text, role: Role, goes_to: Side }
 
+// What the plan does with one record.
 pub data Entry is Json {
   id: Int,
   kind: Kind,
   name: Text?,
-  excerpt: Text? = none,  // How a comment begins. It's only added to show a plan or to report it.
-  version: Int,           // It goes up with each edit.
+  version: Int,  // It goes up with each edit.
   goes_to: Place,
-  placed: Placement? = none,  // A none is left out, so it's no part of the fingerprint.
+  placed: Placement?,
   // Whether it's placed, or the split moves, copies, alters or has to settle it.
   is_affected: Bool,
 }
@@ -56,7 +57,13 @@ pub type Blocker =
 
 pub Blocker is Json { tag = :member("reason") }
 
-// A plan as people read it.
+// What the two sides approve. Its JSON is what's fingerprinted (see `relevant_text`), and isn't
+// sent to anyone. What people read is in views.stet.
+//
+// Fingerprints are stored with approvals, so changing the name or the order of any field in here
+// would end the approvals that stand at an upgrade. A none is left out of the JSON, which is why
+// `leaver_edits` is none and not 0, and why an entry's `placed` has no case for "unplaced". A plan
+// that has neither is then written just as it was before they were added.
 pub data Outline is Json {
   id: Uuid,
   studio_name: Text,
@@ -67,8 +74,8 @@ pub data Outline is Json {
   contested: List<Contest>,
   cuts: List<Cut>,
   blockers: List<Blocker>,
-  // This is only for the fingerprint, and isn't shown. A none is left out of that too.
-  leaver_edits: Int? = none,
+  // A leaver's edit may change nothing above, so this is what gives the plan a new fingerprint.
+  leaver_edits: Int?,
 }
 
 // The lead speaks for the studio, and the owner for the collective. If they're the same person, the
@@ -83,8 +90,6 @@ pub type Plan {
   pub readonly collective: Catalog,
   pub readonly studio: Catalog,
 }
-  // It has no excerpts, so its fingerprint covers none.
-  claim every entry in @outline.records { entry.excerpt is none }
   // Unless it's blocked, the collective keeps its owner.
   claim if @outline.blockers.is_empty() {
     every seat in @outline.members { seat.id != @outline.owner or seat.goes_to == :collective }
@@ -377,7 +382,6 @@ fn entries(items: Catalog, divided: Division, cuts: [Cut], placements: Placement
     items.get(entry.id) is some(item)
       and is_entry_for(entry, item)
       and entry.placed == placements.get(entry.id)
-      and entry.excerpt is none
   }
 
   claim every entry in result {

@@ -14,6 +14,7 @@ import ./division { Side }
 import ./excerpts { Excerpts }
 import ./plans { Contest, Entry, Plan, Seat }
 import ./shares { Cut }
+import ./views { EntryView }
 
 pub fn add_routes(edit router: http.Router<Text>) {
   router.query("GET /workspaces/:workspace/reports", list_reports)
@@ -26,7 +27,7 @@ data Report is Json {
   owner: Uuid,  // The collective's, at the time.
   approvals: List<Approval>,
   members: List<Seat>,
-  records: List<Entry>,
+  records: List<EntryView>,
   contested: List<Contest>,
   cuts: List<Cut>,
 }
@@ -61,12 +62,10 @@ pub fn file(
 
 // An excerpt is a comment's contents, so a side's report only has those of the comments that it
 // got.
-fn records_for(side: Side, entries: [Entry], found: Excerpts) -> List<Entry> {
-  proved require every entry in entries { entry.excerpt is none }
-
+fn records_for(side: Side, entries: [Entry], found: Excerpts) -> List<EntryView> {
   // It lists every record as the plan does, and each comment that the side got has its own excerpt.
   claim result.size == entries.size and every at, entry in result {
-    entry == Entry { ..entries[at], excerpt: entry.excerpt }
+    entry.repeats(entries[at])
       and (entry.excerpt is not none) == (entry.kind == :comment and entry.goes_to.includes(side))
       and (entry.excerpt is none or entry.excerpt == found.get(entry.id))
   }
@@ -79,9 +78,9 @@ fn records_for(side: Side, entries: [Entry], found: Excerpts) -> List<Entry> {
   }
 
   entries.map(entry => if entry.goes_to.includes(side) {
-    excerpts.added_to(entry, found)
+    views.with_excerpt(entry, found)
   } else {
-    entry
+    views.without_excerpt(entry)
   })
 }
 

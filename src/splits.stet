@@ -1,6 +1,5 @@
 // The routes for a workspace's open split. It has at most one at a time.
 import error
-import format
 import json { Json }
 import sql { Row }
 import uuid { Uuid }
@@ -8,13 +7,14 @@ import server/db { Tx }
 import server/http
 import server/verbs { Verbs }
 import ./access { Admin, Member, Workspace }
-import ./approvals { Approval }
+import ./approvals
 import ./division { Placement, Side }
 import ./excerpts
 import ./kinds { Kind }
-import ./plans { Outline, Plan, Terms }
+import ./plans { Plan, Terms }
 import ./proposals
 import ./separation
+import ./views { PlanView }
 
 pub fn add_routes(edit router: http.Router<Text>) {
   router.change("PUT /workspaces/:workspace/split", propose)
@@ -62,17 +62,10 @@ fn propose(admin: Admin, edit tx: Tx, terms: Terms) {
   approvals.drop_stale(edit tx, admin.workspace)
 }
 
-data Status is Json { fingerprint: Text, approvals: List<Approval>, outline: format.Flat<Outline> }
-
-fn show_plan(member: Member, edit tx: Tx) -> Status {
+fn show_plan(member: Member, edit tx: Tx) -> PlanView {
   plan = open_plan(edit tx, member.workspace)
   found = excerpts.load(edit tx, member.workspace)
-  records = plan.outline.records.map(entry => excerpts.added_to(entry, found))
-  Status {
-    fingerprint: plan.fingerprint,
-    approvals: approvals.load(edit tx, member.workspace),
-    outline: format.Flat { value: Outline { ..plan.outline, records, leaver_edits: none } },
-  }
+  views.of_plan(plan, approvals.load(edit tx, member.workspace), found)
 }
 
 fn call_off(admin: Admin, edit tx: Tx) { tx.must_change("delete from {admin.editable_proposal()}") }

@@ -6,8 +6,9 @@ import /src/access { Role }
 import /src/division { Placement, Placements, Side }
 import /src/kinds { Kind }
 import /src/main { fake_keys, with_server }
-import /src/plans { Contest, Entry, Seat }
+import /src/plans { Contest, Seat }
 import /src/shares { Cut }
+import /src/views { EntryView }
 import ./helpers/desks { Desk, Record, add_person, excerpts_in, list_at, placed_in, sent_to }
 import ./helpers/stories { Story, story }
 
@@ -108,7 +109,7 @@ data Terms is Json { studio_name: Text, clients: Set<Int>, members: Set<Text>, l
 // The open split's terms, without any client or member that has gone.
 fn Desk.terms(self) -> Terms {
   plan = @get("/split")
-  clients = list_at<Entry>(plan, "records")
+  clients = list_at<EntryView>(plan, "records")
     .filter(entry => entry.kind == :client and entry.goes_to == :studio)
   leavers = list_at<Seat>(plan, "members").filter(seat => seat.goes_to == :studio)
   Terms {

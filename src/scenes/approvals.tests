@@ -6,7 +6,7 @@ import server/scenarios { Reply }
 import server/test_db
 import /src/division { Side }
 import /src/main { fake_keys, with_server }
-import /src/plans { Entry }
+import /src/views { EntryView }
 import ./helpers/desks { add_person, named }
 import ./helpers/stories { Story, story }
 
@@ -69,7 +69,7 @@ test "a new use of a contested license requires fresh approval, even by a record
     s = story()
     s.approve_for_studio(:collective)
     poster = s.ann.add(:file, "Poster", s.zenith, [s.font])
-    expect s.ann.entry(poster) is Entry { goes_to: :collective, is_affected: false, .. }
+    expect s.ann.entry(poster) is EntryView { goes_to: :collective, is_affected: false, .. }
     expect s.ann.get("/split").json_at("contested.0.used_by") == "[{s.catalog},{s.logo},{poster}]"
     expect s.ann.approval_count() == 0
   })

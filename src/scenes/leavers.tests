@@ -2,7 +2,7 @@
 import keys
 import server/scenarios
 import /src/main { fake_keys, with_server }
-import /src/plans { Entry }
+import /src/views { EntryView }
 import ./helpers/desks { Desk, named }
 import ./helpers/stories { Collective, collective, story }
 
@@ -43,7 +43,7 @@ fn Parting.undoing_brings_nothing_back(self) {
   expect @cy.patch(@deck, `{"body":"gone"}`).status() == 200
   expect @cy.patch(@deck, `{"body":"Twelve slides"}`).status() == 200
   expect @ann.approval_count() == 0
-  expect @ann.entry(@deck) is Entry { goes_to: :collective, is_affected: false, .. }
+  expect @ann.entry(@deck) is EntryView { goes_to: :collective, is_affected: false, .. }
   @ann.expect_outdated(first)
 
   // No approval stands now, and the plan shows nothing of this but its fingerprint.

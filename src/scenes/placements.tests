@@ -4,8 +4,9 @@ import server/scenarios
 import server/test_db
 import /src/division { Placement, Side }
 import /src/main { fake_keys, with_server }
-import /src/plans { Blocker, Entry, OfRecord }
+import /src/plans { Blocker, OfRecord }
 import /src/shares { Cut }
+import /src/views { EntryView }
 import ./helpers/desks { Desk, found_workspace, list_at, placed_in }
 import ./helpers/stories { Collective, collective, story }
 
@@ -209,11 +210,11 @@ fn Agency.the_collective_keeps_its_secrets(self) {
   expect @ann.goes_to([@deck], :both) and @ann.contested() == [@font]
   expect @ann.cuts() == [asset_cut(:studio, @moodboard, @research)]
   for id in [@research, @quote] {
-    expect @ann.entry(id) is Entry { placed: some(:collective), is_affected: true, .. }
+    expect @ann.entry(id) is EntryView { placed: some(:collective), is_affected: true, .. }
   }
 
   for id in [@budget, @photo] {
-    expect @ann.entry(id) is Entry { placed: none, is_affected: false, .. }
+    expect @ann.entry(id) is EntryView { placed: none, is_affected: false, .. }
   }
 }
 
@@ -242,7 +243,7 @@ fn Agency.unfit_placements_block(self) {
   expect @ann.patch(@icons, `{"is_copyable":true}`).status() == 200 and @ann.blockers() == []
 
   expect @bo.place([@deck], "studio").status() == 204
-  expect @ann.entry(@quote) is Entry { goes_to: :studio, placed: some(:collective), .. }
+  expect @ann.entry(@quote) is EntryView { goes_to: :studio, placed: some(:collective), .. }
   expect @ann.get("/split").json_at("blockers")
     == `[{"reason":"unfit_placement","id":` + "{@quote}}]"
   expect @bo.approve().status() == 409

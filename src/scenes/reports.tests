@@ -2,7 +2,7 @@
 import keys
 import server/scenarios
 import /src/main { fake_keys, with_server }
-import /src/plans { Entry }
+import /src/views { EntryView }
 import ./helpers/desks { excerpts_in, list_at, named, sent_to }
 import ./helpers/stories { story }
 
@@ -69,7 +69,7 @@ test "a report quotes no comment that only the other side got, whether or not it
         desk.add_member("new to {desk.workspace}").get("/reports/{outcome.text_at("report")}")
       expect not report.contains(secret)
       expect Set.of(excerpts_in(report).keys()) == Set.of(got).union(Set.of([shared]))
-      expect list_at<Entry>(report, "records").count(entry => entry.kind == :comment) == 7
+      expect list_at<EntryView>(report, "records").count(entry => entry.kind == :comment) == 7
     }
   })
 }

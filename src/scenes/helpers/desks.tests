@@ -6,9 +6,10 @@ import /src/access { Role }
 import /src/division { Place, Placements, Side }
 import /src/kinds { Kind }
 import /src/main { operator_token }
-import /src/plans { Blocker, Contest, Entry }
+import /src/plans { Blocker, Contest }
 import /src/roster
 import /src/shares { Cut }
+import /src/views { EntryView }
 
 // ## Accounts
 
@@ -200,14 +201,14 @@ pub fn Desk.expect_outdated(self, fingerprint: Str) {
 
 // The records that a plan or a report sends to `place`.
 pub fn sent_to(reply: Reply, place: Place) -> Set<Int> {
-  entries = list_at<Entry>(reply, "records")
+  entries = list_at<EntryView>(reply, "records")
   Set.of(entries.filter(entry => entry.goes_to == place).map(entry => entry.id))
 }
 
 // The records that a plan or a report gives as `placed`, and where.
 pub fn placed_in(reply: Reply) -> Placements {
   var placements = Placements()
-  for entry in list_at<Entry>(reply, "records") {
+  for entry in list_at<EntryView>(reply, "records") {
     if entry.placed is some(placement) { placements[entry.id] = placement }
   }
 
@@ -217,7 +218,7 @@ pub fn placed_in(reply: Reply) -> Placements {
 // The excerpts in a plan or a report, by their records' ids.
 pub fn excerpts_in(reply: Reply) -> Map<Int, Text> {
   var found = Map<Int, Text>()
-  for entry in list_at<Entry>(reply, "records") {
+  for entry in list_at<EntryView>(reply, "records") {
     if entry.excerpt is some(excerpt) { found[entry.id] = excerpt }
   }
 
@@ -228,8 +229,8 @@ pub fn Desk.fingerprint(self) -> Text { @get("/split").text_at("fingerprint") }
 
 pub fn Desk.approval_count(self) -> Int { @get("/split").int_at("approvals.size") }
 
-pub fn Desk.entry(self, id: Int) -> Entry {
-  entries = list_at<Entry>(@get("/split"), "records")
+pub fn Desk.entry(self, id: Int) -> EntryView {
+  entries = list_at<EntryView>(@get("/split"), "records")
   entries.first_where(entry => entry.id == id) else panic("it isn't in the plan")
 }
 
