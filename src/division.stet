@@ -1,4 +1,6 @@
 // Decides which records move to the studio, stay with the collective, or get copied.
+part division/rules, division/proofs
+
 import graph
 import json { Json }
 import sql { Row }
@@ -41,77 +43,8 @@ pub fn Division.is_on(self, id: Int, side: Side) -> Bool {
   @places.get(id) is some(place) and place.includes(side)
 }
 
-// Whether the record is placed with the other side alone.
-pub spec fn is_withheld(placements: Placements, id: Int, side: Side) -> Bool {
-  placements.get(id) is some(placement) and not placement.includes(side)
-}
-
-// Whether its own placement makes `side` need the record. A comment's changes nobody's needs, and
-// nor does `both` for a license that can't be copied.
-pub spec fn is_given(items: Catalog, placements: Placements, id: Int, side: Side) -> Bool {
-  placements.get(id) is some(placement)
-    and placement.includes(side)
-    and items.get(id) is some(item)
-    and item.kind != :comment
-    and not (placement == :both and item.kind == :license and item.is_copyable != some(true))
-}
-
-// Whether the record's placement keeps `side` from needing it.
-pub spec fn is_barred(items: Catalog, placements: Placements, id: Int, side: Side) -> Bool {
-  is_withheld(placements, id, side) and items.get(id) is some(item) and item.kind != :comment
-}
-
-// Whether `work` has what's placed with `side`, all that's in its records and all that they use,
-// apart from what's placed with the other side alone.
-pub spec fn is_self_sufficient(
-  items: Catalog,
-  placements: Placements,
-  side: Side,
-  work: Set<Int>,
-) -> Bool {
-  every id, item in items {
-    (if is_given(items, placements, id, side) { work.has(id) })
-      and (if item.parent is some(parent) and work.has(parent) {
-        work.has(id) or is_barred(items, placements, id, side)
-      })
-      and (if work.has(id) {
-        every asset in item.assets { work.has(asset) or is_barred(items, placements, asset, side) }
-      })
-  }
-}
-
-// Whether the studio, with the `clients` who leave, can't do without the record.
-pub spec fn leavers_need(items: Catalog, clients: [Int], placements: Placements, id: Int) -> Bool {
-  opaque
-  every work: Set<Int> {
-    if clients.all(client => work.has(client))
-        and is_self_sufficient(items, placements, :studio, work) {
-      work.has(id)
-    }
-  }
-}
-
-// The same, for all the work that the leavers don't need, including what no client uses.
-pub spec fn stayers_need(items: Catalog, clients: [Int], placements: Placements, id: Int) -> Bool {
-  opaque
-  every work: Set<Int> {
-    if has_the_rest(items, clients, placements, work)
-        and is_self_sufficient(items, placements, :collective, work) {
-      work.has(id)
-    }
-  }
-}
-
-pub spec fn has_the_rest(
-  items: Catalog,
-  clients: [Int],
-  placements: Placements,
-  work: Set<Int>,
-) -> Bool {
-  every id, _ in items { work.has(id) or leavers_need(items, clients, placements, id) }
-}
-
-// `clients` are the ones who leave. An assignment only counts while its license is contested.
+// `clients` are the ones who leave. An assignment only counts while its license is contested. The
+// claims are spelled out in division/rules.stet.
 pub fn divide(
   items: Catalog,
   clients: [Int],
@@ -121,139 +54,40 @@ pub fn divide(
   require catalog.is_well_formed(items)
   require clients.all(id => catalog.is_client(items, id))
   require can_place(items, placements)
-
-  // Every record has a place, and only a contested license leaves one undecided.
-  claim every id, _ in items { result.places.has(id) }
-  claim every id, _ in items {
-    if result.places[id] == :undecided {
-      result.contested.has(subject_of(items, id)) and not assignments.has(subject_of(items, id))
-    }
-  }
-
-  // A license that can't be copied never is. If it's contested, it goes where it's assigned.
-  claim every id, item in items {
-    if item.kind == :license and item.is_copyable == some(false) { result.places[id] != :both }
-  }
-
-  claim every id in result.contested {
-    items.get(id) is some(item) and item.kind == :license and item.is_copyable != some(true)
-  }
-
-  claim every id in result.contested {
-    if assignments.get(id) is some(side) {
-      result.is_on(id, side)
-    } else {
-      result.places.get(id) == some(:undecided)
-    }
-  }
-
-  // The selected clients leave, and the others stay.
-  claim every id, item in items {
-    if item.kind == :client {
-      result.places[id] == if clients.has(id) { Place.studio } else { Place.collective }
-    }
-  }
-
-  // A placed record goes where it's placed, unless that's unfit. Only two kinds of placement are.
-  claim every id: Int {
-    result.unfit.has(id)
-      == (placements.get(id) is some(placement) and result.places[id] != placement)
-  }
-
-  claim every id, placement in placements {
-    result.unfit.has(id)
-      == if items[id].kind == :comment {
-        (placement.includes(:collective) and not result.is_on(subject_of(items, id), :collective))
-          or (placement.includes(:studio) and not result.is_on(subject_of(items, id), :studio))
-      } else {
-        placement == :both and items[id].kind == :license and items[id].is_copyable != some(true)
-      }
-  }
-
-  // A comment is never parted from the record that it's on.
-  claim every side: Side {
-    every id, _ in items {
-      if result.is_on(id, side) { result.is_on(subject_of(items, id), side) }
-    }
-  }
-
-  // A side that has a record has all that's in it, and all that it uses but contested licenses.
-  // What's placed with the other side alone is an exception to both.
-  claim every side: Side {
-    every id, item in items {
-      if item.parent is some(parent) and result.is_on(parent, side) {
-        result.is_on(id, side) or is_withheld(placements, id, side)
-      }
-    }
-  }
-
-  claim every side: Side {
-    every id, item in items {
-      every asset in item.assets {
-        if result.is_on(id, side) {
-          result.is_on(asset, side)
-            or result.contested.has(asset)
-            or is_withheld(placements, asset, side)
-        }
-      }
-    }
-  }
-
-  // The studio gets nothing that its clients, and what's placed with it, could do without.
-  claim every work: Set<Int> {
-    if clients.all(id => work.has(id)) and is_self_sufficient(items, placements, :studio, work) {
-      every id, _ in items {
-        if not work.has(id) { result.places[id] == :collective }
-      }
-    }
-  }
-
-  // What only the leavers need moves, and a license is only contested if both sides need it.
-  claim every id, _ in items {
-    if not stayers_need(items, clients, placements, id) { result.places[id] == :studio }
-  }
-
-  claim every id, item in items {
-    result.contested.has(id)
-      == (item.kind == :license
-        and item.is_copyable != some(true)
-        and leavers_need(items, clients, placements, id)
-        and stayers_need(items, clients, placements, id))
-  }
+  claim result.decides_all_but_contests(items, assignments)
+  claim result.copies_no_uncopyable_license(items)
+  claim result.follows_assignments(items, assignments)
+  claim result.sends_just_the_selected_clients(items, clients)
+  claim result.follows_placements(items, placements)
+  claim result.keeps_comments_with_their_records(items)
+  claim result.keeps_contents(items, placements)
+  claim result.keeps_assets(items, placements)
+  claim result.gives_the_studio_nothing_extra(items, clients, placements)
+  claim result.moves_what_only_leavers_need(items, clients, placements)
+  claim result.contests_just_what_both_need(items, clients, placements)
 
   demand = find_demand(items, clients, placements)
-  prove every id, item in items {
-    every asset in item.assets {
-      subject_of(items, id) == id and items.has(asset) and subject_of(items, asset) == asset
-    }
+  places = places_of(items, demand, assignments, placements)
+  contested = items.keys().filter(id => is_contested(items, demand, id))
+  divided = Division { places, contested, unfit: misplaced(items, places, placements) }
+
+  // These hints are in division/proofs.stet, which says which claims each serves.
+  proof {
+    clients_are_needed_once(divided, items, clients, demand, assignments, placements)
+    unneeded_records_move(divided, items, clients, demand, assignments, placements)
+    needs_keep_records_together(divided, items, demand, assignments, placements)
   }
 
-  // Nothing is in a comment, and a side that needs a record needs its comments.
-  prove every _, item in items {
-    if item.parent is some(parent) { items.has(parent) and subject_of(items, parent) == parent }
-  }
+  divided
+}
 
-  prove every id, item in items {
-    if item.kind == :comment {
-      every side: Side { not is_barred(items, placements, id, side) }
-    }
-  }
-
-  prove every id, _ in items {
-    items.has(subject_of(items, id))
-      and (demand.collective.has(id) or not demand.collective.has(subject_of(items, id)))
-  }
-
-  // What the sides need puts a record where it's placed, unless it's a comment or that's unfit.
-  prove every id, placement in placements {
-    if items[id].kind != :comment {
-      if placement == :both and items[id].is_exclusive() {
-        place_of(items, demand, assignments, id) != :both
-      } else {
-        place_of(items, demand, assignments, id) == placement
-      }
-    }
-  }
+fn places_of(
+  items: Catalog,
+  demand: Demand,
+  assignments: Map<Int, Side>,
+  placements: Placements,
+) -> Map<Int, Place> {
+  claim are_places_for(result, items, demand, assignments, placements)
 
   var places = Map<Int, Place>()
   for id, _ in items {
@@ -271,45 +105,17 @@ pub fn divide(
       narrowed(place_of(items, demand, assignments, subject_of(items, id)), placements.get(id))
   }
 
-  prove every id, item in items {
-    if item.kind != :comment { places[id] == place_of(items, demand, assignments, id) }
+  places
+}
+
+// The placed records that go anywhere else.
+fn misplaced(items: Catalog, places: Map<Int, Place>, placements: Placements) -> List<Int> {
+  proved require every id, _ in placements { items.has(id) }
+  claim every id: Int {
+    result.has(id) == (placements.get(id) is some(placement) and places.get(id) != some(placement))
   }
 
-  prove every id, item in items {
-    if item.kind == :comment and item.parent is some(parent) {
-      items[parent].kind != :comment and places[id] == narrowed(places[parent], placements.get(id))
-    }
-  }
-
-  prove every id, item in items {
-    if item.kind != :comment {
-      (if places[id].includes(:studio) { demand.studio.has(id) })
-        and (if places[id].includes(:collective) { demand.collective.has(id) })
-        and (if demand.studio.has(id) {
-          places[id].includes(:studio) or is_contested(items, demand, id)
-        })
-        and (if demand.collective.has(id) {
-          places[id].includes(:collective) or is_contested(items, demand, id)
-        })
-    }
-  }
-
-  prove every side: Side {
-    every id, item in items {
-      if item.parent is some(parent) and places[parent].includes(side) {
-        places[id].includes(side) or is_withheld(placements, id, side)
-      }
-    }
-  }
-
-  contested = items.keys().filter(id => is_contested(items, demand, id))
-  unfit =
-    items.keys().filter(id => placements.get(id) is some(placement) and places[id] != placement)
-  prove every id, placement in placements {
-    items.has(id) and unfit.has(id) == (places[id] != placement)
-  }
-
-  Division { places, contested, unfit }
+  items.keys().filter(id => placements.get(id) is some(placement) and places[id] != placement)
 }
 
 // A comment can be kept to one side if its subject goes to both. Any other placement that fits has
