@@ -1,5 +1,5 @@
 // A plan says what a proposed split would do to the workspace as it is now.
-part fingerprints
+part plans/fingerprints, plans/rules, plans/proofs
 
 import codec
 import json { Json }
@@ -57,8 +57,8 @@ pub type Blocker =
 
 pub Blocker is Json { tag = :member("reason") }
 
-// What the two sides approve. Its JSON is what's fingerprinted (see `relevant_text`), and isn't
-// sent to anyone. What people read is in views.stet.
+// What the two sides approve. Its JSON is what's fingerprinted (see plans/fingerprints.stet), and
+// isn't sent to anyone. What people read is in views.stet.
 //
 // Fingerprints are stored with approvals, so changing the name or the order of any field in here
 // would end the approvals that stand at an upgrade. A none is left out of the JSON, which is why
@@ -95,222 +95,43 @@ pub type Plan {
     every seat in @outline.members { seat.id != @outline.owner or seat.goes_to == :collective }
   }
 
-pub spec fn Plan.share(self, side: Side) -> Catalog {
-  if side == :collective { @collective } else { @studio }
-}
-
-// Whether that side keeps the record, which had that reference and no longer does.
-spec fn is_lost(cut: Cut, items: Catalog, plan: Plan) -> Bool {
-  plan.share(cut.side).has(cut.record)
-    and shares.refers(items, cut.record, cut.relation, cut.target)
-    and not shares.refers(plan.share(cut.side), cut.record, cut.relation, cut.target)
-}
-
-spec fn keeps_what_it_uses(
-  items: Catalog,
-  share: Catalog,
-  proposal: Proposal,
-  other: Side,
-) -> Bool {
-  every id, item in items {
-    every asset in item.assets {
-      if share.has(id) and not share.has(asset) {
-        is_placed_with_only(proposal, asset, other)
-          or (items.get(asset) is some(lost)
-            and lost.kind == :license
-            and lost.is_copyable != some(true)
-            and proposal.assignments.get(asset) == some(other))
-      }
-    }
-  }
-}
-
-spec fn is_placed_with_only(proposal: Proposal, id: Int, side: Side) -> Bool {
-  (proposal.placements.get(id), side) is (some(:collective), :collective) | (some(:studio), :studio)
-}
-
-// Whether just the sides that `place` names get the record.
-spec fn Plan.sends(self, id: Int, place: Place) -> Bool {
-  @collective.has(id) == (place is :collective | :both)
-    and @studio.has(id) == (place is :studio | :both)
-}
-
-// Whether a placement would part a comment from its record, or copy a license that can't be copied.
-spec fn is_unfit(plan: Plan, items: Catalog, id: Int, placement: Placement) -> Bool {
-  subject = division.subject_of(items, id)
-  items.get(id) is some(item)
-    and if item.kind == :comment {
-      (placement != :studio and not plan.collective.has(subject))
-        or (placement != :collective and not plan.studio.has(subject))
-    } else {
-      placement == :both and item.kind == :license and item.is_copyable != some(true)
-    }
-}
-
-// Whether the clients and members who leave are all there, and the owner stays.
-spec fn terms_fit(terms: Terms, items: Catalog, people: [Person], owner: Uuid) -> Bool {
-  (every id in terms.clients { items.get(id) is some(item) and item.kind == :client })
-    and (every id in terms.members { people.any(person => person.id == id) })
-    and not terms.members.has(owner)
-}
-
-spec fn is_entry_for(entry: Entry, item: Item) -> Bool {
-  entry.kind == item.kind and entry.name == item.name and entry.version == item.version
-}
-
-// A record is affected if it doesn't simply stay, if it's placed, if it loses a reference, or if
-// it's a contested license or a comment on one.
-spec fn is_affected_by(outline: Outline, entry: Entry, item: Item) -> Bool {
-  entry.goes_to != :collective
-    or entry.placed is not none
-    or outline.cuts.any(cut => cut.record == entry.id)
-    or outline.contested.any(contest => {
-      contest.id == entry.id or (item.kind == :comment and item.parent == some(contest.id))
-    })
-}
-
+// The claims are spelled out in plans/rules.stet.
 pub fn make(proposal: Proposal, items: Catalog, people: [Person], owner: Uuid) -> Plan {
   require catalog.is_well_formed(items)
   require division.can_place(items, proposal.placements)
 
-  // Neither side refers to anything that it doesn't have.
+  // These are about what each side gets.
   claim shares.is_self_contained(result.collective) and shares.is_self_contained(result.studio)
+  claim result.keeps_contents(items, proposal)
+  claim result.keeps_comments_with_their_records(items)
+  claim result.sends_just_the_selected_clients(items, proposal)
+  claim result.gives_the_studio_nothing_extra(items, proposal)
+  claim result.moves_what_only_leavers_need(items, proposal)
 
-  // Unless it's blocked, no record is lost, and a license that can't be copied is on one side.
-  claim if result.outline.blockers.is_empty() {
-    every id, item in items {
-      (result.collective.has(id) or result.studio.has(id))
-        and (if item.kind == :license and item.is_copyable == some(false) {
-          result.collective.has(id) != result.studio.has(id)
-        })
-    }
-  }
-
-  // Unless it's blocked, each placed record is on just the sides that it was placed with.
-  claim if result.outline.blockers.is_empty() {
-    every id, placement in proposal.placements { result.sends(id, placement) }
-  }
-
-  // A side that has a record has all that's in it, whoever else uses that, unless it's placed with
-  // the other. No side has a comment without the record that it's on.
-  claim every id, item in items {
-    if item.parent is some(parent) {
-      (if result.collective.has(parent) {
-        result.collective.has(id) or is_placed_with_only(proposal, id, :studio)
-      })
-        and (if result.studio.has(parent) {
-          result.studio.has(id) or is_placed_with_only(proposal, id, :collective)
-        })
-    }
-  }
-
-  claim every side: Side {
-    every id, item in items {
-      if item.kind == :comment and item.parent is some(parent) and result.share(side).has(id) {
-        result.share(side).has(parent)
-      }
-    }
-  }
-
-  // Unless it's blocked, a side only loses what it uses if that was placed with the other, or is a
-  // license that was assigned to the other.
-  claim if result.outline.blockers.is_empty() {
-    keeps_what_it_uses(items, result.collective, proposal, :studio)
-      and keeps_what_it_uses(items, result.studio, proposal, :collective)
-  }
-
-  // The studio gets the selected clients and no others, and nothing that their work, and what's
-  // placed with it, could do without.
-  claim every id, item in items {
-    if item.kind == :client {
-      result.studio.has(id) == proposal.terms.clients.has(id)
-        and result.collective.has(id) != proposal.terms.clients.has(id)
-    }
-  }
-
-  claim every work: Set<Int> {
-    if (every id in proposal.terms.clients { work.has(id) })
-        and division.is_self_sufficient(items, proposal.placements, :studio, work) {
-      every id, _ in result.studio { work.has(id) }
-    }
-  }
-
-  // What only their work needs is moved, and not copied. The contested licenses are just those that
-  // both sides need and that can't be copied.
-  spec leaving = proposal.terms.clients.keys().filter(id => catalog.is_client(items, id))
-  claim every id, _ in items {
-    if not division.stayers_need(items, leaving, proposal.placements, id) {
-      result.studio.has(id) and not result.collective.has(id)
-    }
-  }
-
-  claim every id, item in items {
-    result.outline.contested.any(contest => contest.id == id)
-      == (item.kind == :license
-        and item.is_copyable != some(true)
-        and division.leavers_need(items, leaving, proposal.placements, id)
-        and division.stayers_need(items, leaving, proposal.placements, id))
-  }
-
-  // The outline lists every record, and says truly where it goes and where it's placed.
-  claim result.outline.records.map(entry => entry.id) == items.keys()
-  claim every entry in result.outline.records {
-    result.sends(entry.id, entry.goes_to) and entry.placed == proposal.placements.get(entry.id)
-  }
-
-  // Each cut is a reference that its side loses. Unless it's blocked, every such loss is listed.
-  claim every cut in result.outline.cuts { is_lost(cut, items, result) }
-  claim if result.outline.blockers.is_empty() {
-    every cut: Cut {
-      if is_lost(cut, items, result) { result.outline.cuts.has(cut) }
-    }
-  }
-
-  // The fingerprint is this outline's, which has each record as it is now, and says whether the
-  // split affects it.
+  // These are about what the outline says.
+  claim result.is_for(proposal, owner)
+  claim result.lists_every_member(people, proposal)
+  claim result.lists_every_record(items, proposal)
+  claim result.marks_the_affected_records(items)
+  claim result.contests_just_what_both_need(items, proposal)
+  claim result.lists_only_lost_references(items)
+  claim result.outline.blockers.is_empty() == result.is_settled(items, proposal, people, owner)
   claim result.fingerprint == fingerprint_of(result.outline)
-  claim every entry in result.outline.records {
-    items.get(entry.id) is some(item)
-      and is_entry_for(entry, item)
-      and entry.is_affected == is_affected_by(result.outline, entry, item)
-  }
 
-  // It's for this proposal and this owner, so that no other's approvals fit it.
-  claim result.outline.id == proposal.id
-    and result.outline.owner == owner
-    and result.outline.lead == proposal.terms.lead
-    and result.outline.studio_name == proposal.terms.studio_name
-
-  // It has the count of the leavers' edits, so that no approval from before one fits it either.
-  claim result.outline.leaver_edits == proposal.leaver_edits
-
-  // It lists everyone, and sends just the named members to the studio.
-  claim result.outline.members.size == people.size and every at, seat in result.outline.members {
-    seat.id == people[at].id
-      and seat.role == people[at].role
-      and (seat.goes_to == :studio) == proposal.terms.members.has(seat.id)
-  }
-
-  // It's blocked just when the terms don't fit, a placement is unfit, or a contested license has
-  // yet to be assigned.
-  claim result.outline.blockers.is_empty()
-    == (terms_fit(proposal.terms, items, people, owner)
-      and (every id, placement in proposal.placements {
-        not is_unfit(result, items, id, placement)
-      })
-      and result.outline.contested.all(contest => proposal.assignments.has(contest.id)))
+  // These only hold once it can be carried out.
+  spec is_ready = result.outline.blockers.is_empty()
+  claim if is_ready { result.loses_no_record(items) }
+  claim if is_ready { result.has_each_uncopyable_license_once(items) }
+  claim if is_ready { result.follows_placements(proposal) }
+  claim if is_ready { result.keeps_assets(items, proposal) }
+  claim if is_ready { result.lists_every_lost_reference(items) }
 
   terms = proposal.terms
   clients = terms.clients.keys().filter(id => catalog.is_client(items, id))
   divided = division.divide(items, clients, proposal.assignments, proposal.placements)
   collective = shares.share_of(items, divided, :collective)
   studio = shares.share_of(items, divided, :studio)
-
-  // Which side loses an unassigned license isn't known yet.
-  cuts = (shares.cuts(items, collective, :collective) + shares.cuts(items, studio, :studio)).filter(
-    cut => divided.places[cut.target] != :undecided
-  )
-
+  cuts = known_cuts(items, divided, collective, studio)
   outline = Outline {
     id: proposal.id,
     studio_name: terms.studio_name,
@@ -326,50 +147,39 @@ pub fn make(proposal: Proposal, items: Catalog, people: [Person], owner: Uuid) -
     leaver_edits: proposal.leaver_edits,
   }
 
-  prove if outline.blockers.is_empty() {
-    every id in divided.contested { proposal.assignments.has(id) }
+  plan = Plan { fingerprint: fingerprint_of(outline), outline, collective, studio }
+
+  // These hints are in plans/proofs.stet, which says which claims each serves.
+  proof {
+    nothing_is_undecided(divided, items, proposal.assignments)
+    only_assigned_licenses_are_lost(plan, divided, items, proposal)
+    contests_mark_their_records(plan.outline, divided, items, proposal.assignments)
+    unfit_placements_are_found(plan, divided, items, proposal.placements)
   }
 
-  prove every _, item in items {
-    every asset in item.assets { items.has(asset) }
+  plan
+}
+
+// Which side loses an unassigned license isn't known yet, so its cuts are left out.
+fn known_cuts(
+  items: Catalog,
+  divided: Division,
+  collective: Catalog,
+  studio: Catalog,
+) -> List<Cut> {
+  claim every cut in result {
+    shares.is_cut_off(cut, items, if cut.side == :collective { collective } else { studio })
   }
 
-  prove if outline.blockers.is_empty() {
-    every id, _ in items { divided.places[id] != :undecided }
-  }
-
-  prove every cut: Cut {
-    if shares.refers(items, cut.record, cut.relation, cut.target) { items.has(cut.target) }
-  }
-
-  // Without blockers, no cut was left out for being undecided.
-  prove if outline.blockers.is_empty() {
-    every cut: Cut {
-      if shares.refers(items, cut.record, cut.relation, cut.target) {
-        items.has(cut.target) and divided.places[cut.target] != :undecided
-      }
+  claim every cut: Cut {
+    if shares.is_cut_off(cut, items, if cut.side == :collective { collective } else { studio })
+        and divided.places.get(cut.target) != some(:undecided) {
+      result.has(cut)
     }
   }
 
-  prove every id in divided.contested { division.subject_of(items, id) == id }
-  prove every id in divided.contested { outline.contested.any(contest => contest.id == id) }
-  prove every contest in outline.contested { divided.contested.has(contest.id) }
-
-  plan = Plan { fingerprint: fingerprint_of(outline), outline, collective, studio }
-  prove every id, placement in proposal.placements {
-    divided.unfit.has(id) == is_unfit(plan, items, id, placement)
-  }
-
-  prove every id in divided.unfit { proposal.placements.has(id) }
-  prove if divided.unfit.first() is some(id) {
-    divided.unfit.has(id)
-      and proposal.placements.has(id)
-      and is_unfit(plan, items, id, proposal.placements[id])
-  }
-
-  prove divided.unfit.is_empty()
-    == every id, placement in proposal.placements { not is_unfit(plan, items, id, placement) }
-  plan
+  cuts = shares.cuts(items, collective, :collective) + shares.cuts(items, studio, :studio)
+  cuts.filter(cut => divided.places[cut.target] != :undecided)
 }
 
 fn seat_of(person: Person, terms: Terms) -> Seat {
@@ -378,9 +188,11 @@ fn seat_of(person: Person, terms: Terms) -> Seat {
 }
 
 fn entries(items: Catalog, divided: Division, cuts: [Cut], placements: Placements) -> List<Entry> {
+  claim result.map(entry => entry.id) == items.keys()
   claim every entry in result {
     items.get(entry.id) is some(item)
       and is_entry_for(entry, item)
+      and divided.places.get(entry.id) == some(entry.goes_to)
       and entry.placed == placements.get(entry.id)
   }
 
@@ -426,11 +238,6 @@ fn contests(items: Catalog, divided: Division, assignments: Map<Int, Side>) -> L
   }
 
   found.values()
-}
-
-spec fn is_keyed_by_id(found: Map<Int, Contest>, ids: [Int]) -> Bool {
-  (every id in ids { found.has(id) })
-    and every id, contest in found { contest.id == id and ids.has(id) }
 }
 
 fn unfit(divided: Division) -> List<Blocker> {
