@@ -3,6 +3,13 @@ part of division
 
 // ## Terms
 
+// A license can only be copied if it says so. The database doesn't let one leave that unsaid, but a
+// proof can't see that, so the claims cover such a license too. `Item.is_exclusive` is the code's
+// own test, which they don't share.
+pub spec fn cannot_be_copied(item: Item) -> Bool {
+  item.kind == :license and item.is_copyable != some(true)
+}
+
 // Whether the record is placed with the other side alone.
 pub spec fn is_withheld(placements: Placements, id: Int, side: Side) -> Bool {
   placements.get(id) is some(placement) and not placement.includes(side)
@@ -15,7 +22,7 @@ pub spec fn is_given(items: Catalog, placements: Placements, id: Int, side: Side
     and placement.includes(side)
     and items.get(id) is some(item)
     and item.kind != :comment
-    and not (placement == :both and item.kind == :license and item.is_copyable != some(true))
+    and not (placement == :both and cannot_be_copied(item))
 }
 
 // Whether the record's placement keeps `side` from needing it.
@@ -91,7 +98,7 @@ pub spec fn Division.decides_all_but_contests(
 // A license that can't be copied never is.
 pub spec fn Division.copies_no_uncopyable_license(self, items: Catalog) -> Bool {
   every id, item in items {
-    if item.kind == :license and item.is_copyable == some(false) { @places.get(id) != some(:both) }
+    if cannot_be_copied(item) { @places.get(id) != some(:both) }
   }
 }
 
@@ -103,8 +110,7 @@ pub spec fn Division.follows_assignments(
 ) -> Bool {
   every id in @contested {
     items.get(id) is some(item)
-      and item.kind == :license
-      and item.is_copyable != some(true)
+      and cannot_be_copied(item)
       and if assignments.get(id) is some(side) {
         @is_on(id, side)
       } else {
@@ -131,7 +137,7 @@ pub spec fn Division.follows_placements(self, items: Catalog, placements: Placem
           (placement.includes(:collective) and not @is_on(subject_of(items, id), :collective))
             or (placement.includes(:studio) and not @is_on(subject_of(items, id), :studio))
         } else {
-          placement == :both and item.kind == :license and item.is_copyable != some(true)
+          placement == :both and cannot_be_copied(item)
         }
   }
 }
@@ -214,8 +220,7 @@ pub spec fn Division.contests_just_what_both_need(
 ) -> Bool {
   every id, item in items {
     @contested.has(id)
-      == (item.kind == :license
-        and item.is_copyable != some(true)
+      == (cannot_be_copied(item)
         and leavers_need(items, clients, placements, id)
         and stayers_need(items, clients, placements, id))
   }

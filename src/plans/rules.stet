@@ -25,8 +25,7 @@ spec fn keeps_what_it_uses(
       if share.has(id) and not share.has(asset) {
         is_placed_with_only(proposal, asset, other)
           or (items.get(asset) is some(lost)
-            and lost.kind == :license
-            and lost.is_copyable != some(true)
+            and division.cannot_be_copied(lost)
             and proposal.assignments.get(asset) == some(other))
       }
     }
@@ -51,7 +50,7 @@ spec fn is_unfit(plan: Plan, items: Catalog, id: Int, placement: Placement) -> B
       (placement != :studio and not plan.collective.has(subject))
         or (placement != :collective and not plan.studio.has(subject))
     } else {
-      placement == :both and item.kind == :license and item.is_copyable != some(true)
+      placement == :both and division.cannot_be_copied(item)
     }
 }
 
@@ -181,8 +180,7 @@ spec fn Plan.contests_just_what_both_need(self, items: Catalog, proposal: Propos
   leaving = leaving_clients(items, proposal)
   every id, item in items {
     @outline.contested.any(contest => contest.id == id)
-      == (item.kind == :license
-        and item.is_copyable != some(true)
+      == (division.cannot_be_copied(item)
         and division.leavers_need(items, leaving, proposal.placements, id)
         and division.stayers_need(items, leaving, proposal.placements, id))
   }
@@ -215,9 +213,7 @@ spec fn Plan.loses_no_record(self, items: Catalog) -> Bool {
 // A license that can't be copied is on exactly one side.
 spec fn Plan.has_each_uncopyable_license_once(self, items: Catalog) -> Bool {
   every id, item in items {
-    if item.kind == :license and item.is_copyable == some(false) {
-      @collective.has(id) != @studio.has(id)
-    }
+    if division.cannot_be_copied(item) { @collective.has(id) != @studio.has(id) }
   }
 }
 
