@@ -141,9 +141,9 @@ pub fn make(proposal: Proposal, items: Catalog, people: [Person], owner: Uuid) -
     records: entries(items, divided, cuts, proposal.placements),
     contested: contests(items, divided, proposal.assignments),
     cuts,
-    blockers: flaws(terms, items, people, owner)
-      + unfit(divided)
-      + unassigned(divided, proposal.assignments),
+    blockers: terms_blockers(terms, items, people, owner)
+      + placement_blockers(divided)
+      + license_blockers(divided, proposal.assignments),
     leaver_edits: proposal.leaver_edits,
   }
 
@@ -240,13 +240,15 @@ fn contests(items: Catalog, divided: Division, assignments: Map<Int, Side>) -> L
   found.values()
 }
 
-fn unfit(divided: Division) -> List<Blocker> {
+// There's one for each unfit placement.
+fn placement_blockers(divided: Division) -> List<Blocker> {
   claim result.is_empty() == divided.unfit.is_empty()
 
   divided.unfit.map(id => Blocker.unfit_placement(OfRecord { id }))
 }
 
-fn unassigned(divided: Division, assignments: Map<Int, Side>) -> List<Blocker> {
+// There's one for each contested license that has yet to be assigned.
+fn license_blockers(divided: Division, assignments: Map<Int, Side>) -> List<Blocker> {
   claim result.is_empty() == divided.contested.all(id => assignments.has(id))
 
   divided.contested
@@ -254,8 +256,8 @@ fn unassigned(divided: Division, assignments: Map<Int, Side>) -> List<Blocker> {
     .map(id => Blocker.unassigned_license(OfRecord { id }))
 }
 
-// The ways in which the terms don't fit the workspace.
-fn flaws(terms: Terms, items: Catalog, people: [Person], owner: Uuid) -> List<Blocker> {
+// There's one for each way in which the terms don't fit the workspace.
+fn terms_blockers(terms: Terms, items: Catalog, people: [Person], owner: Uuid) -> List<Blocker> {
   claim result.is_empty() == terms_fit(terms, items, people, owner)
 
   var found = List<Blocker>()
