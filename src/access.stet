@@ -204,29 +204,41 @@ pub fn Admin.editable_invitations(self) -> sql.Writable<Invitations> {
   Invitations.writable(@workspace.tenant)
 }
 
-// Waits for the changes to the workspace that an invitation is to, if there is one, and returns its
-// id. In a snapshot, it doesn't wait.
-pub fn lock_inviting_workspace(edit tx: Tx, invitation: Uuid) -> Uuid? {
-  tenant = try owned.owner_by_row_in(edit tx, Invitations.whole(), "id", invitation)
-  tx.lock(tenant)
-  Workspace { tenant }.id()
+// Finds the workspace that an invitation is to, whoever it's for. That admits nobody, so only this
+// file sees it.
+fn inviting_workspace(edit tx: Tx, invitation: Uuid) -> Workspace? {
+  Workspace { tenant: try owned.owner_by_row_in(edit tx, Invitations.whole(), "id", invitation) }
+}
+
+// This only says whose turn an acceptance waits for (see turns.stet), and locks nothing.
+pub fn inviting_workspace_id(edit tx: Tx, invitation: Uuid) -> Uuid? {
+  (try inviting_workspace(edit tx, invitation)).id()
+}
+
+// An invitation whose workspace this transaction has locked. It may be someone else's, or have
+// ended during the wait.
+pub type LockedInvitation { id: Uuid, workspace: Workspace }
+
+// Waits for the other changes to an invitation's workspace. It's none if there's no such
+// invitation.
+pub fn lock_invitation(edit tx: Tx, id: Uuid) -> LockedInvitation? {
+  workspace = try inviting_workspace(edit tx, id)
+  tx.lock(workspace.tenant)
+  LockedInvitation { id, workspace }
 }
 
 // Uses up an invitation, and makes the caller a member. It's none unless the invitation is theirs.
-pub fn join(edit tx: Tx, caller: SignedIn<Text>, invitation: Uuid) -> Workspace? {
-  tenant = try owned.owner_by_row_in(edit tx, Invitations.whole(), "id", invitation)
-  tx.lock(tenant)
-
-  account = account_id(caller)
+pub fn join(edit tx: Tx, caller: SignedIn<Text>, invitation: LockedInvitation) -> Workspace? {
+  (tenant, account) = (invitation.workspace.tenant, account_id(caller))
   role = try tx.execute_one<Role>("""
-    delete from {Invitations.writable(tenant)} where id = {invitation} and account = {account}
+    delete from {Invitations.writable(tenant)} where id = {invitation.id} and account = {account}
     returning role
     """)
 
   tx.execute(
     "insert into {Memberships.writable(tenant)} (account_id, role) values ({account}, {role})"
   )
-  Workspace { tenant }
+  invitation.workspace
 }
 
 // ## Records

@@ -59,10 +59,10 @@ fn accept(caller: SignedIn<Text>, edit tx: Tx, id: Uuid) -> Joined {
     any access.join returned some(joined) { approvals.ends_by_dropping_stale(joined) }
   }
 
-  // This comes before the caller is locked, or their joining another workspace would wait too.
-  _ = access.lock_inviting_workspace(edit tx, id)
+  // The workspace is locked before the caller is, or their joining another would wait too.
+  invitation = access.lock_invitation(edit tx, id)
   workspaces.check_can_join(caller, edit tx)
-  workspace = error.found(access.join(edit tx, caller, id))
+  workspace = error.found(access.join(edit tx, caller, error.found(invitation)))
 
   // A failure here rolls the membership back.
   if roster.load(edit tx, workspace).size > max_members {

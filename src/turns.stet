@@ -45,7 +45,7 @@ fn change_in(edit arrived: http.Arrived<Text>, route: http.Match) -> Change? {
   if name == "workspace" { return Change { workspace: id, caller } }
   if not arrived.pattern(route).starts_with("/invitations/") { return none }
 
-  workspace = try db.snapshot(tx => access.lock_inviting_workspace(edit tx, id))
+  workspace = try db.snapshot(tx => access.inviting_workspace_id(edit tx, id))
   Change { workspace, caller, is_by_invitation: true }
 }
 
