@@ -118,6 +118,9 @@ fn add_routes(edit router: http.Router<Text>) {
   router.health("/healthz", () => true)
 }
 
+// The most bytes that any request's body may have.
+const max_body = 256 << 10
+
 // HOSTS lists the names that the server answers to, and DATABASE_URL names the database.
 fn main() {
   system.private_file_modes()
@@ -131,7 +134,7 @@ fn main() {
 
   // Planning the largest split takes about as long as the default CPU limit, and any edit may do
   // it.
-  http_config = http.Config { max_body: turns.max_body, cpu: 5s, staff_role: access.operator_rank }
+  http_config = http.Config { max_body, cpu: 5s, staff_role: access.operator_rank }
 
   // Check the settings first, since a migration can't be undone.
   http_config.validate(host)
@@ -149,7 +152,7 @@ fn main() {
         request => access.sign_in(request, operator_token),
         http.json_errors,
         add_routes,
-        order: turns.InTurn {},
+        order: turns.InTurn { max_body },
       )
     }
   })
