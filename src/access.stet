@@ -1,5 +1,9 @@
 // Who is calling, and which rows they may reach. A statement takes each table from one of these
-// functions, and the library adds the owner's condition, so a handler can't forget it.
+// functions, and the library adds the condition that keeps it to one workspace or account, so a
+// handler can't forget it.
+//
+// The library's `owned` and `caller.owner()` are about whose rows those are, and have nothing to do
+// with a workspace's owner.
 
 import error
 import json { Json }
@@ -20,7 +24,7 @@ import server/verbs
 // trusted, since they can issue anyone's.
 pub const operator_rank = 1
 
-data TokenOwner is Row { id: Uuid }
+data TokenHolder is Row { id: Uuid }
 
 // The operator's token is a setting. Every other is stored, as its hash.
 pub fn sign_in(request: http.SignInRequest, operator_token: keys.Key) -> auth.SignIn<Text> {
@@ -33,8 +37,8 @@ pub fn sign_in(request: http.SignInRequest, operator_token: keys.Key) -> auth.Si
   }
 
   auth.by_hash(request.bearer(), hash => {
-    owner = Accounts.whole().find_by_token<TokenOwner>("token_hash", hash) else return :unknown
-    :found("{owner.id}", 0)
+    holder = Accounts.whole().find_by_token<TokenHolder>("token_hash", hash) else return :unknown
+    :found("{holder.id}", 0)
   })
 }
 
@@ -252,6 +256,9 @@ Records is tables.OfTenant {
   fixed = ["id", "kind", "author"]
 }
 
+// One record's use of an asset.
+pub data Usage is Row { record_id: Int, asset: Int }
+
 pub type Usages {}
 
 Usages is tables.OfTenant {
@@ -303,8 +310,9 @@ pub fn Admin.editable_proposal(self) -> sql.Writable<Proposals> {
   Proposals.writable(@workspace.tenant)
 }
 
-// Every change to a record calls this. If the open split names this member as leaving, its count
-// goes up. The fingerprint covers that, so no earlier one ever comes back.
+// Each route that adds, edits or deletes a record calls this. The split itself doesn't, since it
+// closes the proposal. If the open split names this member as leaving, its count goes up. The
+// fingerprint covers that, so no earlier one ever comes back.
 pub fn Member.count_edit_if_leaving(self, edit tx: Tx) {
   tx.execute("""
     update {Proposals.writable(@workspace.tenant)} set leaver_edits = coalesce(leaver_edits, 0) + 1

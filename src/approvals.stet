@@ -51,8 +51,9 @@ pub spec fn ends_by_dropping_stale(workspace: Workspace) -> Bool {
     and after drop_stale returned _ { db.Db.write never called }
 }
 
-// Every change to a workspace ends with this. An approval of another plan wouldn't count anyway,
-// but without this it would count again once the change was undone.
+// Each handler that can change an open plan ends with this, and main.stet lists them. An approval
+// of another plan wouldn't count anyway, but without this it would count again once the change was
+// undone.
 pub fn drop_stale(edit tx: Tx, workspace: Workspace) {
   if load(edit tx, workspace).is_empty() { return }
   plan = proposals.current_plan(edit tx, workspace) else panic("an approval has a proposal")

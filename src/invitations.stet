@@ -1,5 +1,5 @@
-// Nobody joins a workspace without agreeing to. An administrator invites an account, and tells its
-// owner the invitation's id, which only they can accept.
+// Nobody joins a workspace without agreeing to. An administrator invites an account, and tells that
+// person the invitation's id, which only they can accept.
 import error
 import json { Json }
 import sql { Row }

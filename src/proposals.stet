@@ -16,12 +16,12 @@ pub fn current_plan(edit tx: Tx, workspace: Workspace) -> Plan? {
 }
 
 data Stored is Row { id: Uuid, terms: Terms, leaver_edits: Int? }
-data Assignment is Row { license: Int, side: Side }
+data Assigned is Row { license: Int, side: Side }
 data Placed is Row { record_id: Int, goes_to: Placement }
 
 fn load(edit tx: Tx, workspace: Workspace) -> Proposal? {
   stored = try tx.one<Stored>("select * from {workspace.proposal()}")
-  assigned = tx.all<Assignment>("select license, side from {workspace.assignments()}")
+  assigned = tx.all<Assigned>("select license, side from {workspace.assignments()}")
   placed = tx.all<Placed>("select record_id, goes_to from {workspace.placements()}")
   Proposal {
     id: stored.id,

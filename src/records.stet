@@ -9,7 +9,7 @@ import server/http { Created }
 import server/owned
 import server/row
 import server/verbs { Verbs }
-import ./access { Member, Workspace }
+import ./access { Member, Usage, Workspace }
 import ./approvals
 import ./kinds { Kind }
 import ./names { Name }
@@ -215,8 +215,6 @@ fn check_references(edit tx: Tx, workspace: Workspace, kind: Kind, fields: Field
     error.check(kinds.can_use(kind, used), "a {kind} can't use a {used}")
   }
 }
-
-data Usage is Row { record_id: Int, asset: Int }
 
 fn add_uses(edit tx: Tx, workspace: Workspace, record_id: Int, assets: [Int]) {
   if assets.is_empty() { return }

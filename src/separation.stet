@@ -1,8 +1,7 @@
 // Carries out an agreed plan. It all happens in the caller's transaction, so either both workspaces
 // result or nothing changes.
-import sql { Row }
 import server/db { Tx }
-import ./access { Workspace }
+import ./access { Usage, Workspace }
 import ./approvals { Approval }
 import ./excerpts
 import ./plans { Plan }
@@ -40,8 +39,6 @@ pub fn carry_out(edit tx: Tx, collective: Workspace, plan: Plan, given: [Approva
   access.finish_split(edit tx, collective, studio, leavers)
   studio
 }
-
-data Usage is Row { record_id: Int, asset: Int }
 
 // The records' contents go from row to row, and never through the server's memory.
 fn copy_studio_share(edit tx: Tx, collective: Workspace, studio: Workspace, plan: Plan) {

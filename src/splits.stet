@@ -75,10 +75,10 @@ fn side_of(member: Member, plan: Plan) -> Side {
     else fail error.forbidden("only the studio's lead or the workspace's owner may do that")
 }
 
-data Assignment is Json { side: Side }
+data Assigning is Json { side: Side }
 
 // Either side may assign a license to either, since both have to approve the result.
-fn assign(member: Member, edit tx: Tx, id: Int, assignment: Assignment) {
+fn assign(member: Member, edit tx: Tx, id: Int, assigning: Assigning) {
   claim if succeeds { approvals.ends_by_dropping_stale(member.workspace) }
 
   plan = open_plan(edit tx, member.workspace)
@@ -88,7 +88,7 @@ fn assign(member: Member, edit tx: Tx, id: Int, assignment: Assignment) {
   }
 
   tx.execute("""
-    insert into {member.workspace.editable_assignments()} (license, side) values ({id}, {assignment.side})
+    insert into {member.workspace.editable_assignments()} (license, side) values ({id}, {assigning.side})
     on conflict (workspace_id, license) do update set side = excluded.side
     """)
   approvals.drop_stale(edit tx, member.workspace)
