@@ -1,4 +1,4 @@
-"""What the scripts share: running the built program, and calling it and its database."""
+"""What the scripts share: running the built program, calling it, and setting up a workspace."""
 import contextlib
 import json
 import os
@@ -8,6 +8,7 @@ import urllib.error
 import urllib.request
 
 OPERATOR = "the-operator's-token-for-this-test"
+LONGEST_NAME = "\N{ARTIST PALETTE}" * 200  # In UTF-8, where each of these takes four bytes.
 
 
 def port_of(server):
@@ -49,9 +50,23 @@ def add_person(name):
     return account, call(OPERATOR, "POST", f"/accounts/{account}/token", status=201)["token"]
 
 
+def add_workspace(token, name):
+    return call(token, "POST", "/workspaces", {"name": name}, 201)["id"]
+
+
+def propose(token, base, leavers, lead, client=1, studio_name="Studio"):
+    terms = {"studio_name": studio_name, "clients": [client], "members": leavers, "lead": lead}
+    call(token, "PUT", f"{base}/split", terms, 204)
+
+
+def approval(token, base):
+    """Reads the plan, and returns the request that would approve it."""
+    consent = {"fingerprint": call(token, "GET", f"{base}/split")["fingerprint"]}
+    return token, "POST", f"{base}/split/approval", consent
+
+
 def approve(token, base):
-    fingerprint = call(token, "GET", f"{base}/split")["fingerprint"]
-    return call(token, "POST", f"{base}/split/approval", {"fingerprint": fingerprint})
+    return call(*approval(token, base))
 
 
 def place(token, base, records, goes_to):
@@ -59,6 +74,31 @@ def place(token, base, records, goes_to):
     for start in range(0, len(records), 1000):
         body = {"records": list(records[start : start + 1000]), "goes_to": goes_to}
         call(token, "POST", f"{base}/split/placements", body, 204)
+
+
+class Collective:
+    """A new workspace with no records. Ann owns it, and Bo is a member.
+
+    `ann` and `bo` are their tokens, and `base` is its path. If `name` is given, it's the name of
+    both of them, the workspace and the studio.
+    """
+
+    def __init__(self, name=None):
+        _, self.ann = add_person(name or "Ann")
+        self.workspace = add_workspace(self.ann, name or "Collective")
+        self.base = f"/workspaces/{self.workspace}"
+        self.bo_id, self.bo = self.add_member(name or "Bo")
+        self.studio_name = name or "Studio"
+
+    def add_member(self, name):
+        """Returns their account's id, and their token."""
+        account, token = add_person(name)
+        sql(f"insert into membership values ('{self.workspace}', '{account}', 'member')")
+        return account, token
+
+    def open_split(self, client=1):
+        """Bo is to leave with that client, as the lead."""
+        propose(self.ann, self.base, [self.bo_id], self.bo_id, client, self.studio_name)
 
 
 def wait_until_ready(process, server):

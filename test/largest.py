@@ -5,9 +5,18 @@ The bulk of the rows go in by psql, since a request for each would take minutes.
 """
 import uuid
 
-from harness import add_person, approve, call, place, running_server, sql
+from harness import (
+    LONGEST_NAME,
+    add_person,
+    add_workspace,
+    approve,
+    call,
+    place,
+    propose,
+    running_server,
+    sql,
+)
 
-NAME = "\N{ARTIST PALETTE}" * 200
 BODY = "x" * 20_000
 
 
@@ -26,13 +35,13 @@ MOVED, COPIED, KEPT = FILES[:-6000], FILES[-6000:-3000], FILES[-3000:]  # Every 
 def fill(workspace):
     sql(f"""
         with people as (
-          insert into account (name) select '{NAME}' from generate_series(1, 998) returning id)
+          insert into account (name) select '{LONGEST_NAME}' from generate_series(1, 998) returning id)
         insert into membership select '{workspace}', id, 'member' from people;
 
         insert into record (workspace_id, id, kind, name, body, parent, is_copyable, author)
-        select '{workspace}', id, kind, '{NAME}', repeat('x', 20000),
+        select '{workspace}', id, kind, '{LONGEST_NAME}', repeat('x', 20000),
           case kind when 'project' then 2 - id % 2 when 'file' then 3 end,
-          case kind when 'license' then false end, '{NAME}'
+          case kind when 'license' then false end, '{LONGEST_NAME}'
         from (
           select id, case when id < 3 then 'client' when id < 83 then 'project'
             when id < 1083 then 'license' else 'file' end as kind
@@ -50,7 +59,7 @@ def fill(workspace):
 def try_people(ann, bo_id, bo, workspace):
     """Makes Bo the thousandth member, and tries the quotas on members and workspaces."""
     base = f"/workspaces/{workspace}"
-    cy_id, cy = add_person(NAME)
+    cy_id, cy = add_person(LONGEST_NAME)
     for_bo, for_cy = (
         call(ann, "POST", f"{base}/invitations", {"account": account}, 201)["id"]
         for account in (bo_id, cy_id)
@@ -68,20 +77,19 @@ def try_people(ann, bo_id, bo, workspace):
     call(ann, "DELETE", f"{base}/invitations/{for_cy}", status=204)
 
     for _ in range(100):
-        call(cy, "POST", "/workspaces", {"name": NAME}, 201)
-    expect_quota(cy, "POST", "/workspaces", {"name": NAME})
+        add_workspace(cy, LONGEST_NAME)
+    expect_quota(cy, "POST", "/workspaces", {"name": LONGEST_NAME})
     assert len(call(cy, "GET", "/workspaces?limit=100")["items"]) == 100
 
 
-def propose(ann, lead, workspace):
+def try_terms(ann, lead, workspace):
     """Everyone but Ann leaves, and every other license is assigned to the studio."""
     base = f"/workspaces/{workspace}"
     people = call(ann, "GET", f"{base}/members")["items"]
     leavers = [person["id"] for person in people if person["role"] == "member"]
-    terms = {"studio_name": NAME, "clients": [1], "members": leavers, "lead": lead}
-    call(ann, "PUT", f"{base}/split", terms, 204)
+    propose(ann, base, leavers, lead, studio_name=LONGEST_NAME)
     call(ann, "DELETE", f"{base}/split", status=204)
-    call(ann, "PUT", f"{base}/split", terms, 204)
+    propose(ann, base, leavers, lead, studio_name=LONGEST_NAME)
     assert len(call(ann, "GET", f"{base}/split")["blockers"]) == len(LICENSES)
 
     sql(f"""
@@ -110,7 +118,8 @@ def try_placements(ann, bo, base):
 
 def try_edits(ann, bo, base, leaver):
     """An edit costs the most while there's an approval, since the split is planned again."""
-    largest = {"kind": "project", "name": NAME, "body": BODY, "parent": 2, "assets": list(LICENSES)}
+    fields = {"name": LONGEST_NAME, "body": BODY, "parent": 2, "assets": list(LICENSES)}
+    largest = {"kind": "project", **fields}
     expect_quota(ann, "POST", f"{base}/records", largest)
     expect_quota(ann, "PATCH", f"{base}/records/2", {"assets": [83]})
     assert len(call(ann, "GET", f"{base}/records?limit=100")["items"]) == 100
@@ -144,20 +153,19 @@ def try_owner(ann_id, ann, bo_id, bo, base):
 
 
 def main():
-    (ann_id, ann), (bo_id, bo) = add_person(NAME), add_person(NAME)
-    workspace = call(ann, "POST", "/workspaces", {"name": NAME}, 201)["id"]
+    (ann_id, ann), (bo_id, bo) = add_person(LONGEST_NAME), add_person(LONGEST_NAME)
+    workspace = add_workspace(ann, LONGEST_NAME)
     base = f"/workspaces/{workspace}"
     fill(workspace)
     try_people(ann, bo_id, bo, workspace)
-    leavers = propose(ann, bo_id, workspace)
+    leavers = try_terms(ann, bo_id, workspace)
     gone = next(leaver for leaver in leavers if leaver != bo_id)
     try_placements(ann, bo, base)
     try_owner(ann_id, ann, bo_id, bo, base)
     try_edits(ann, bo, base, gone)
 
     leavers.remove(gone)
-    terms = {"studio_name": NAME, "clients": [1], "members": leavers, "lead": bo_id}
-    call(ann, "PUT", f"{base}/split", terms, 204)
+    propose(ann, base, leavers, bo_id, studio_name=LONGEST_NAME)
     approve(bo, base)
     sql("analyze record, usage")  # As Postgres does by itself, within a minute of filling a table.
     outcome = approve(ann, base)
@@ -177,7 +185,7 @@ def main():
     # The studio can be used at once, though Postgres has yet to learn that it's there.
     assert len(call(bo, "GET", f"{studio}/records?limit=100")["items"]) == 100
     heir = next(leaver for leaver in leavers if leaver != bo_id)
-    call(bo, "PUT", f"{studio}/split", {**terms, "members": [heir], "lead": heir}, 204)
+    propose(bo, studio, [heir], heir, studio_name=LONGEST_NAME)
 
 
 with running_server():

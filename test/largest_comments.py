@@ -3,7 +3,7 @@
 
 Their texts come to 400 MB, which is more than a request may hold in memory.
 """
-from harness import add_person, approve, call, place, running_server, sql
+from harness import Collective, approve, call, place, running_server, sql
 
 COMMENTS = range(4, 20_001)
 MOVED, KEPT = COMMENTS[:1000], COMMENTS[-1000:]  # The rest are copied with the template.
@@ -41,27 +41,22 @@ def expect_excerpts(reply, comments):
 
 
 def main():
-    (_, ann), (bo_id, bo) = add_person("Ann"), add_person("Bo")
-    workspace = call(ann, "POST", "/workspaces", {"name": "Collective"}, 201)["id"]
-    base = f"/workspaces/{workspace}"
-    sql(f"insert into membership values ('{workspace}', '{bo_id}', 'member')")
-    fill(workspace)
+    c = Collective()
+    fill(c.workspace)
+    c.open_split()
+    place(c.bo, c.base, MOVED, "studio")
+    place(c.ann, c.base, KEPT, "collective")
+    expect_excerpts(call(c.bo, "GET", f"{c.base}/split"), COMMENTS)
 
-    terms = {"studio_name": "Studio", "clients": [1], "members": [bo_id], "lead": bo_id}
-    call(ann, "PUT", f"{base}/split", terms, 204)
-    place(bo, base, MOVED, "studio")
-    place(ann, base, KEPT, "collective")
-    expect_excerpts(call(bo, "GET", f"{base}/split"), COMMENTS)
-
-    approve(bo, base)
-    call(ann, "PATCH", f"{base}/records/2", {"name": "Zenith Ltd"})
-    outcome = approve(ann, base)
+    approve(c.bo, c.base)
+    call(c.ann, "PATCH", f"{c.base}/records/2", {"name": "Zenith Ltd"})
+    outcome = approve(c.ann, c.base)
     assert outcome["state"] == "complete"
 
     studio, report = f"/workspaces/{outcome['studio']}", f"reports/{outcome['report']}"
-    expect_excerpts(call(ann, "GET", f"{base}/{report}"), set(COMMENTS) - set(MOVED))
-    expect_excerpts(call(bo, "GET", f"{studio}/{report}"), set(COMMENTS) - set(KEPT))
-    assert len(call(bo, "GET", f"{studio}/records/{MOVED[0]}")["body"].encode()) == 20_000
+    expect_excerpts(call(c.ann, "GET", f"{c.base}/{report}"), set(COMMENTS) - set(MOVED))
+    expect_excerpts(call(c.bo, "GET", f"{studio}/{report}"), set(COMMENTS) - set(KEPT))
+    assert len(call(c.bo, "GET", f"{studio}/records/{MOVED[0]}")["body"].encode()) == 20_000
 
 
 with running_server():

@@ -4,10 +4,9 @@
 A plan names such a license twice, so these have the largest plans and reports. The last ones have
 about as much of each part of a plan as the limits allow, so any other workspace needs less memory.
 """
-from harness import add_person, approve, call, place, running_server, sql
+from harness import LONGEST_NAME, Collective, approve, call, place, running_server, sql
 
-PALETTES = "\N{ARTIST PALETTE}" * 200
-ESCAPES = "\x01" * 200  # The longest name in JSON, where each character takes six bytes.
+LONGEST_IN_JSON = "\x01" * 200  # A name whose characters each take six bytes there.
 LICENSES = 19_898
 BASE = 9 * 10**18  # Ids and versions from here on have the most digits.
 
@@ -21,7 +20,7 @@ def fill_with_projects(workspace):
         select '{workspace}', id,
           case when id < 3 then 'client' when id < 103 then 'project' else 'license' end,
           case when id = 1 then 'Acme' when id = 2 then 'Zenith' when id < 103 then 'Project'
-            else '{PALETTES}' end,
+            else '{LONGEST_NAME}' end,
           '', case when id between 3 and 102 then 1 + (id - 3) / 50 end,
           case when id >= 103 then false end, 'Ann'
         from generate_series(1, 20000) as id;
@@ -37,13 +36,13 @@ def fill_with_templates(workspace):
     """Both clients use 100 templates, so one side or the other loses each use of a license."""
     sql(f"""
         with people as (
-          insert into account (name) select '{ESCAPES}' from generate_series(1, 998) returning id)
+          insert into account (name) select '{LONGEST_IN_JSON}' from generate_series(1, 998) returning id)
         insert into membership select '{workspace}', id, 'member' from people;
 
         insert into record (workspace_id, id, kind, name, body, is_copyable, author, version)
         select '{workspace}', {BASE} + n,
           case when n < 3 then 'client' when n < 103 then 'template' else 'license' end,
-          '{ESCAPES}', '', case when n >= 103 then false end, 'Ann', {BASE}
+          '{LONGEST_IN_JSON}', '', case when n >= 103 then false end, 'Ann', {BASE}
         from generate_series(1, 20000) as n;
         update workspace set last_record_id = {BASE} + 20000 where id = '{workspace}';
 
@@ -68,58 +67,52 @@ def count_records(workspace):
     return int(sql(f"select count(*) from record where workspace_id = '{workspace}'")[0])
 
 
-def split(ann, bo, workspace, plan):
-    """Expects each side's report to repeat the plan. Returns how many records each side has."""
-    base = f"/workspaces/{workspace}"
-    consent = {"fingerprint": plan["fingerprint"]}
-    assert call(bo, "POST", f"{base}/split/approval", consent)["state"] == "awaiting_other_side"
-    outcome = call(ann, "POST", f"{base}/split/approval", consent)
+def filled_and_proposed(fill, name=None, client=1):
+    c = Collective(name)
+    fill(c.workspace)
+    c.open_split(client)
+    return c
+
+
+def split(c, cuts):
+    """Expects a plan that's ready, with that many cuts, and each side's report to repeat it.
+
+    Returns how many records each side has.
+    """
+    plan = call(c.bo, "GET", f"{c.base}/split")
+    sizes = [len(plan[part]) for part in ["approvals", "blockers", "contested", "cuts"]]
+    assert sizes == [0, 0, LICENSES, cuts], sizes
+
+    approving = "POST", f"{c.base}/split/approval", {"fingerprint": plan["fingerprint"]}
+    assert call(c.bo, *approving)["state"] == "awaiting_other_side"
+    outcome = call(c.ann, *approving)
     assert outcome["state"] == "complete"
 
-    for token, side in [(ann, workspace), (bo, outcome["studio"])]:
+    for token, side in [(c.ann, c.workspace), (c.bo, outcome["studio"])]:
         report = call(token, "GET", f"/workspaces/{side}/reports/{outcome['report']}")
         for part in ["members", "records", "contested", "cuts"]:
             assert report[part] == plan[part], part
-    return count_records(outcome["studio"]), count_records(workspace)
+    return count_records(outcome["studio"]), count_records(c.workspace)
 
 
 def split_projects(side):
-    (_, ann), (bo_id, bo) = add_person("Ann"), add_person("Bo")
-    workspace = call(ann, "POST", "/workspaces", {"name": "Collective"}, 201)["id"]
-    base = f"/workspaces/{workspace}"
-    sql(f"insert into membership values ('{workspace}', '{bo_id}', 'member')")
-    fill_with_projects(workspace)
-
-    terms = {"studio_name": "Studio", "clients": [1], "members": [bo_id], "lead": bo_id}
-    call(ann, "PUT", f"{base}/split", terms, 204)
-    assign(workspace, side)
-    plan = call(bo, "GET", f"{base}/split")
-    assert [len(plan[part]) for part in ["blockers", "contested", "cuts"]] == [0, LICENSES, 50_000]
-    return split(ann, bo, workspace, plan)
+    c = filled_and_proposed(fill_with_projects)
+    assign(c.workspace, side)
+    return split(c, cuts=50_000)
 
 
 def split_templates(side):
-    (_, ann), (bo_id, bo) = add_person(ESCAPES), add_person(ESCAPES)
-    workspace = call(ann, "POST", "/workspaces", {"name": ESCAPES}, 201)["id"]
-    base = f"/workspaces/{workspace}"
-    sql(f"insert into membership values ('{workspace}', '{bo_id}', 'member')")
-    fill_with_templates(workspace)
-
-    terms = {"studio_name": ESCAPES, "clients": [BASE + 1], "members": [bo_id], "lead": bo_id}
-    call(ann, "PUT", f"{base}/split", terms, 204)
-    assert len(call(bo, "GET", f"{base}/split")["blockers"]) == LICENSES
-    assign(workspace, side)
+    c = filled_and_proposed(fill_with_templates, LONGEST_IN_JSON, client=BASE + 1)
+    assert len(call(c.bo, "GET", f"{c.base}/split")["blockers"]) == LICENSES
+    assign(c.workspace, side)
 
     # While an approval stands, a change plans the split again, and these two plan it twice.
-    approve(bo, base)
-    call(ann, "PUT", f"{base}/split", terms, 204)
-    place(ann, base, range(BASE + 3, BASE + 103), "both")
-    approve(ann, base)
-    call(bo, "PATCH", f"{base}/records/{BASE + 2}", {"body": "Goodbye"})
-
-    plan = call(bo, "GET", f"{base}/split")
-    assert [len(plan[part]) for part in ["approvals", "contested", "cuts"]] == [0, LICENSES, 99_800]
-    return split(ann, bo, workspace, plan)
+    approve(c.bo, c.base)
+    c.open_split(BASE + 1)
+    place(c.ann, c.base, range(BASE + 3, BASE + 103), "both")
+    approve(c.ann, c.base)
+    call(c.bo, "PATCH", f"{c.base}/records/{BASE + 2}", {"body": "Goodbye"})
+    return split(c, cuts=99_800)
 
 
 with running_server():

@@ -8,7 +8,7 @@ how fast the machine is.
 """
 import time
 
-from harness import add_person, approve, call, place, running_server, sql
+from harness import Collective, approve, call, place, propose, running_server, sql
 
 RECORDS = 20_000
 ROWS = 6 * RECORDS  # With the uses of assets.
@@ -59,11 +59,9 @@ def use_and_split(admin, workspace, leavers):
     """Calls each route for records, with an approval standing. Returns the studio."""
     base = f"/workspaces/{workspace}"
     lead_id, lead = leavers[0]
-    members = [account for account, _ in leavers]
-    terms = {"studio_name": "Studio", "clients": [1], "members": members, "lead": lead_id}
     for query in ["", "&kind=file", "&parent=2"]:
         assert len(call(admin, "GET", f"{base}/records?limit=100{query}")["items"]) == 100
-    call(admin, "PUT", f"{base}/split", terms, 204)
+    propose(admin, base, [account for account, _ in leavers], lead_id)
 
     approve(lead, base)
     last = call(admin, "GET", f"{base}/split")["records"][-1]["id"]
@@ -108,16 +106,14 @@ def pages_to_split_twice(others, size):
             add_others(others, size)
             sql("analyze record, usage")
 
-        (_, ann), bo, cy = (add_person(name) for name in ["Ann", "Bo", "Cy"])
-        workspace = call(ann, "POST", "/workspaces", {"name": "Collective"}, 201)["id"]
-        for account, _ in [bo, cy]:
-            sql(f"insert into membership values ('{workspace}', '{account}', 'member')")
-        fill(workspace)
+        c = Collective()
+        cy = c.add_member("Cy")
+        fill(c.workspace)
         if not others:
             sql("analyze record, usage")
 
-        studio = use_and_split(ann, workspace, [bo, cy])
-        use_and_split(bo[1], studio, [cy])
+        studio = use_and_split(c.ann, c.workspace, [(c.bo_id, c.bo), cy])
+        use_and_split(c.bo, studio, [cy])
     return pages_read()
 
 

@@ -9,7 +9,7 @@ import socket
 import time
 from concurrent.futures import ThreadPoolExecutor
 
-from harness import add_person, approve, call, port_of, running_server, send, sql
+from harness import Collective, approval, approve, call, port_of, running_server, send
 
 ACME, ZENITH = 1, 2
 
@@ -23,20 +23,11 @@ def at_once(*requests):
 
 def open_split():
     """Bo is to leave with Acme. Returns Ann's token, his, and the workspace's path."""
-    (_, ann), (bo_id, bo) = add_person("Ann"), add_person("Bo")
-    workspace = call(ann, "POST", "/workspaces", {"name": "Collective"}, 201)["id"]
-    base = f"/workspaces/{workspace}"
-    sql(f"insert into membership values ('{workspace}', '{bo_id}', 'member')")
+    c = Collective()
     for name in ["Acme", "Zenith"]:
-        call(ann, "POST", f"{base}/records", {"kind": "client", "name": name}, 201)
-    terms = {"studio_name": "Studio", "clients": [ACME], "members": [bo_id], "lead": bo_id}
-    call(ann, "PUT", f"{base}/split", terms, 204)
-    return ann, bo, base
-
-
-def approval(token, base):
-    consent = {"fingerprint": call(token, "GET", f"{base}/split")["fingerprint"]}
-    return token, "POST", f"{base}/split/approval", consent
+        call(c.ann, "POST", f"{c.base}/records", {"kind": "client", "name": name}, 201)
+    c.open_split(ACME)
+    return c.ann, c.bo, c.base
 
 
 def edit(token, base, text):

@@ -3,7 +3,17 @@
 import time
 from concurrent.futures import ThreadPoolExecutor
 
-from harness import add_person, approve, call, running_server, send, sql
+from harness import (
+    Collective,
+    add_person,
+    add_workspace,
+    approval,
+    approve,
+    call,
+    running_server,
+    send,
+    sql,
+)
 
 ZENITH = 2
 EDITS = 40
@@ -30,23 +40,20 @@ def expect_within_a_second(*request, **expected):
 
 
 def main():
-    (_, ann), (bo_id, bo), (_, eve) = (add_person(name) for name in ["Ann", "Bo", "Eve"])
-    workspace = call(ann, "POST", "/workspaces", {"name": "Collective"}, 201)["id"]
-    base = f"/workspaces/{workspace}"
-    unrelated = "/workspaces/" + call(eve, "POST", "/workspaces", {"name": "Eve's"}, 201)["id"]
-    sql(f"insert into membership values ('{workspace}', '{bo_id}', 'member')")
-    fill(workspace)
-
-    terms = {"studio_name": "Studio", "clients": [1], "members": [bo_id], "lead": bo_id}
-    call(ann, "PUT", f"{base}/split", terms, 204)
-    approve(bo, base)
-    consent = {"fingerprint": call(ann, "GET", f"{base}/split")["fingerprint"]}
+    c = Collective()
+    _, eve = add_person("Eve")
+    unrelated = "/workspaces/" + add_workspace(eve, "Eve's")
+    fill(c.workspace)
+    c.open_split()
+    approve(c.bo, c.base)
+    last_approval = approval(c.ann, c.base)
+    zenith = f"{c.base}/records/{ZENITH}"
 
     with ThreadPoolExecutor(1 + EDITS) as pool:
-        split = pool.submit(call, ann, "POST", f"{base}/split/approval", consent)
+        split = pool.submit(call, *last_approval)
         time.sleep(0.5)
         edits = [
-            pool.submit(send, ann, "PATCH", f"{base}/records/{ZENITH}", {"body": f"Edit {nth}"})
+            pool.submit(send, c.ann, "PATCH", zenith, {"body": f"Edit {nth}"})
             for nth in range(EDITS)
         ]
         time.sleep(0.5)
@@ -57,7 +64,7 @@ def main():
     assert split.result()["state"] == "complete"
     statuses = [edit.result()[0] for edit in edits]
     assert set(statuses) <= {200, 429, 503}, statuses
-    assert call(ann, "GET", f"{base}/records/{ZENITH}")["version"] == 1 + statuses.count(200)
+    assert call(c.ann, "GET", zenith)["version"] == 1 + statuses.count(200)
 
 
 with running_server():
