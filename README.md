@@ -1,23 +1,24 @@
 # Spinning Off a Studio
-An HTTP service, on Postgres, that divides a design collective's workspace into two independent ones. An administrator selects the clients and members who leave. The service moves what only those clients use, copies what can be shared, and lists the licenses that the two sides have to settle. Either side may overrule that for any record but a client, by placing it with one side or with both. When both sides have approved, the studio gets its own workspace, and each gets a report of where everything went.
+This is an HTTP service, on Postgres, for a design collective whose members are leaving to start their own studio. It keeps the collective's clients, projects, files, templates, licenses and comments in a workspace, and it can divide that workspace into two independent ones.
 
-Each workspace has one owner, who is an administrator, and who alone speaks for the collective. That's its creator, or a studio's lead, until they hand it over. **The owner is trusted,** so one who means to leave chooses who speaks for the collective.
+A split has four steps:
+1. An administrator proposes its *terms*, which name the clients and the members who leave. One of those members is the *lead*, who speaks for the studio. The workspace's *owner* speaks for the collective.
+2. The service shows a *plan*. It moves what only those clients use, and copies what both sides use. A license that both sides need, and that can't be copied, is *contested*.
+3. The lead or the owner *assigns* each contested license to one side. Either may also overrule the plan for any record but a client, by *placing* it with one side or with both.
+4. Each of them approves the plan by sending its *fingerprint*, which changes at any relevant edit. At the second approval, the studio gets its own workspace, and each side gets a report of where everything went.
 
-**The operator is trusted too.** Their own token gets 404 for all of a workspace, but they can issue a new token for anyone, and then act as that person, even to complete a split. The only sign of this is that the person's own token stops working.
-
-Any change that a leaver makes to a record while the split is open ends both sides' approvals. That only makes the owner approve afresh: **nothing is restored, and the plan doesn't list what was deleted.** A leaver is whoever the terms name at the time of the change, so an administrator who takes themselves off the terms edits as one who stays. Changing the terms ends the approvals that stand, but changing them back restores the fingerprint. **Those who stay are trusted with the collective's own records,** which they can change or delete without ending an approval.
-
-## Running it
+## Running a split
+You need Stet, Postgres, curl and Python 3. These commands build the server, start it, and wait until it listens.
 ```sh
 stet build
 export OPERATOR_TOKEN=$(od -An -N16 -tx1 /dev/urandom | tr -d ' ')
 kit/bin/with-database tmp/main &
+server=$!
+curl -sf --retry 60 --retry-delay 1 --retry-connrefused -o /dev/null http://127.0.0.1:8080/healthz
 ```
-That uses a development database, unless DATABASE_URL names another, whose encoding has to be UTF8. The server creates its tables, and listens on HOST and PORT, which default to 127.0.0.1 and 8080. A request may use 256 MiB of memory, and an approval 512 MiB.
-
-Here Bo leaves with the client Acme, and gets the font that both clients use.
+In this example, the operator gives Ann and Bo their accounts. Bo then leaves with the client Acme, and gets the font that both clients use. The last call prints the report.
 ```sh
-call() { curl -sS -H "authorization: Bearer $1" -X "$2" "http://127.0.0.1:8080$3" ${4:+--json "$4"}; }
+call() { curl -sS -w '\n' -H "authorization: Bearer $1" -X "$2" "http://127.0.0.1:8080$3" ${4:+--json "$4"}; }
 field() { python3 -c "import json, sys; print(json.load(sys.stdin)['$1'])"; }
 
 ann_id=$(call $OPERATOR_TOKEN POST /accounts '{"name":"Ann"}' | field id)
@@ -40,20 +41,12 @@ call $bo POST $w/split/approval $consent
 report=$(call $ann POST $w/split/approval $consent | field report)
 call $ann GET $w/reports/$report
 ```
+When you've finished, stop the server with `kill $server`.
 
-## Upgrading
-If you're upgrading from a build that doesn't count leavers' edits, stop it first, since a leaver's edit through it would leave an approval standing. It won't start again once this one has migrated. Earlier edits don't count, so an open split keeps its fingerprint and its approvals.
-
-Excerpts need no migration. An open split shows them at once, and keeps its fingerprint and its approvals. Old reports stay as they are, and a split that an older build completes has none.
-
-If you're upgrading from a build without placements, stop it before anyone places a record, since it would plan a split without them. It won't start again once this one has migrated. An open split keeps its fingerprint and its approvals, and old reports stay as they are.
-
-If you're upgrading from a build without owners, stop it first. Once this one has migrated, that one can't add a workspace, carry out a split or start again. One whose workspaces shared a sequence of record ids can't add records either.
-
-Nothing records who created an existing workspace. Its owner becomes the administrator whose account id sorts first, passing over those named as leaving unless all are. Approvals that stand then are ended. Old reports stay as they are, with no `owner`.
+The server uses a development database, unless DATABASE_URL names another, whose encoding has to be UTF8. It creates its tables, and listens on HOST and PORT, which default to 127.0.0.1 and 8080. A request may use 256 MiB of memory, and an approval 512 MiB.
 
 ## Routes
-Each takes a bearer token. `…` stands for `/workspaces/:workspace`.
+Each route takes a bearer token. In this table, `…` stands for `/workspaces/:workspace`.
 
 | Route | Who | Body, or what it does |
 |-|-|-|
@@ -74,15 +67,38 @@ Each takes a bearer token. `…` stands for `/workspaces/:workspace`.
 | `POST`, `DELETE …/split/approval` | The same | The `fingerprint` of the plan that they read. The second side's approval carries it out |
 | `GET …/reports`, `…/reports/:id` | Member | |
 
+Lists other than the members come in pages of up to 100: pass one's `next` as `after`. A write with an `Idempotency-Key` header can safely be sent again, except a request for a token, which ends the last one each time. A repeat gets the first reply, so read the plan to see whether an approval still stands.
+
+### Records
 A record is a `client`, `project`, `file`, `template`, `license` or `comment`. A project's `parent` may be a client, a file's a client or a project, and a comment's anything but a comment. Clients, projects, files and templates list the files, templates and licenses that they use as `assets`. A license has to say whether it `is_copyable`.
 
+### Placements
 A placed record goes exactly where it's placed, and a side that doesn't get it loses its references to it. A comment follows its record unless it's placed itself. The split is blocked with `unfit_placement` while a comment is placed with a side that doesn't get its record, or a license that's placed with `both` can no longer be copied. Both sides' reports still name every record, wherever it's placed.
 
-A comment has no name, so the plan gives its `excerpt`: the first 80 Unicode code points of its text, just as written. **A side's report only has the excerpts of the comments that it got,** whether moved, kept or copied. It lists the other side's comments without one, since their contents aren't its to keep.
+### Excerpts
+A comment has no name, so the plan gives its `excerpt`: the first 80 Unicode code points of its text, just as written. The routes for records show no excerpts. **A side's report only has the excerpts of the comments that it got,** whether moved, kept or copied. It lists the other side's comments without one, since their contents aren't its to keep.
 
-A workspace's changes take turns, so **one that arrives while it's being split waits,** and is then judged against the workspace as the split left it. If its turn hasn't come in 30 seconds (5 minutes for an approval), it gets 503 and changes nothing. Reads don't wait, and nor do other workspaces, since each server lets only one of a workspace's changes at a time wait in the database.
+### Waiting for a split
+A workspace's changes take turns, so **one that arrives while it's being split waits,** and is then judged against the workspace as the split left it. If its turn hasn't come in 30 seconds (5 minutes for an approval), it gets 503 and changes nothing.
 
-Lists other than the members come in pages of up to 100: pass one's `next` as `after`. A write with an `Idempotency-Key` header can safely be sent again, except a request for a token, which ends the last one each time. A repeat gets the first reply, so read the plan to see whether an approval still stands.
+Reads and other workspaces don't wait for that turn, since each server lets only one of a workspace's changes at a time wait in the database. But **each running split holds one of its server's connections to the database, so enough splits at once make everyone else on that server wait.** A server has 14 connections for such work, unless you set SQL_POOL to another total than its default of 16.
+
+## Who is trusted
+Each workspace has one owner, who is an administrator, and who alone speaks for the collective. That's its creator, or a studio's lead, until they hand it over. **The owner is trusted,** so one who means to leave chooses who speaks for the collective.
+
+**The operator is trusted too.** Their own token gets 404 for all of a workspace, but lost tokens need replacing, so they can issue a new one for anyone. They can then act as that person, even to complete a split. The only sign of this is that the person's own token stops working.
+
+Any change that a leaver makes to a record while the split is open ends both sides' approvals. That only makes the owner approve afresh: **nothing is restored, and the plan doesn't list what was deleted.** A leaver is whoever the terms name at the time of the change, so an administrator who takes themselves off the terms edits as one who stays. Changing the terms ends the approvals that stand, but changing them back restores the fingerprint. **Those who stay are trusted with the collective's own records,** which they can change or delete without ending an approval.
+
+## Upgrading
+Stop every server that runs an older build, and then start this one, which migrates the database. Old reports stay as they are, and an open split keeps its fingerprint and its approvals unless the old build had no owners.
+
+The rest depends on what the old build lacked. Each of these applies to the builds below it too, and none of them will start again once this one has migrated.
+- **It didn't count leavers' edits.** Their earlier edits don't count. If it's left running, a leaver's edit through it leaves an approval standing.
+- **It had no excerpts.** An open split shows them at once. A report that the old build filed has none.
+- **It had no placements.** If it's left running, it plans a split without them.
+- **It had no owners.** The approvals that stand are ended, and old reports have no `owner`. Nothing records who created a workspace, so its owner becomes the administrator whose account id sorts first, passing over those named as leaving unless all are. If the old build is left running, it can't add a workspace or carry out a split.
+- **Its workspaces shared one sequence of record ids.** Each workspace numbers on from there. If the old build is left running, it can't add records.
 
 ## What's proved
 The proofs start from the rows that were loaded, and stop at the plan. They don't see what a SQL statement does, so loading a workspace and saving its split are only tested.
@@ -135,19 +151,23 @@ These guard a route that's added later:
 - Each time a plan is made, its records' references are checked to be of the kinds above, and each placed record to be there and not a client.
 
 ## What's only tested
-- That the SQL loads the workspace faithfully and saves just what was planned, including the members, the owner and the placements, and that the report repeats the plan.
-- That a loaded excerpt is the first 80 code points of that comment's text, since SQL cuts it. That the plan's reply has the excerpts, and that each workspace gets the report for its own side. Generated texts and edits try these.
-- That a change to a record's `assets` raises its version, that a stale approval is really deleted, and that any other is kept. Generated changes to the records, members, owner, terms, assignments and placements try this, with either side approving first.
-- That a leaver's edit ends an approval and that no earlier fingerprint comes back, while a refused, empty or repeated one changes neither. Generated edits by those who leave and those who stay try all but the repeat.
-- That no cut is listed twice, what a contest says about who uses the license and whom it's assigned to, and which reasons a blocked plan gives.
-- Which requests to place are refused, that a refused one changes nothing, and when a placement ends.
-- That a record with an unfit placement goes where it would if unplaced. The whole division is compared with a slow model.
-- That roles are enforced, and that nobody sees or changes a workspace that they don't belong to. Three access tests between them try every route but the operator's two, which have a plain test. The main one can't fully try `PUT …/split`, since its first terms only work once, so that route has its own. None tries someone who has left one workspace for another, which only plain tests do.
-- That no other route lets anyone but the owner change the owner or a license's `is_copyable`, and that only the lead and the owner place, assign, approve or withdraw. Generated moves by four members also try to unseat the owner, or to split without them.
-- Who becomes the owner in the upgrade to owners, and that it ends approvals and keeps reports. That the upgrades to placements, to excerpts and to counting leavers' edits keep a fingerprint and its approval.
-- That after a split, no reply tells one side what the other does, even by a record's id. How long a reply takes isn't compared.
-- That a workspace never gives a record's id twice, even across the upgrade from the shared sequence.
-- That a split happens once, and whole or not at all, despite crashes, and races on one server or across two.
-- That changes which wait for a split, on the same server or another, hold up nobody else for a second, and change nothing if they time out. Twenty at once are tried for each kind of caller, and forty edits during a split of 400 MB.
-- The quotas, and that the largest workspace can be split, with nearly 19,000 placements, with 19,997 comments of the greatest length, or with 19,898 contested licenses of the longest names and nearly 100,000 cuts. That last has about the largest plan and reports that the limits allow.
-- That a large workspace, or a studio just split from one, stays quick when Postgres's statistics are out of date. Four such cases are tried.
+No proof covers the following, so tests are all that check it.
+- The SQL loads the workspace faithfully and saves just what was planned, including the members, the owner and the placements. The plan's reply and the report both repeat the plan.
+- A loaded excerpt is the first 80 code points of that comment's text, since SQL cuts it. The plan's reply has the excerpts, and each workspace gets the report for its own side. Generated texts and edits try these.
+- A change to a record's `assets` raises its version. A stale approval is really deleted, and any other is kept. Generated changes to the records, members, owner, terms, assignments and placements try this, with either side approving first.
+- A leaver's edit ends an approval, and no earlier fingerprint comes back, while a refused, empty or repeated edit changes neither. Generated edits by those who leave and those who stay try all but the repeat.
+- No cut is listed twice. A contest says truly who uses the license and whom it's assigned to, and a blocked plan gives the right reasons.
+- The right requests to place are refused, a refused one changes nothing, and a placement ends when it should.
+- A record with an unfit placement goes where it would if unplaced. The whole division is compared with a slow model.
+- Roles are enforced, and nobody sees or changes a workspace that they don't belong to. Three access tests between them try every route but the operator's two, which have a plain test. The main one can't fully try `PUT …/split`, since its first terms only work once, so that route has its own. None tries someone who has left one workspace for another, which only plain tests do.
+- No other route lets anyone but the owner change the owner or a license's `is_copyable`, and only the lead and the owner place, assign, approve or withdraw. Generated moves by four members also try to unseat the owner, or to split without them.
+- The upgrade to owners picks the right owner, ends approvals and keeps reports. The later upgrades keep a fingerprint and its approval.
+- After a split, no reply tells one side what the other does, even by a record's id. How long a reply takes isn't compared.
+- A workspace never gives a record's id twice, even across the upgrade from the shared sequence.
+- A split happens once, and whole or not at all, despite crashes, and races on one server or across two.
+- Changes that wait for one split, on the same server or another, hold up nobody else for a second, and change nothing if they time out. Twenty at once are tried for each kind of caller, and forty edits during a split of 400 MB.
+- The quotas hold, and the largest workspace can be split. It's tried with nearly 19,000 placements, with 19,997 comments of the greatest length, and with 19,898 contested licenses of the longest names and nearly 100,000 cuts. That last has about the largest plan and reports that the limits allow.
+- A large workspace, or a studio just split from one, stays quick when Postgres's statistics are out of date. Four such cases are tried.
+
+## Checking it yourself
+`stet prove` proves the claims, and `stet test --scripts` runs the tests. NOTES.md lists the rules that must always hold, and AGENTS.md says where the code, the claims and the tests are.
