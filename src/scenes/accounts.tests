@@ -27,6 +27,15 @@ test "the operator's own token is no way into a workspace" {
   })
 }
 
+test "the operator can't accept an invitation, and isn't told whether there is one" {
+  with_server(() => {
+    ann = found_workspace("ann")
+    for id in [ann.invite(add_person("bo")).text_at("id"), ann.workspace] {
+      expect operator().post("/invitations/{id}/acceptance", "").status() == 403
+    }
+  })
+}
+
 test "the operator can act as anyone by replacing their token, which ends their own" {
   with_server(() => {
     s = story()

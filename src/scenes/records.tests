@@ -5,7 +5,7 @@ import tasks
 import server/scenarios { Reply }
 import server/scenarios
 import /src/main { fake_keys, with_server }
-import ./helpers/desks { Desk, Record, found_workspace, list_at }
+import ./helpers/desks { Desk, Record, found_workspace, list_at, named }
 import ./helpers/stories { collective }
 
 with scenarios
@@ -125,6 +125,16 @@ test "a name's limit counts characters, and a text's counts bytes" {
     expect ann.post_file("é".repeat(201), "").status() == 400
     expect ann.post_file("Essay", "é".repeat(10_000)).status() == 201
     expect ann.post_file("Essay", "é".repeat(10_000) + "a").status() == 400
+  })
+}
+
+test "a body that's too large gets 413, unless the record's id is malformed" {
+  with_server(() => {
+    c = collective()
+    largest = named("Acme Inc").pad_end(256 << 10)
+    expect c.ann.patch(c.acme, largest).status() == 200
+    expect c.ann.patch(c.acme, largest + " ").status() == 413
+    expect c.ann.call("PATCH", "/records/acme", largest + " ").status() == 404
   })
 }
 
