@@ -36,12 +36,6 @@ proof fn clients_are_needed_once(
   }
 
   claim divided.sends_just_the_selected_clients(items, clients)
-
-  prove every id, item in items {
-    if item.kind == :client {
-      not placements.has(id) and every from: Int { not brings(items, from, id) }
-    }
-  }
 }
 
 // This serves `moves_what_only_leavers_need`.

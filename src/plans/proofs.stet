@@ -85,9 +85,6 @@ proof fn unfit_placements_are_found(
   }
 
   prove every id in divided.unfit { placements.has(id) }
-  prove if divided.unfit.first() is some(id) {
-    divided.unfit.has(id) and placements.has(id) and is_unfit(plan, items, id, placements[id])
-  }
 }
 
 // This is the invariant of the loop in `contests`.
